@@ -1,0 +1,35 @@
+// cutter --listen HOST:PORT [--width MM]
+//
+// Plays a conveyor cutting table. README.md describes the protocol.
+
+import cli
+import net
+import shared_state
+import tasks
+import server/listener
+import ./geometry { millimetre }
+import ./state { Shared, State }
+import ./talk
+
+type TableSize = Int where 100 <= it <= 10_000
+
+data Options is cli.Cli {
+  listen: net.Address,       // where callers connect
+  width: TableSize = 1_600,  // the cloth's width, in millimetres
+}
+
+// The exit code is 2 for a bad option, and 1 for any other failure.
+fn main() {
+  options = cli.read<Options>("cutter")
+  with Shared = shared_state.new(State(options.width * millimetre)) {
+    has_listened = listener.serve(
+      options.listen.host,
+      options.listen.port,
+      talk.options,
+      port => Console.line("listening on {options.listen.line_with_port(port)}"),
+      connection => talk.handle_connection(edit connection),
+      talk.send_goodbye,
+    )
+    if not has_listened { tasks.quit(1) }
+  }
+}

@@ -1,0 +1,41 @@
+// Parses a line into a request. README.md lists the commands.
+import ./geometry { Millimetres, Point, X, Y }
+import ./piece { Name }
+import ./refusal { Refusal }
+
+pub type Request = outline(name: Name, points: List<Point>) | status
+
+// Returns none for a blank line or a comment, which a cutting file may have.
+pub fn parse(line: [u8]) -> Request? {
+  if line.trim().is_empty() or line.trim().starts_with("#") { return none }
+  text = line.utf8() else fail unknown_command()
+  words = text.words().list()
+  match words[..] {
+    ["OUTLINE", name, ..] => :outline(parse_name(name), words[2..].map(parse_point))
+    ["STATUS"] => :status
+    else => fail Refusal(:syntax, "write {usage(words[0]) else fail unknown_command()}")
+  }
+}
+
+table usage(command: Str) -> Str? {
+  "OUTLINE" => "OUTLINE name x,y x,y x,y ..."
+  "STATUS"  => "STATUS"
+  else      => none
+}
+
+fn unknown_command() -> Refusal { Refusal(:unknown, "that isn't a command") }
+
+fn parse_name(word: Str) -> Name {
+  Name.of(word) else fail Refusal(:syntax, "a name is up to 64 letters, digits and - _ .")
+}
+
+fn parse_point(word: Str) -> Point {
+  (along, across) = word.cut(',')
+  (some(x), some(y)) = (Millimetres.read(along), Millimetres.read(across else ""))
+    else fail Refusal(:syntax, "a point is x,y in millimetres, with up to two decimals")
+
+  (some(x_on_roll), some(y_on_roll)) = (X.of(x.units), Y.of(y.units))
+    else fail Refusal(:off_cloth, "{x.text()},{y.text()} is off the cloth")
+
+  Point { x: x_on_roll, y: y_on_roll }
+}

@@ -1,0 +1,15 @@
+// Why a request was refused. A caller's program can act on the code, and its user reads the rest.
+
+pub type Code =
+  | unknown    // There's no such command.
+  | syntax     // An argument is missing, extra or malformed.
+  | off_cloth  // A point isn't on the roll.
+  | exists     // A piece already has that name.
+  | outline    // The outline doesn't enclose one piece of cloth.
+  | too_big    // The piece or the job is over a quota.
+
+pub data Refusal { code: Code, explanation: Text }
+
+pub fn Refusal.new(code: Code, take explanation: Text) -> Refusal { Refusal { code, explanation } }
+
+pub fn Refusal.reply(self) -> Text { "ERR {@code.name} {@explanation}" }

@@ -1,0 +1,42 @@
+// Handles one connection: it reads each line, parses it, and sends the reply.
+import net
+import shared_state
+import server/listener
+import ./protocol
+import ./state { Shared }
+
+const max_line_size = 65_536  // The largest outline takes about 38,000 bytes.
+
+pub const options: listener.Options = listener.Options {
+  idle_timeout: 10m,
+  request_read_timeout: 30s,
+  shutdown_timeout: 4s,
+  memory_per_connection: 2 * max_line_size,
+}
+
+pub fn handle_connection(edit connection: listener.Connection) {
+  loop {
+    connection.mark_idle()  // A shutdown doesn't wait for a connection that is between requests.
+    line = connection.read_line(max_line_size)
+    reply = respond(line) catch refusal {
+      // The caller may be speaking another protocol, so its later lines mustn't run as commands.
+      if refusal.code is :unknown { return connection.send("{refusal.reply()}\n") }
+      refusal.reply()
+    }
+
+    if reply is some(text) { connection.send("{text}\n") }
+  }
+}
+
+fn respond(line: [u8]) -> Text? {
+  request = try protocol.parse(line)
+  shared_state.change(Shared, (state, _) => state.handle(request))
+}
+
+pub fn send_goodbye(socket: net.Conn, reason: listener.EndReason) {
+  match reason {
+    :full => _ = Net.write(socket, "ERR busy the server is full\n")
+    :too_long => _ = Net.write(socket, "ERR too_big a line may have {max_line_size} bytes\n")
+    :draining | :idle | :stopped(_) | :closed | :aborted => {}
+  }
+}
