@@ -1,5 +1,5 @@
-// Points on the cloth. Every length is a whole number of hundredths of a millimetre, so that two
-// points are either the same or not, with no tolerance.
+// Points and segments on the cloth. Every length is a whole number of hundredths of a millimetre,
+// so that two points are either the same or not, with no tolerance.
 
 pub const millimetre = 100
 pub const roll_length = 100_000_000  // a kilometre
@@ -18,3 +18,94 @@ pub fn in_mm(length: Int) -> Text { Millimetres.units(length).text().without_tra
 pub fn Point.in_mm(self) -> Text { "{in_mm(@x)},{in_mm(@y)}" }
 
 expect Point { x: 120_050, y: 1_000 }.in_mm() == "1200.5,10"
+
+// ## Rectangles
+
+pub data Bounds { left: X, right: X, low: Y, high: Y }
+
+pub fn Bounds.around(points: [Point]) -> Bounds {
+  require not points.is_empty()
+
+  var bounds = Bounds { left: points[0].x, right: points[0].x, low: points[0].y, high: points[0].y }
+  for point in points {
+    bounds.left = min(bounds.left, point.x)
+    bounds.right = max(bounds.right, point.x)
+    bounds.low = min(bounds.low, point.y)
+    bounds.high = max(bounds.high, point.y)
+  }
+
+  bounds
+}
+
+pub fn Bounds.touches(self, other: Bounds) -> Bool {
+  @left <= other.right and other.left <= @right and @low <= other.high and other.low <= @high
+}
+
+// ## Segments
+
+pub data Segment { from: Point, to: Point }
+
+pub fn Segment.dx(self) -> Int { @to.x - @from.x }
+pub fn Segment.dy(self) -> Int { @to.y - @from.y }
+pub fn Segment.dot(self, other: Segment) -> Int { @dx() * other.dx() + @dy() * other.dy() }
+pub fn Segment.cross(self, other: Segment) -> Int { @dx() * other.dy() - @dy() * other.dx() }
+pub fn Segment.in_mm(self) -> Text { "{@from.in_mm()} to {@to.in_mm()}" }
+
+pub fn Segment.bounds(self) -> Bounds {
+  Bounds {
+    left: min(@from.x, @to.x),
+    right: max(@from.x, @to.x),
+    low: min(@from.y, @to.y),
+    high: max(@from.y, @to.y),
+  }
+}
+
+// Returns 1 for a point to the left of the segment's line, -1 for one to its right, and 0 on it.
+fn Segment.side_of(self, point: Point) -> Int { @cross(Segment { from: @from, to: point }).sign() }
+
+// Whether the two have any point in common, even an end.
+pub fn Segment.touches(self, other: Segment) -> Bool {
+  @bounds().touches(other.bounds())
+    and @side_of(other.from) * @side_of(other.to) <= 0
+    and other.side_of(@from) * other.side_of(@to) <= 0
+}
+
+pub fn Segment.has(self, point: Point) -> Bool { @touches(Segment { from: point, to: point }) }
+
+// ## Closed outlines
+
+// The last edge goes back to the first point.
+pub fn edges_of(outline: [Point]) -> List<Segment> {
+  List.filled_by(outline.size, i => Segment {
+    from: outline[i],
+    to: outline[(i + 1) % outline.size],
+  })
+}
+
+// Returns two edges that touch, other than neighbors that only share their corner.
+pub fn find_crossing(edges: [Segment]) -> (Segment, Segment)? {
+  for i, edge in edges {
+    next = edges[(i + 1) % edges.size]
+    doubles_back = edge.cross(next) == 0 and edge.dot(next) < 0
+    if doubles_back { return (edge, next) }
+
+    end = if i == 0 { edges.size - 1 } else { edges.size }
+    for j in i + 2..end {
+      if edge.touches(edges[j]) { return (edge, edges[j]) }
+    }
+  }
+
+  none
+}
+
+// Whether the point is inside the outline, and not on it.
+pub fn encloses(edges: [Segment], point: Point) -> Bool {
+  if edges.any(edge => edge.has(point)) { return false }
+
+  // A ray along the roll crosses the outline an odd number of times if it starts inside.
+  crossings = edges.count(edge => {
+    (edge.from.y > point.y) != (edge.to.y > point.y) and edge.side_of(point) == edge.dy().sign()
+  })
+
+  crossings % 2 == 1
+}

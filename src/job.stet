@@ -18,8 +18,13 @@ pub fn Job.add_piece(edit self, take piece: Piece) {
     fail Refusal(:exists, "there's already a piece named {piece.name}")
   }
 
-  if piece.outline.first_where(point => point.y > @width) is some(point) {
-    fail Refusal(:off_cloth, "{point.in_mm()} is off the cloth, which is {in_mm(@width)} wide")
+  if piece.edges.first_where(edge => edge.from.y > @width) is some(edge) {
+    fail Refusal(:off_cloth, "{edge.from.in_mm()} is off the cloth, which is {in_mm(@width)} wide")
+  }
+
+  // Otherwise a shared edge would be cut twice, and one piece's cuts could free part of another.
+  if @pieces.first_where(other => other.value.touches(piece)) is some(other) {
+    fail Refusal(:overlap, "{piece.name} touches {other.name}")
   }
 
   if @pieces.size >= max_pieces { fail Refusal(:too_big, "a job may have {max_pieces} pieces") }

@@ -6,6 +6,7 @@ pub type Code =
   | off_cloth  // A point isn't on the roll.
   | exists     // A piece already has that name.
   | outline    // The outline doesn't enclose one piece of cloth.
+  | overlap    // The piece touches another.
   | too_big    // The piece or the job is over a quota.
 
 pub data Refusal { code: Code, explanation: Text }
