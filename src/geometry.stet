@@ -25,6 +25,8 @@ pub data Bounds { left: X, right: X, low: Y, high: Y }
 
 pub fn Bounds.around(points: [Point]) -> Bounds {
   require not points.is_empty()
+  claim every point in points { point.x <= result.right }
+  claim any point in points { point.x == result.right }
 
   var bounds = Bounds { left: points[0].x, right: points[0].x, low: points[0].y, high: points[0].y }
   for point in points {
@@ -41,6 +43,10 @@ pub fn Bounds.touches(self, other: Bounds) -> Bool {
   @left <= other.right and other.left <= @right and @low <= other.high and other.low <= @high
 }
 
+pub fn Bounds.has(self, point: Point) -> Bool {
+  @left <= point.x <= @right and @low <= point.y <= @high
+}
+
 // ## Segments
 
 pub data Segment { from: Point, to: Point }
@@ -49,6 +55,7 @@ pub fn Segment.dx(self) -> Int { @to.x - @from.x }
 pub fn Segment.dy(self) -> Int { @to.y - @from.y }
 pub fn Segment.dot(self, other: Segment) -> Int { @dx() * other.dx() + @dy() * other.dy() }
 pub fn Segment.cross(self, other: Segment) -> Int { @dx() * other.dy() - @dy() * other.dx() }
+pub fn Segment.squared_length(self) -> Int { @dot(self) }
 pub fn Segment.in_mm(self) -> Text { "{@from.in_mm()} to {@to.in_mm()}" }
 
 pub fn Segment.bounds(self) -> Bounds {
@@ -71,6 +78,33 @@ pub fn Segment.touches(self, other: Segment) -> Bool {
 }
 
 pub fn Segment.has(self, point: Point) -> Bool { @touches(Segment { from: point, to: point }) }
+
+// The point that's `part / whole` of the way along, rounded to the nearest unit.
+pub fn Segment.point_at(self, part: Int, whole: Int) -> Point {
+  require 0 <= part <= whole, whole > 0
+  claim @bounds().has(result)
+  claim if part == 0 { result == @from }
+  claim if part == whole { result == @to }
+
+  Point { x: @from.x + share(@dx(), part, whole), y: @from.y + share(@dy(), part, whole) }
+}
+
+fn share(amount: Int, part: Int, whole: Int) -> Int {
+  require 0 <= part <= whole, whole > 0
+  claim min(amount, 0) <= result <= max(amount, 0)
+  claim 2 * (result * whole - amount * part).abs() <= whole
+
+  amount.mul_div(part, whole, :half_even) else panic("a share is no more than the amount")
+}
+
+pub fn Segment.nearest_to(self, point: Point) -> Point {
+  claim @bounds().has(result)
+
+  along = @dot(Segment { from: @from, to: point })
+  if along <= 0 { return @from }
+  if along >= @squared_length() { return @to }
+  @point_at(along, @squared_length())
+}
 
 // ## Closed outlines
 

@@ -1,5 +1,5 @@
 // The pieces that are laid out on the roll.
-import ./geometry { in_mm, Y }
+import ./geometry { in_mm, Point, Y }
 import ./piece { Piece }
 import ./refusal { Refusal }
 
@@ -29,4 +29,19 @@ pub fn Job.add_piece(edit self, take piece: Piece) {
 
   if @pieces.size >= max_pieces { fail Refusal(:too_big, "a job may have {max_pieces} pieces") }
   @pieces.push(Frozen.of(piece))
+}
+
+pub fn Job.add_drill(edit self, name: Str, point: Point) {
+  index = @find(name)
+  @pieces[index].edit_value(piece => piece.add_drill(point))
+}
+
+pub fn Job.add_notch(edit self, name: Str, near: Point, tip: Point) {
+  index = @find(name)
+  @pieces[index].edit_value(piece => piece.add_notch(near, tip))
+}
+
+fn Job.find(self, name: Str) -> Int {
+  @pieces.find_where(piece => piece.name == name)
+    else fail Refusal(:missing, "there's no piece named {name}")
 }

@@ -29,6 +29,15 @@ test "a refused outline isn't kept, and the connection stays open" with scenario
   })
 }
 
+test "marks go on the piece that they name" with scenarios {
+  with_server(() => {
+    expect send("a", "OUTLINE a 0,0 90,0 90,90\nOUTLINE b 100,0 190,0 190,90") == "OK\nOK"
+    expect send("a", "DRILL b 180,10\nNOTCH b 150,0 150,5") == "OK\nOK"
+    expect send("a", "DRILL a 180,10") == "ERR mark 180,10 isn't inside a"
+    expect send("a", "NOTCH c 150,0 150,5") == "ERR missing there's no piece named c"
+  })
+}
+
 test "a line that isn't a command closes the connection" with scenarios {
   with_server(() => {
     reply = write_bytes("a", "HELO\nOUTLINE a 0,0 9,0 9,9\n", 1s)

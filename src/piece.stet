@@ -1,18 +1,37 @@
-// One garment piece.
-import ./geometry { Bounds, edges_of, encloses, find_crossing, Point, Segment }
+// One garment piece: its outline, and the marks inside it.
+import ./geometry { Bounds, edges_of, encloses, find_crossing, millimetre, Point, Segment, X }
 import ./refusal { Refusal }
 
 const max_points = 2_000
+const max_marks = 500
+const notch_tolerance = millimetre  // How far from the outline a notch may be said to start.
 
 const name_characters =
   ascii_set_where(c => c is 'a'..='z' | 'A'..='Z' | '0'..='9' | '-' | '_' | '.')
 
 pub type Name = Text where 1 <= it.size <= 64 and it.bytes.all(c => name_characters.has(c))
 
+// A notch is a slit, which starts on the outline.
+pub type Mark = drill(Point) | notch(Segment)
+
 pub type Piece {
   pub readonly name: Name,
   pub readonly edges: List<Segment>,  // The outline, which is closed and doesn't cross itself.
   pub readonly bounds: Bounds,
+  pub readonly marks: List<Mark> = [],
+}
+  // No mark is further along the roll than the outline goes, so none has to wait for a later
+  // window.
+  claim every mark in @marks { mark.reach() <= @bounds.right }
+  claim any edge in @edges { edge.from.x == @bounds.right }
+  claim every edge in @edges { edge.bounds().right <= @bounds.right }
+
+// How far along the roll a mark goes.
+pub fn Mark.reach(self) -> X {
+  match self {
+    :drill(point) => point.x
+    :notch(slit) => slit.bounds().right
+  }
 }
 
 // Cutting files often repeat a point, or end on the one that they began with. Repeats are dropped.
@@ -45,4 +64,47 @@ pub fn Piece.touches(self, other: Piece) -> Bool {
   other.edges.any(theirs => {
     theirs.bounds().touches(@bounds) and near.any(ours => ours.touches(theirs))
   })
+}
+
+// ## Marks
+
+pub fn Piece.add_drill(edit self, point: Point) {
+  @check_mark_at(point)
+  @marks.push(:drill(point))
+}
+
+// The slit starts at the outline's nearest point, since a point that's written to two decimals is
+// seldom exactly on a slanted edge.
+pub fn Piece.add_notch(edit self, near: Point, tip: Point) {
+  home = @edges.min_by(edge => squared_distance(edge, near)) else panic("a piece has edges")
+  if squared_distance(home, near) > notch_tolerance * notch_tolerance {
+    fail Refusal(:mark, "{near.in_mm()} isn't on the outline of {@name}")
+  }
+
+  @check_mark_at(tip)
+  slit = Segment { from: home.nearest_to(near), to: tip }
+  if slit.from == slit.to { fail Refusal(:mark, "the notch has no depth") }
+
+  // A slit that met another cut would free a part of the piece.
+  if @edges.any(edge => edge != home and not edge.has(slit.from) and edge.touches(slit)) {
+    fail Refusal(:mark, "the notch cuts through {@name}")
+  }
+
+  if @marks.any(mark => mark is :notch(other) and other.touches(slit)) {
+    fail Refusal(:mark, "the notch meets another")
+  }
+
+  @marks.push(:notch(slit))
+}
+
+fn squared_distance(edge: Segment, point: Point) -> Int {
+  Segment { from: edge.nearest_to(point), to: point }.squared_length()
+}
+
+fn Piece.check_mark_at(self, point: Point) {
+  if not (@bounds.has(point) and encloses(@edges, point)) {
+    fail Refusal(:mark, "{point.in_mm()} isn't inside {@name}")
+  }
+
+  if @marks.size >= max_marks { fail Refusal(:too_big, "a piece may have {max_marks} marks") }
 }

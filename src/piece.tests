@@ -1,4 +1,4 @@
-import ./helpers { at, rectangle }
+import ./helpers { at, line, rectangle }
 
 test "an outline that crosses, touches or doubles back on itself is refused" {
   outlines: List<List<Point>> = [
@@ -25,4 +25,68 @@ fn zigzag(point_count: Int) -> List<Point> {
 test "an outline may have 2,000 points" {
   expect Piece("a", zigzag(2_000)).edges.size == 2_000
   expect Piece("a", zigzag(2_001)) fails Refusal { code: :too_big, .. }
+}
+
+// A U that opens upward, with arms 1,000 wide.
+fn u_shape() -> Piece {
+  Piece("u", [
+    at(0, 0),
+    at(3_000, 0),
+    at(3_000, 3_000),
+    at(2_000, 3_000),
+    at(2_000, 1_000),
+    at(1_000, 1_000),
+    at(1_000, 3_000),
+    at(0, 3_000),
+  ])
+}
+
+test "a drill hole has to be strictly inside its piece" {
+  var piece = u_shape()
+  piece.add_drill(at(999, 2_000))
+  outside = each(at(1_500, 2_000), at(1_000, 2_000), at(3_001, 500), at(0, 0))
+  expect piece.add_drill(outside) fails Refusal { code: :mark, .. }
+  expect piece.marks == [:drill(at(999, 2_000))]
+}
+
+test "a notch starts at the nearest point of the outline, if that's within a millimetre" {
+  var piece = Piece("a", [at(0, 0), at(3_000, 0), at(3_000, 3_000)])
+  piece.add_notch(at(1_000, 1_100), at(1_500, 600))
+  piece.add_notch(at(3_100, 1_000), at(2_500, 1_000))
+  piece.add_notch(at(3_050, 0), at(2_700, 300))
+  expect piece.marks == [
+    :notch(line(1_050, 1_050, 1_500, 600)),
+    :notch(line(3_000, 1_000, 2_500, 1_000)),
+    :notch(line(3_000, 0, 2_700, 300)),
+  ]
+  expect piece.add_notch(at(3_101, 2_000), at(2_500, 2_000)) fails Refusal(
+    :mark,
+    "31.01,20 isn't on the outline of a",
+  )
+}
+
+test "a notch can't free a part of its piece" {
+  var piece = u_shape()
+  piece.add_notch(at(500, 0), at(800, 500))
+  expect piece.add_notch(at(0, 2_000), at(1_000, 2_000)) fails Refusal(
+    :mark,
+    "10,20 isn't inside u",
+  )
+  expect piece.add_notch(at(each(0, 1_000), 2_000), at(2_500, 2_000)) fails Refusal(
+    :mark,
+    "the notch cuts through u",
+  )
+  expect piece.add_notch(at(800, 0), at(500, 500)) fails Refusal(:mark, "the notch meets another")
+}
+
+test "a notch whose start is rounded onto its tip is refused" {
+  var piece = Piece("a", [at(0, 0), at(3_000, 1), at(3_000, 3_000)])
+  expect piece.add_notch(at(2_900, 1), at(2_900, 1)) fails Refusal(:mark, "the notch has no depth")
+}
+
+test "a piece may have 500 marks" {
+  var piece = u_shape()
+  for i in 0..500 { piece.add_drill(at(1 + i, 5)) }
+  expect piece.add_drill(at(5, 9)) fails Refusal { code: :too_big, .. }
+  expect piece.add_notch(at(0, 900), at(50, 900)) fails Refusal { code: :too_big, .. }
 }

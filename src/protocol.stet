@@ -3,7 +3,11 @@ import ./geometry { Millimetres, Point, X, Y }
 import ./piece { Name }
 import ./refusal { Refusal }
 
-pub type Request = outline(name: Name, points: List<Point>) | status
+pub type Request =
+  | outline(name: Name, points: List<Point>)
+  | notch(name: Name, near: Point, tip: Point)
+  | drill(name: Name, point: Point)
+  | status
 
 // Returns none for a blank line or a comment, which a cutting file may have.
 pub fn parse(line: [u8]) -> Request? {
@@ -12,6 +16,8 @@ pub fn parse(line: [u8]) -> Request? {
   words = text.words().list()
   match words[..] {
     ["OUTLINE", name, ..] => :outline(parse_name(name), words[2..].map(parse_point))
+    ["NOTCH", name, near, tip] => :notch(parse_name(name), parse_point(near), parse_point(tip))
+    ["DRILL", name, point] => :drill(parse_name(name), parse_point(point))
     ["STATUS"] => :status
     else => fail Refusal(:syntax, "write {usage(words[0]) else fail unknown_command()}")
   }
@@ -19,6 +25,8 @@ pub fn parse(line: [u8]) -> Request? {
 
 table usage(command: Str) -> Str? {
   "OUTLINE" => "OUTLINE name x,y x,y x,y ..."
+  "NOTCH"   => "NOTCH name x,y x,y"
+  "DRILL"   => "DRILL name x,y"
   "STATUS"  => "STATUS"
   else      => none
 }

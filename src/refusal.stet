@@ -5,8 +5,10 @@ pub type Code =
   | syntax     // An argument is missing, extra or malformed.
   | off_cloth  // A point isn't on the roll.
   | exists     // A piece already has that name.
+  | missing    // No piece has that name.
   | outline    // The outline doesn't enclose one piece of cloth.
   | overlap    // The piece touches another.
+  | mark       // The notch or the drill hole isn't where it can be made.
   | too_big    // The piece or the job is over a quota.
 
 pub data Refusal { code: Code, explanation: Text }

@@ -16,6 +16,8 @@ pub fn State.new(width: Y) -> State { State { job: Job(width) } }
 pub fn State.handle(edit self, request: Request) -> Text {
   match request {
     :outline(name, points) => @job.add_piece(Piece(name, points))
+    :notch(name, near, tip) => @job.add_notch(name, near, tip)
+    :drill(name, point) => @job.add_drill(name, point)
     :status => return "OK state=loading pieces={@job.pieces.size}"
   }
 
