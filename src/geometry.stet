@@ -89,7 +89,8 @@ pub fn Segment.point_at(self, part: Int, whole: Int) -> Point {
   Point { x: @from.x + share(@dx(), part, whole), y: @from.y + share(@dy(), part, whole) }
 }
 
-fn share(amount: Int, part: Int, whole: Int) -> Int {
+// `amount * part / whole`, rounded to the nearest unit.
+pub fn share(amount: Int, part: Int, whole: Int) -> Int {
   require 0 <= part <= whole, whole > 0
   claim min(amount, 0) <= result <= max(amount, 0)
   claim 2 * (result * whole - amount * part).abs() <= whole

@@ -1,0 +1,95 @@
+// Divides the roll into windows, each as long as the bed, and splits segments between them.
+import ./geometry { Point, Segment, share, X }
+
+pub type BedLength = X where it >= 1
+
+// Windows are numbered from 0. The line between two windows is in both.
+pub spec fn is_in_window(x: Int, window: Int, bed: Int) -> Bool {
+  window * bed <= x <= (window + 1) * bed
+}
+
+// The earliest window that holds x. Taking the earliest keeps a mark on the line between two
+// windows from waiting for the later one, when its piece may be cut free in the earlier.
+pub fn window_of(x: X, bed: BedLength) -> Size {
+  claim is_in_window(x, result, bed)
+
+  max(x - 1, 0) / bed
+}
+
+// The part of a segment that's cut in one window.
+pub data Stroke { window: Size, path: Segment }
+
+// The strokes cover the segment from one end to the other, with no gap and no overlap.
+pub spec fn covers(strokes: [Stroke], segment: Segment) -> Bool {
+  strokes.size >= 1
+    and strokes[0].path.from == segment.from
+    and strokes[strokes.size - 1].path.to == segment.to
+    and (every i in 1..strokes.size { strokes[i - 1].path.to == strokes[i].path.from })
+    and (every stroke in strokes { follows(stroke.path, segment) })
+    and (segment.dx() != 0 or strokes.size == 1)
+}
+
+// The part goes the same way along the roll, and ends within half a unit of the segment.
+spec fn follows(part: Segment, whole: Segment) -> Bool {
+  part.dx().sign() == whole.dx().sign() and is_near(part.to, whole)
+}
+
+spec fn is_near(point: Point, line: Segment) -> Bool {
+  off_line = (point.y - line.from.y) * line.dx() - (point.x - line.from.x) * line.dy()
+  2 * off_line.abs() <= line.dx().abs()
+}
+
+pub spec fn fits(stroke: Stroke, bed: Int) -> Bool {
+  is_in_window(stroke.path.from.x, stroke.window, bed)
+    and is_in_window(stroke.path.to.x, stroke.window, bed)
+}
+
+pub fn split(segment: Segment, bed: BedLength) -> List<Stroke> {
+  claim covers(result, segment)
+  claim every stroke in result { fits(stroke, bed) }
+
+  // The last of it is cut in the window of its furthest point.
+  claim every stroke in result { stroke.window <= window_of(segment.bounds().right, bed) }
+  claim any stroke in result { stroke.window == window_of(segment.bounds().right, bed) }
+
+  (first, last) = window_span(segment, bed)
+  is_forward = segment.dx() > 0
+  var strokes = List<Stroke>(), from = segment.from
+  var window = if is_forward { first } else { last }
+  while window != if is_forward { last } else { first } {
+    invariant first <= window <= last
+    invariant segment.dx() != 0 or strokes.is_empty()
+    invariant if is_forward {
+      window * bed <= from.x < segment.to.x and from.x < (window + 1) * bed
+    } else if segment.dx() < 0 {
+      segment.to.x < from.x <= (window + 1) * bed and from.x > window * bed
+    } else {
+      first == last
+    }
+
+    invariant from == if strokes.last() is some(previous) { previous.path.to } else { segment.from }
+    invariant every stroke in strokes { follows(stroke.path, segment) and fits(stroke, bed) }
+
+    to = crossing(segment, if is_forward { (window + 1) * bed } else { window * bed })
+    strokes.push(Stroke { window, path: Segment { from, to } })
+    from = to
+    window += if is_forward { 1 } else { -1 }
+  }
+
+  strokes.push(Stroke { window, path: Segment { from, to: segment.to } })
+  strokes
+}
+
+// The first and the last window that a segment is cut in.
+fn window_span(segment: Segment, bed: BedLength) -> (Size, Size) {
+  last = window_of(segment.bounds().right, bed)
+  (min(segment.bounds().left / bed, last), last)
+}
+
+fn crossing(segment: Segment, x: X) -> Point {
+  require segment.bounds().left < x < segment.bounds().right
+  claim result.x == x and is_near(result, segment)
+
+  rise = share(segment.dy(), (x - segment.from.x).abs(), segment.dx().abs())
+  Point { x, y: segment.from.y + rise }
+}
