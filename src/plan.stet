@@ -1,0 +1,118 @@
+// The order in which a job's cuts are made: window by window, and in each window all the marks
+// before any outline.
+import ./geometry { Point, Segment }
+import ./piece { Mark, Piece }
+import ./windows { BedLength, is_in_window, split, window_of }
+
+pub type Work = drill(Point) | notch(Segment) | edge(Segment)
+
+// A hole or a straight stroke, in one window. `piece` is a position among the job's pieces.
+pub data Cut { piece: Size, window: Size, work: Work }
+
+pub fn Cut.is_mark(self) -> Bool { @work is not :edge(_) }
+
+// A drill hole's path begins and ends at the same point.
+pub fn Cut.path(self) -> Segment {
+  match @work {
+    :drill(point) => Segment { from: point, to: point }
+    :notch(path) | :edge(path) => path
+  }
+}
+
+pub spec fn is_on_bed(cut: Cut, bed: Int) -> Bool {
+  is_in_window(cut.path().from.x, cut.window, bed)
+    and is_in_window(cut.path().to.x, cut.window, bed)
+}
+
+pub type Plan { pub readonly bed: BedLength, pub readonly cuts: List<Cut> }
+  // A piece is never freed before its marks are made: after each mark, some of its outline is left.
+  claim every i, mark in @cuts {
+    if mark.is_mark() {
+      any j, cut in @cuts { j > i and holds(cut, mark) }
+    }
+  }
+
+  // The cloth only goes forward, and no cut is off the bed.
+  claim every i in 1..@cuts.size { @cuts[i - 1].window <= @cuts[i].window }
+  claim every cut in @cuts { is_on_bed(cut, @bed) }
+
+// The cut is on the outline of the mark's piece, and isn't in an earlier window.
+spec fn holds(cut: Cut, mark: Cut) -> Bool {
+  not cut.is_mark() and cut.piece == mark.piece and cut.window >= mark.window
+}
+
+spec fn are_marks_held(cuts: [Cut]) -> Bool {
+  every mark in cuts {
+    if mark.is_mark() {
+      any cut in cuts { holds(cut, mark) }
+    }
+  }
+}
+
+pub fn Plan.new(pieces: [Frozen<Piece>], bed: BedLength) -> Plan {
+  var cuts = List<Cut>()
+  for index, piece in pieces {
+    invariant are_marks_held(cuts)
+    invariant every cut in cuts { is_on_bed(cut, bed) }
+
+    cuts += cuts_of(piece.value, index, bed)
+  }
+
+  Plan { bed, cuts: in_order(cuts) }
+}
+
+// The sort is stable, so the knife still follows each outline around.
+fn in_order(take cuts: List<Cut>) -> List<Cut> {
+  claim is_permutation(result, old cuts)  // No cut is lost or repeated.
+
+  var sorted = cuts
+  sorted.sort_by_int(cut => cut.window * 2 + if cut.is_mark() { 0 } else { 1 })
+  sorted
+}
+
+fn cuts_of(piece: Piece, index: Size, bed: BedLength) -> List<Cut> {
+  claim are_marks_held(result)
+  claim every cut in result { is_on_bed(cut, bed) }
+
+  mark_cuts(piece, index, bed) + outline_cuts(piece, index, bed)
+}
+
+fn mark_cuts(piece: Piece, index: Size, bed: BedLength) -> List<Cut> {
+  claim every cut in result {
+    cut.piece == index and cut.window <= window_of(piece.bounds.right, bed) and is_on_bed(cut, bed)
+  }
+
+  var cuts = List<Cut>()
+  for mark in piece.marks {
+    match mark {
+      :drill(point) =>
+        cuts.push(Cut { piece: index, window: window_of(point.x, bed), work: :drill(point) })
+      :notch(slit) => for stroke in split(slit, bed) {
+        cuts.push(Cut { piece: index, window: stroke.window, work: :notch(stroke.path) })
+      }
+    }
+  }
+
+  cuts
+}
+
+fn outline_cuts(piece: Piece, index: Size, bed: BedLength) -> List<Cut> {
+  claim every cut in result {
+    cut.piece == index and not cut.is_mark() and is_on_bed(cut, bed)
+  }
+
+  claim any cut in result { cut.window == window_of(piece.bounds.right, bed) }
+
+  var cuts = List<Cut>()
+  for at, edge in piece.edges {
+    invariant if any earlier in piece.edges[..at] { earlier.from.x == piece.bounds.right } {
+      any cut in cuts { cut.window == window_of(piece.bounds.right, bed) }
+    }
+
+    cuts += split(edge, bed).map(stroke => {
+      Cut { piece: index, window: stroke.window, work: :edge(stroke.path) }
+    })
+  }
+
+  cuts
+}

@@ -1,0 +1,53 @@
+import ./helpers { at, job_of, line, rectangle, Sketch, SmallBed, use_up }
+
+test "each window's marks come before its outlines" {
+  var long = rectangle("long", 50, 0, 150, 20), short = rectangle("short", 10, 30, 40, 60)
+  long.add_drill(at(140, 10))
+  long.add_notch(at(95, 0), at(105, 10))
+  short.add_drill(at(20, 40))
+  plan = Plan([Frozen.of(long), Frozen.of(short)], 100)
+  expect plan.cuts.map(cut => (cut.window, cut.piece, cut.work)) == [
+    (0, 0, :notch(line(95, 0, 100, 5))),
+    (0, 1, :drill(at(20, 40))),
+    (0, 0, :edge(line(50, 0, 100, 0))),
+    (0, 0, :edge(line(100, 20, 50, 20))),
+    (0, 0, :edge(line(50, 20, 50, 0))),
+    (0, 1, :edge(line(10, 30, 40, 30))),
+    (0, 1, :edge(line(40, 30, 40, 60))),
+    (0, 1, :edge(line(40, 60, 10, 60))),
+    (0, 1, :edge(line(10, 60, 10, 30))),
+    (1, 0, :drill(at(140, 10))),
+    (1, 0, :notch(line(100, 5, 105, 10))),
+    (1, 0, :edge(line(100, 0, 150, 0))),
+    (1, 0, :edge(line(150, 0, 150, 20))),
+    (1, 0, :edge(line(150, 20, 100, 20))),
+  ]
+}
+
+test "a notch on the line where its piece ends is cut before the piece is freed" {
+  var piece = rectangle("a", 50, 0, 100, 20)
+  piece.add_notch(at(100, 10), at(95, 10))
+  plan = Plan([Frozen.of(piece)], 100)
+  expect plan.cuts[0].is_mark()
+  expect plan.cuts.all(cut => cut.window == 0)
+}
+
+test "a plan has every edge and mark exactly once" (sketches: [Sketch; 3], bed: SmallBed) {
+  job = job_of(sketches)
+  plan = Plan(job.pieces, bed)
+  for index, piece in job.pieces {
+    own = plan.cuts.filter(cut => cut.piece == index)
+    var edges = own.filter(cut => cut.work is :edge(_)).map(cut => cut.path())
+    var slits = own.filter(cut => cut.work is :notch(_)).map(cut => cut.path())
+    var holes = own.filter(cut => cut.work is :drill(_)).map(cut => cut.path().from)
+    for edge in piece.edges { expect use_up(edit edges, edge) }
+    for mark in piece.marks {
+      match mark {
+        :notch(slit) => expect use_up(edit slits, slit)
+        :drill(point) => _ = holes.remove(holes.find(point) else panic("a hole is missing"))
+      }
+    }
+
+    expect edges.is_empty() and slits.is_empty() and holes.is_empty()
+  }
+}
