@@ -56,6 +56,7 @@ pub fn Segment.dy(self) -> Int { @to.y - @from.y }
 pub fn Segment.dot(self, other: Segment) -> Int { @dx() * other.dx() + @dy() * other.dy() }
 pub fn Segment.cross(self, other: Segment) -> Int { @dx() * other.dy() - @dy() * other.dx() }
 pub fn Segment.squared_length(self) -> Int { @dot(self) }
+pub fn Segment.length(self) -> Int { @squared_length().isqrt() }
 pub fn Segment.in_mm(self) -> Text { "{@from.in_mm()} to {@to.in_mm()}" }
 
 pub fn Segment.bounds(self) -> Bounds {
@@ -79,6 +80,12 @@ pub fn Segment.touches(self, other: Segment) -> Bool {
 
 pub fn Segment.has(self, point: Point) -> Bool { @touches(Segment { from: point, to: point }) }
 
+// Whether going on along `next` is a turn of more than 30 degrees, whose tangent is 1 / sqrt(3).
+pub fn Segment.turns_sharply_to(self, next: Segment) -> Bool {
+  (ahead, aside) = (i128(@dot(next)), i128(@cross(next)))
+  ahead < 0 or 3 * aside * aside > ahead * ahead
+}
+
 // The point that's `part / whole` of the way along, rounded to the nearest unit.
 pub fn Segment.point_at(self, part: Int, whole: Int) -> Point {
   require 0 <= part <= whole, whole > 0
@@ -87,6 +94,10 @@ pub fn Segment.point_at(self, part: Int, whole: Int) -> Point {
   claim if part == whole { result == @to }
 
   Point { x: @from.x + share(@dx(), part, whole), y: @from.y + share(@dy(), part, whole) }
+}
+
+pub fn Segment.point_after(self, distance: Size) -> Point {
+  if distance == 0 { @from } else { @point_at(distance, @length()) }
 }
 
 // `amount * part / whole`, rounded to the nearest unit.

@@ -44,3 +44,18 @@ test "an outline encloses what's strictly inside it, whichever way it runs" {
     }
   }
 }
+
+test "a turn is sharp from just over 30 degrees, to either side" {
+  before = line(0, 100_000, 100_000, 100_000)
+  for degrees in -180..=180 {
+    if degrees.abs() == 30 { continue }  // No two segments on the grid meet at exactly 30.
+    angle = F64(degrees).to_radians()
+    x = (100_000.0 * (1.0 + angle.cos())).to_int_clamped(0, 200_000)
+    y = (100_000.0 * (1.0 + angle.sin())).to_int_clamped(0, 200_000)
+    expect before.turns_sharply_to(line(100_000, 100_000, x, y)) == (degrees.abs() > 30)
+  }
+
+  expect not before.turns_sharply_to(line(0, 0, 100_000, 57_735))
+  expect before.turns_sharply_to(line(0, 0, 100_000, 57_736))
+  expect line(0, 0, 100_000_000, 1_000_000).turns_sharply_to(line(0, 1_000_000, 9, 0))
+}

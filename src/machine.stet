@@ -1,0 +1,142 @@
+// The table's moving parts: the conveyor, and the head that carries the knife and the drill. The
+// machine works out each motion from where it is and the next cut, so it can stop at any moment.
+import ./geometry { Point, Segment }
+import ./plan { Cut, Plan }
+
+// The times to go one unit, at 500, 1,000 and 250 mm a second.
+const slicing_pace = 20us
+const travel_pace = 10us
+const conveyor_pace = 40us
+
+const knife_time = 100ms  // to lift or plunge
+const drill_time = 300ms
+
+// The knife points along the path that it last cut, or that it was plunged for.
+pub type Knife = up | down(heading: Segment)
+
+pub type Motion = lift | advance | travel(to: Point) | plunge | slice | drill
+
+pub type Machine {
+  pub readonly plan: Frozen<Plan>,
+  pub readonly done: Size = 0,                      // how many of the plan's cuts are finished
+  pub readonly reached: Size = 0,                   // the length that has been cut of the next one
+  pub readonly window: Size = 0,                    // the one that's on the bed
+  pub readonly head: Point = Point { x: 0, y: 0 },  // where it is over the cloth
+  pub readonly knife: Knife = :up,
+  pub readonly lifts: Int = 0,
+}
+  claim @done <= @plan.cuts.size
+
+  // The cloth never goes past a cut that hasn't been made.
+  claim if @next_cut() is some(cut) { @window <= cut.window }
+
+  // The cloth never advances with the knife down.
+  claim every method {
+    if @window != old @window { old @knife is :up and @knife is :up }
+  }
+
+pub fn Machine.new(take plan: Plan) -> Machine { Machine { plan: Frozen.of(plan) } }
+
+pub fn Machine.next_cut(self) -> Cut? { @plan.cuts.get(@done) }
+
+// Returns none if the machine is standing still.
+pub fn Machine.next_motion(self) -> Motion? {
+  cut = @next_cut() else return if @knife is :up { none } else { :lift }
+  start = cut.path().point_after(@reached)
+  is_in_place = @window == cut.window and @head == start
+  match @knife {
+    :down(heading) => {
+      can_go_on =
+        is_in_place and cut.work is not :drill(_) and not heading.turns_sharply_to(cut.path())
+      if can_go_on { :slice } else { :lift }
+    }
+    :up if @window < cut.window => :advance
+    :up if not is_in_place => :travel(start)
+    :up => if cut.work is :drill(_) { :drill } else { :plunge }
+  }
+}
+
+spec fn has_cut(before: Machine, after: Machine) -> Bool {
+  after.done != before.done or after.reached != before.reached
+}
+
+// Makes the next motion if `time` is enough for it, and returns how long it took. Only a slice can
+// be made in part.
+pub fn Machine.step(edit self, time: Duration) -> Duration? {
+  // Cutting goes on from just where it stopped, with that cut's window on the bed, and a cut only
+  // counts as finished at its end. So nothing is skipped or cut again.
+  claim if has_cut(old self, self) {
+    (old self).next_cut() is some(cut)
+      and old @window == cut.window
+      and @window == cut.window
+      and old @head == cut.path().point_after(old @reached)
+      and if @done == old @done {
+        @reached > old @reached and @head == cut.path().point_after(@reached)
+      } else {
+        @done == old @done + 1 and @reached == 0 and @head == cut.path().to
+      }
+  }
+
+  // The knife is down for all of a stroke, and never turns a sharp corner in the cloth.
+  claim if has_cut(old self, self)
+      and (old self).next_cut() is some(cut)
+      and cut.work is not :drill(_) {
+    old @knife is :down(heading)
+      and not heading.turns_sharply_to(cut.path())
+      and @knife == :down(cut.path())
+  }
+
+  // It isn't dragged anywhere else.
+  claim if not has_cut(old self, self) and @head != old @head {
+    old @knife is :up and @knife is :up
+  }
+
+  motion = try @next_motion()
+  duration = @time_for(motion)
+  if time < duration { return none }
+  match motion {
+    :lift => @lift()
+    :advance => {
+      @window += 1
+      @head.x = @window * @plan.bed  // The head goes back to the start of the bed meanwhile.
+    }
+    :travel(to) => @head = to
+    :plunge => @knife = :down(@plan.cuts[@done].path())
+    :slice => return slicing_pace * @slice(time / slicing_pace)
+    :drill => @done += 1
+  }
+
+  duration
+}
+
+// The least time that a motion takes.
+fn Machine.time_for(self, motion: Motion) -> Duration {
+  match motion {
+    :lift | :plunge => knife_time
+    :advance => conveyor_pace * @plan.bed
+    :travel(to) => travel_pace * Segment { from: @head, to }.length()
+    :slice => slicing_pace
+    :drill => drill_time
+  }
+}
+
+// Cuts up to `most` units further along the next stroke, and returns how many it cut.
+fn Machine.slice(edit self, most: Int) -> Int {
+  path = @plan.cuts[@done].path()
+  length = min(most, path.length() - @reached)
+  @knife = :down(path)
+  @reached += length
+  @head = path.point_after(@reached)
+  if @reached == path.length() {
+    @done += 1
+    @reached = 0
+  }
+
+  length
+}
+
+fn Machine.lift(edit self) {
+  if @knife is :up { return }
+  @knife = :up
+  @lifts += 1
+}

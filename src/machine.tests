@@ -1,0 +1,61 @@
+import ./helpers { at, job_of, rectangle, Sketch, SmallBed }
+import ./piece { Piece }
+
+fn machine_for(take piece: Piece, bed: Int) -> Machine { Machine(Plan([Frozen.of(piece)], bed)) }
+
+// Runs the machine until it stands still, and names its motions.
+fn motions(edit machine: Machine) -> Text {
+  var names = List<Text>()
+  while machine.next_motion() is some(motion) {
+    names.push(
+      if motion is :travel(to) { "travel({to.x},{to.y})" } else { "{motion}".trim_prefix(":") }
+    )
+    expect machine.step(1h) is not none
+  }
+
+  names.join(" ")
+}
+
+test "a piece that's longer than the bed is cut in two windows" {
+  var piece = rectangle("a", 50, 0, 150, 20)
+  piece.add_drill(at(140, 10))
+  var machine = machine_for(piece, 100)
+  expect motions(edit machine)
+    == [
+      "travel(50,0) plunge slice lift travel(100,20) plunge slice lift plunge slice lift",
+      "advance travel(140,10) drill",
+      "travel(100,0) plunge slice lift plunge slice lift plunge slice lift",
+    ].join(" ")
+  expect machine.lifts == 6
+}
+
+test "the knife stays down along a curve, and lifts at its corners" {
+  outline: List<Point> = [at(0, 0), at(100, 0), at(200, 20), at(300, 80), at(0, 80)]
+  var machine = machine_for(Piece("a", outline), 1_000)
+  expect motions(edit machine)
+    == "plunge slice slice slice lift plunge slice lift plunge slice lift"
+}
+
+test "the cloth advances through windows that have nothing to cut" {
+  var machine = machine_for(rectangle("a", 300, 0, 310, 10), 100)
+  expect motions(edit machine)
+    .starts_with("advance advance travel(300,10) plunge slice lift advance")
+}
+
+test "a slice goes as far as the time allows, and other motions wait for all of theirs" {
+  var machine = machine_for(rectangle("a", 0, 0, 1_000, 10), 1_000)
+  expect machine.step(99ms) is none
+  expect machine.step(150ms) == 100ms
+  expect machine.step(5_010us) == 5ms
+  expect (machine.done, machine.head) == (0, at(250, 0))
+  expect machine.step(19us) is none
+  expect machine.step(1s) == 15ms
+  expect (machine.done, machine.head) == (1, at(1_000, 0))
+}
+
+test "the machine finishes any job" (sketches: [Sketch; 3], bed: SmallBed) {
+  var machine = Machine(Plan(job_of(sketches).pieces, bed))
+  for _ in 0..4 * machine.plan.cuts.size + 25 { _ = machine.step(1h) }
+  expect machine.next_cut() is none
+  expect machine.knife is :up
+}
