@@ -27,8 +27,8 @@ pub data Sketch {
 }
 
 // Keeps the pieces and the marks that the job accepts.
-pub fn job_of(sketches: [Sketch]) -> Job {
-  var job = Job(1_000_000)
+pub fn job_of(sketches: [Sketch], bed: SmallBed) -> Job {
+  var job = Job(1_000_000, bed)
   for row, sketch in sketches {
     (x, y, name) = (sketch.shift, row * 13, "p{row}")
     [south, east, north, west] = sketch.corners

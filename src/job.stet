@@ -1,17 +1,26 @@
 // The pieces that are laid out on the roll.
 import ./geometry { in_mm, Point, Y }
 import ./piece { Piece }
+import ./plan { cut_count }
 import ./refusal { Refusal }
+import ./windows { BedLength, window_of }
 
 const max_pieces = 2_000
+const max_cuts = 200_000
 
 pub type Job {
   pub readonly width: Y,
+  pub readonly bed: BedLength,
+  pub readonly cut_count: Int = 0,
   // Every request works on a copy of the job, and a Frozen piece is shared by those copies.
   pub readonly pieces: List<Frozen<Piece>> = [],
 }
 
-pub fn Job.new(width: Y) -> Job { Job { width } }
+pub fn Job.new(width: Y, bed: BedLength) -> Job { Job { width, bed } }
+
+pub fn Job.window_count(self) -> Int {
+  window_of(@pieces.map(piece => piece.bounds.right).max() else 0, @bed) + 1
+}
 
 pub fn Job.add_piece(edit self, take piece: Piece) {
   if @pieces.any(other => other.name == piece.name) {
@@ -28,20 +37,31 @@ pub fn Job.add_piece(edit self, take piece: Piece) {
   }
 
   if @pieces.size >= max_pieces { fail Refusal(:too_big, "a job may have {max_pieces} pieces") }
+  @count_cuts(cut_count(piece, @bed))
   @pieces.push(Frozen.of(piece))
 }
 
 pub fn Job.add_drill(edit self, name: Str, point: Point) {
-  index = @find(name)
-  @pieces[index].edit_value(piece => piece.add_drill(point))
+  @mark_piece(name, piece => piece.add_drill(point))
 }
 
 pub fn Job.add_notch(edit self, name: Str, near: Point, tip: Point) {
-  index = @find(name)
-  @pieces[index].edit_value(piece => piece.add_notch(near, tip))
+  @mark_piece(name, piece => piece.add_notch(near, tip))
 }
 
-fn Job.find(self, name: Str) -> Int {
-  @pieces.find_where(piece => piece.name == name)
+fn Job.mark_piece(edit self, name: Str, add_mark: fn(edit Piece) fails Refusal) {
+  index = @pieces.find_where(piece => piece.name == name)
     else fail Refusal(:missing, "there's no piece named {name}")
+  var marked = copy @pieces[index].value
+  add_mark(edit marked)
+  @count_cuts(cut_count(marked, @bed) - cut_count(@pieces[index].value, @bed))
+  @pieces[index] = Frozen.of(marked)
+}
+
+fn Job.count_cuts(edit self, more: Int) {
+  if @cut_count + more > max_cuts {
+    fail Refusal(:too_big, "a job may have {max_cuts} strokes and holes")
+  }
+
+  @cut_count += more
 }

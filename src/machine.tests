@@ -54,7 +54,7 @@ test "a slice goes as far as the time allows, and other motions wait for all of 
 }
 
 test "the machine finishes any job" (sketches: [Sketch; 3], bed: SmallBed) {
-  var machine = Machine(Plan(job_of(sketches).pieces, bed))
+  var machine = Machine(Plan(job_of(sketches, bed).pieces, bed))
   for _ in 0..4 * machine.plan.cuts.size + 25 { _ = machine.step(1h) }
   expect machine.next_cut() is none
   expect machine.knife is :up

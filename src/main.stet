@@ -1,4 +1,4 @@
-// cutter --listen HOST:PORT [--width MM]
+// cutter --listen HOST:PORT [--bed MM] [--width MM]
 //
 // Plays a conveyor cutting table. README.md describes the protocol.
 
@@ -15,13 +15,14 @@ type TableSize = Int where 100 <= it <= 10_000
 
 data Options is cli.Cli {
   listen: net.Address,       // where callers connect
+  bed: TableSize = 2_000,    // the bed's length, in millimetres
   width: TableSize = 1_600,  // the cloth's width, in millimetres
 }
 
 // The exit code is 2 for a bad option, and 1 for any other failure.
 fn main() {
   options = cli.read<Options>("cutter")
-  with Shared = shared_state.new(State(options.width * millimetre)) {
+  with Shared = shared_state.new(State(options.width * millimetre, options.bed * millimetre)) {
     has_listened = listener.serve(
       options.listen.host,
       options.listen.port,

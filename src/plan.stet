@@ -2,7 +2,7 @@
 // before any outline.
 import ./geometry { Point, Segment }
 import ./piece { Mark, Piece }
-import ./windows { BedLength, is_in_window, split, window_of }
+import ./windows { BedLength, is_in_window, split, stroke_count, window_of }
 
 pub type Work = drill(Point) | notch(Segment) | edge(Segment)
 
@@ -115,4 +115,10 @@ fn outline_cuts(piece: Piece, index: Size, bed: BedLength) -> List<Cut> {
   }
 
   cuts
+}
+
+// How many cuts a piece adds to a plan.
+pub fn cut_count(piece: Piece, bed: BedLength) -> Int {
+  piece.edges.sum(edge => stroke_count(edge, bed))
+    + piece.marks.sum(mark => if mark is :notch(slit) { stroke_count(slit, bed) } else { 1 })
 }

@@ -33,8 +33,10 @@ test "a notch on the line where its piece ends is cut before the piece is freed"
 }
 
 test "a plan has every edge and mark exactly once" (sketches: [Sketch; 3], bed: SmallBed) {
-  job = job_of(sketches)
+  job = job_of(sketches, bed)
   plan = Plan(job.pieces, bed)
+  expect plan.cuts.size == job.cut_count
+  expect (plan.cuts.last()?.window else 0) + 1 == job.window_count()
   for index, piece in job.pieces {
     own = plan.cuts.filter(cut => cut.piece == index)
     var edges = own.filter(cut => cut.work is :edge(_)).map(cut => cut.path())

@@ -5,12 +5,13 @@ import ./geometry { Y }
 import ./job { Job }
 import ./piece { Piece }
 import ./protocol { Request }
+import ./windows { BedLength }
 
 pub shared port Shared = SharedState<State>
 
 pub type State { job: Job }
 
-pub fn State.new(width: Y) -> State { State { job: Job(width) } }
+pub fn State.new(width: Y, bed: BedLength) -> State { State { job: Job(width, bed) } }
 
 // Returns the reply.
 pub fn State.handle(edit self, request: Request) -> Text {

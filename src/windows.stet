@@ -80,6 +80,12 @@ pub fn split(segment: Segment, bed: BedLength) -> List<Stroke> {
   strokes
 }
 
+// How many strokes `split` makes, without making them.
+pub fn stroke_count(segment: Segment, bed: BedLength) -> Size {
+  (first, last) = window_span(segment, bed)
+  last - first + 1
+}
+
 // The first and the last window that a segment is cut in.
 fn window_span(segment: Segment, bed: BedLength) -> (Size, Size) {
   last = window_of(segment.bounds().right, bed)
