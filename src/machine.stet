@@ -39,6 +39,8 @@ pub fn Machine.new(take plan: Plan) -> Machine { Machine { plan: Frozen.of(plan)
 
 pub fn Machine.next_cut(self) -> Cut? { @plan.cuts.get(@done) }
 
+pub fn Machine.freed_count(self) -> Int { @plan.freeing_cuts.count(position => position < @done) }
+
 // Returns none if the machine is standing still.
 pub fn Machine.next_motion(self) -> Motion? {
   cut = @next_cut() else return if @knife is :up { none } else { :lift }

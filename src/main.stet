@@ -1,4 +1,4 @@
-// cutter --listen HOST:PORT [--bed MM] [--width MM]
+// cutter --listen HOST:PORT [--bed MM] [--width MM] [--speed TIMES]
 //
 // Plays a conveyor cutting table. README.md describes the protocol.
 
@@ -8,21 +8,29 @@ import shared_state
 import tasks
 import server/listener
 import ./geometry { millimetre }
-import ./state { Shared, State }
+import ./state { Setup, Shared, State }
 import ./talk
 
 type TableSize = Int where 100 <= it <= 10_000
+type Speed = Int where 1 <= it <= 1_000_000
 
 data Options is cli.Cli {
   listen: net.Address,       // where callers connect
   bed: TableSize = 2_000,    // the bed's length, in millimetres
   width: TableSize = 1_600,  // the cloth's width, in millimetres
+  speed: Speed = 1,          // how many times faster than a real table to run
 }
 
 // The exit code is 2 for a bad option, and 1 for any other failure.
 fn main() {
   options = cli.read<Options>("cutter")
-  with Shared = shared_state.new(State(options.width * millimetre, options.bed * millimetre)) {
+  setup = Setup {
+    width: options.width * millimetre,
+    bed: options.bed * millimetre,
+    speed: options.speed,
+  }
+
+  with Shared = shared_state.new(State(setup, Clock.monotonic())) {
     has_listened = listener.serve(
       options.listen.host,
       options.listen.port,

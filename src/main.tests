@@ -1,9 +1,11 @@
 // These tests run the real main on a simulated network and clock.
 import tasks
-import server/scenarios { checkpoint, send_sigterm, write_bytes }
+import server/scenarios { checkpoint, send_sigterm, wait, write_bytes }
 
-fn with_server(scenario: fn()) {
-  scenarios.run(main, settings: ["--listen", "127.0.0.1:8090"], scenario)
+fn with_server(scenario: fn()) { with_options([], scenario) }
+
+fn with_options(options: List<Text>, scenario: fn()) {
+  scenarios.run(main, settings: options + ["--listen", "127.0.0.1:8090"], scenario)
 }
 
 // Sends lines on the named connection, which stays open, and returns the replies.
@@ -14,7 +16,8 @@ fn send(connection: Str, lines: Str) -> Text {
 test "callers share the table" with scenarios {
   with_server(() => {
     expect send("a", "# A cuff\n\nOUTLINE cuff 0,0 200,0 200,80 0,80 0,0") == "OK"
-    expect send("b", "STATUS") == "OK state=loading pieces=1"
+    expect send("b", "STATUS")
+      == "OK state=loading freed=0/1 cuts=0/4 window=1/1 head=0,0 knife=up lifts=0"
   })
 }
 
@@ -43,7 +46,7 @@ test "a line that isn't a command closes the connection" with scenarios {
     reply = write_bytes("a", "HELO\nOUTLINE a 0,0 9,0 9,9\n", 1s)
     expect reply.bytes() == "ERR unknown that isn't a command\n"
     expect reply.is_closed()
-    expect send("b", "STATUS").contains("pieces=0")
+    expect send("b", "STATUS").contains("freed=0/0")
   })
 }
 
@@ -63,6 +66,53 @@ test "of callers who send the same name at once, only one gets it" with scenario
 
     taken = "ERR exists there's already a piece named cuff"
     expect replies.sorted() == [taken, taken, "OK"]
+  })
+}
+
+const belt = "OUTLINE belt 0,0 3000,0 3000,50 0,50\nDRILL belt 2900,25"
+
+test "a caller polls a job from start to finish, and then clears it" with scenarios {
+  with_server(() => {
+    expect send("a", "START") == "ERR empty there's nothing to cut"
+    _ = send("a", belt)
+    wait(1m)  // The time before START doesn't count.
+    expect send("a", "START") == "OK"
+    wait(10s)  // By now the cloth is advancing.
+    expect send("a", "STATUS")
+      == "OK state=cutting freed=0/1 cuts=3/7 window=1/2 head=0,0 knife=up lifts=3"
+    wait(1m)
+    expect send("a", "STATUS")
+      == "OK state=finished freed=1/1 cuts=7/7 window=2/2 head=2000,50 knife=up lifts=6"
+    expect send("a", "CLEAR\nSTATUS")
+      == "OK\nOK state=loading freed=0/0 cuts=0/0 window=1/1 head=0,0 knife=up lifts=0"
+  })
+}
+
+test "a job can't be changed once it's started" with scenarios {
+  with_server(() => {
+    _ = send("a", "{belt}\nSTART")
+    for line in ["OUTLINE b 0,90 9,90 9,99", "DRILL belt 5,5", "NOTCH belt 5,0 5,5", "START"] {
+      expect send("a", line) == "ERR started the job has been started, so CLEAR it first"
+    }
+  })
+}
+
+test "the options set the bed's length and the speed" with scenarios {
+  with_options(["--bed", "500", "--speed", "1000"], () => {
+    _ = send("a", "{belt}\nSTART")
+    expect send("a", "STATUS").starts_with("OK state=finished freed=1/1 cuts=15/15 window=6/6")
+  })
+}
+
+test "a mark that races with START is either made or refused" with scenarios {
+  with_server(() => {
+    _ = send("a", belt)
+    lines = ["START", "DRILL belt 10,10", "START"]
+    replies = simulate(only: [], () => tasks.map_index(3, i => send("caller-{i}", lines[i])))
+    expect (replies[0] == "OK") != (replies[2] == "OK")
+    wait(1m)
+    cuts = if replies[1] == "OK" { "8/8" } else { "7/7" }
+    expect send("a", "STATUS").starts_with("OK state=finished freed=1/1 cuts={cuts}")
   })
 }
 

@@ -24,7 +24,11 @@ pub spec fn is_on_bed(cut: Cut, bed: Int) -> Bool {
     and is_in_window(cut.path().to.x, cut.window, bed)
 }
 
-pub type Plan { pub readonly bed: BedLength, pub readonly cuts: List<Cut> }
+pub type Plan {
+  pub readonly bed: BedLength,
+  pub readonly cuts: List<Cut>,
+  pub readonly freeing_cuts: List<Size>,  // for each piece, the position of its outline's last cut
+}
   // A piece is never freed before its marks are made: after each mark, some of its outline is left.
   claim every i, mark in @cuts {
     if mark.is_mark() {
@@ -58,7 +62,13 @@ pub fn Plan.new(pieces: [Frozen<Piece>], bed: BedLength) -> Plan {
     cuts += cuts_of(piece.value, index, bed)
   }
 
-  Plan { bed, cuts: in_order(cuts) }
+  cuts = in_order(cuts)
+  var freeing_cuts = List<Size>.filled(pieces.size, 0)
+  for position, cut in cuts {
+    if not cut.is_mark() { freeing_cuts[cut.piece] = position }
+  }
+
+  Plan { bed, cuts, freeing_cuts }
 }
 
 // The sort is stable, so the knife still follows each outline around.

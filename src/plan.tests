@@ -22,6 +22,7 @@ test "each window's marks come before its outlines" {
     (1, 0, :edge(line(150, 0, 150, 20))),
     (1, 0, :edge(line(150, 20, 100, 20))),
   ]
+  expect plan.freeing_cuts == [13, 8]
 }
 
 test "a notch on the line where its piece ends is cut before the piece is freed" {

@@ -7,6 +7,8 @@ pub type Request =
   | outline(name: Name, points: List<Point>)
   | notch(name: Name, near: Point, tip: Point)
   | drill(name: Name, point: Point)
+  | start
+  | clear
   | status
 
 // Returns none for a blank line or a comment, which a cutting file may have.
@@ -18,6 +20,8 @@ pub fn parse(line: [u8]) -> Request? {
     ["OUTLINE", name, ..] => :outline(parse_name(name), words[2..].map(parse_point))
     ["NOTCH", name, near, tip] => :notch(parse_name(name), parse_point(near), parse_point(tip))
     ["DRILL", name, point] => :drill(parse_name(name), parse_point(point))
+    ["START"] => :start
+    ["CLEAR"] => :clear
     ["STATUS"] => :status
     else => fail Refusal(:syntax, "write {usage(words[0]) else fail unknown_command()}")
   }
@@ -27,6 +31,8 @@ table usage(command: Str) -> Str? {
   "OUTLINE" => "OUTLINE name x,y x,y x,y ..."
   "NOTCH"   => "NOTCH name x,y x,y"
   "DRILL"   => "DRILL name x,y"
+  "START"   => "START"
+  "CLEAR"   => "CLEAR"
   "STATUS"  => "STATUS"
   else      => none
 }

@@ -9,6 +9,8 @@ pub type Code =
   | outline    // The outline doesn't enclose one piece of cloth.
   | overlap    // The piece touches another.
   | mark       // The notch or the drill hole isn't where it can be made.
+  | started    // The job can't be changed, or started again.
+  | empty      // There's no piece to cut.
   | too_big    // The piece or the job is over a quota.
 
 pub data Refusal { code: Code, explanation: Text }

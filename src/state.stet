@@ -1,26 +1,105 @@
 // The one table that all callers share, and what each request does to it. A request runs on a
 // draft, so one that's refused changes nothing.
+//
+// No task drives the machine. Each request first runs it for the time since the last one, which
+// callers can't tell from its having run all along.
 import shared_state { SharedState }
 import ./geometry { Y }
 import ./job { Job }
+import ./machine { Machine }
 import ./piece { Piece }
+import ./plan { Plan }
 import ./protocol { Request }
+import ./refusal { Refusal }
 import ./windows { BedLength }
 
 pub shared port Shared = SharedState<State>
 
-pub type State { job: Job }
+pub data Setup {
+  width: Y,
+  bed: BedLength,
+  speed: Int,  // how many times faster than a real table it runs
+}
 
-pub fn State.new(width: Y, bed: BedLength) -> State { State { job: Job(width, bed) } }
+pub type State {
+  setup: Setup,
+  job: Job,
+  machine: Machine,  // Its plan is empty until the job is started.
+  updated: MonotonicTime,
+  spare_time: Duration = 0s,  // the time that has gone toward the machine's next motion
+}
+
+type Activity = loading | cutting | finished
+
+pub fn State.new(setup: Setup, now: MonotonicTime) -> State {
+  State {
+    setup,
+    job: Job(setup.width, setup.bed),
+    machine: Machine(Plan([], setup.bed)),
+    updated: now,
+  }
+}
 
 // Returns the reply.
-pub fn State.handle(edit self, request: Request) -> Text {
+pub fn State.handle(edit self, request: Request, now: MonotonicTime) -> Text {
+  @run_until(now)
   match request {
-    :outline(name, points) => @job.add_piece(Piece(name, points))
-    :notch(name, near, tip) => @job.add_notch(name, near, tip)
-    :drill(name, point) => @job.add_drill(name, point)
-    :status => return "OK state=loading pieces={@job.pieces.size}"
+    :outline(name, points) => @job_to_load().add_piece(Piece(name, points))
+    :notch(name, near, tip) => @job_to_load().add_notch(name, near, tip)
+    :drill(name, point) => @job_to_load().add_drill(name, point)
+    :start => @start()
+    :clear => @clear()
+    :status => return "OK {@status()}"
   }
 
   "OK"
+}
+
+fn State.run_until(edit self, now: MonotonicTime) {
+  @spare_time += (now - @updated) * @setup.speed
+  @updated = now
+  while @machine.step(@spare_time) is some(taken) { @spare_time -= taken }
+
+  // Time that's spent standing still can't be used later.
+  if @machine.next_motion() is none { @spare_time = 0s }
+}
+
+fn State.activity(self) -> Activity {
+  if @machine.plan.cuts.is_empty() { return :loading }
+  if @machine.next_motion() is none { :finished } else { :cutting }
+}
+
+fn State.job_to_load(edit self) -> edit Job fails Refusal {
+  @check_loading()
+  @job
+}
+
+fn State.check_loading(self) {
+  if @activity() is not :loading {
+    fail Refusal(:started, "the job has been started, so CLEAR it first")
+  }
+}
+
+fn State.start(edit self) {
+  @check_loading()
+  if @job.pieces.is_empty() { fail Refusal(:empty, "there's nothing to cut") }
+  @machine = Machine(Plan(@job.pieces, @job.bed))
+}
+
+// Drops the job, finished or not, and spreads a new roll.
+fn State.clear(edit self) {
+  @job = Job(@setup.width, @setup.bed)
+  @machine = Machine(Plan([], @setup.bed))
+}
+
+fn State.status(self) -> Text {
+  [
+    "state={@activity().name}",
+    "freed={@machine.freed_count()}/{@job.pieces.size}",
+    "cuts={@machine.done}/{@job.cut_count}",
+    "window={@machine.window + 1}/{@job.window_count()}",
+    "head={@machine.head.in_mm()}",
+    "knife={if @machine.knife is :up { "up" } else { "down" }}",
+    "lifts={@machine.lifts}",
+  ].join(" ")
 }

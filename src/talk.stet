@@ -30,7 +30,7 @@ pub fn handle_connection(edit connection: listener.Connection) {
 
 fn respond(line: [u8]) -> Text? {
   request = try protocol.parse(line)
-  shared_state.change(Shared, (state, _) => state.handle(request))
+  shared_state.change(Shared, (state, _) => state.handle(request, Clock.monotonic()))
 }
 
 pub fn send_goodbye(socket: net.Conn, reason: listener.EndReason) {
