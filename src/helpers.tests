@@ -52,22 +52,32 @@ pub fn job_of(sketches: [Sketch], bed: SmallBed) -> Job {
   job
 }
 
-// Walks a segment from its start, using up the paths that continue it. Returns false at a gap.
-pub fn use_up(edit paths: List<Segment>, segment: Segment) -> Bool {
-  var here = segment.from
-  while here != segment.to {
-    index =
-      paths.find_where(path => path.from == here and runs_along(path, segment)) else return false
-    here = paths.remove(index).to
+// ## A plain model of what has to be cut
+
+// Every stroke and hole of a piece, in no particular order. A hole begins and ends at one point.
+pub fn expected_paths(piece: Piece, bed: Int) -> List<Segment> {
+  piece.edges.flat_map(edge => parts_of(edge, bed)) + piece.marks.flat_map(mark => match mark {
+    :notch(slit) => parts_of(slit, bed)
+    :drill(point) => [Segment { from: point, to: point }]
+  })
+}
+
+// Walks along the segment a unit at a time, and breaks it at each multiple of the bed's length.
+pub fn parts_of(segment: Segment, bed: Int) -> List<Segment> {
+  (run, rise) = (segment.to.x - segment.from.x, segment.to.y - segment.from.y)
+  var parts = List<Segment>(), from = segment.from
+  for gone in 1..run.abs() {
+    x = segment.from.x + gone * run.sign()
+    if x % bed != 0 { continue }
+    to = at(
+      x,
+      segment.from.y + (rise.mul_div(gone, run.abs(), :half_even) else panic("it's small")),
+    )
+    parts.push(Segment { from, to })
+    from = to
   }
 
-  true
+  parts + [Segment { from, to: segment.to }]
 }
 
-// Whether a path goes the segment's way, and ends on it to within the rounding of y.
-fn runs_along(path: Segment, segment: Segment) -> Bool {
-  (run, rise) = (segment.to.x - segment.from.x, segment.to.y - segment.from.y)
-  if run == 0 { return path == segment }
-  exact_y = F64(segment.from.y) + F64(rise) * F64(path.to.x - segment.from.x) / F64(run)
-  (path.to.x - path.from.x) * run > 0 and (F64(path.to.y) - exact_y).abs() < 0.500001
-}
+pub fn in_any_order(paths: [Segment]) -> List<Text> { paths.map(path => path.in_mm()).sorted() }

@@ -24,18 +24,44 @@ pub type Machine {
   pub readonly head: Point = Point { x: 0, y: 0 },  // where it is over the cloth
   pub readonly knife: Knife = :up,
   pub readonly lifts: Int = 0,
+  pub readonly has_vacuum: Bool = true,
+  pub readonly blade_left: Size,  // the length that it can cut before it's dull
 }
   claim @done <= @plan.cuts.size
 
   // The cloth never goes past a cut that hasn't been made.
   claim if @next_cut() is some(cut) { @window <= cut.window }
 
+  // The knife is never in cloth that the vacuum isn't holding.
+  claim @has_vacuum or @knife is :up
+
   // The cloth never advances with the knife down.
   claim every method {
     if @window != old @window { old @knife is :up and @knife is :up }
   }
 
-pub fn Machine.new(take plan: Plan) -> Machine { Machine { plan: Frozen.of(plan) } }
+pub fn Machine.new(take plan: Plan, blade_life: Size) -> Machine {
+  Machine { plan: Frozen.of(plan), blade_left: blade_life }
+}
+
+// The machine at the start of a new roll, with its knife up. It keeps its blade and its vacuum.
+pub fn Machine.with_plan(self, take plan: Plan) -> Machine {
+  Machine { plan: Frozen.of(plan), has_vacuum: @has_vacuum, blade_left: @blade_left }
+}
+
+pub fn Machine.set_vacuum(edit self, is_on: Bool) {
+  claim not has_cut(old self, self) and @head == old @head
+
+  if not is_on { @lift() }
+  @has_vacuum = is_on
+}
+
+pub fn Machine.change_blade(edit self, life: Size) {
+  claim not has_cut(old self, self) and @head == old @head
+
+  @lift()
+  @blade_left = life
+}
 
 pub fn Machine.next_cut(self) -> Cut? { @plan.cuts.get(@done) }
 
@@ -43,7 +69,8 @@ pub fn Machine.freed_count(self) -> Int { @plan.freeing_cuts.count(position => p
 
 // Returns none if the machine is standing still.
 pub fn Machine.next_motion(self) -> Motion? {
-  cut = @next_cut() else return if @knife is :up { none } else { :lift }
+  is_able = @has_vacuum and @blade_left > 0
+  (true, some(cut)) = (is_able, @next_cut()) else return if @knife is :up { none } else { :lift }
   start = cut.path().point_after(@reached)
   is_in_place = @window == cut.window and @head == start
   match @knife {
@@ -88,7 +115,10 @@ pub fn Machine.step(edit self, time: Duration) -> Duration? {
       and @knife == :down(cut.path())
   }
 
-  // It isn't dragged anywhere else.
+  // Nothing is cut without the vacuum, or with a dull blade.
+  claim if has_cut(old self, self) { old @has_vacuum and old @blade_left > 0 }
+
+  // The knife isn't dragged anywhere else.
   claim if not has_cut(old self, self) and @head != old @head {
     old @knife is :up and @knife is :up
   }
@@ -124,8 +154,11 @@ fn Machine.time_for(self, motion: Motion) -> Duration {
 
 // Cuts up to `most` units further along the next stroke, and returns how many it cut.
 fn Machine.slice(edit self, most: Int) -> Int {
+  proved require @knife is not :up
+
   path = @plan.cuts[@done].path()
-  length = min(most, path.length() - @reached)
+  length = min(min(most, @blade_left), path.length() - @reached)
+  @blade_left -= length
   @knife = :down(path)
   @reached += length
   @head = path.point_after(@reached)

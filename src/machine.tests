@@ -1,7 +1,9 @@
-import ./helpers { at, job_of, rectangle, Sketch, SmallBed }
+import ./helpers { at, expected_paths, in_any_order, job_of, rectangle, Sketch, SmallBed }
 import ./piece { Piece }
 
-fn machine_for(take piece: Piece, bed: Int) -> Machine { Machine(Plan([Frozen.of(piece)], bed)) }
+fn machine_for(take piece: Piece, bed: Int) -> Machine {
+  Machine(Plan([Frozen.of(piece)], bed), 1_000_000)
+}
 
 // Runs the machine until it stands still, and names its motions.
 fn motions(edit machine: Machine) -> Text {
@@ -54,8 +56,69 @@ test "a slice goes as far as the time allows, and other motions wait for all of 
 }
 
 test "the machine finishes any job" (sketches: [Sketch; 3], bed: SmallBed) {
-  var machine = Machine(Plan(job_of(sketches, bed).pieces, bed))
+  var machine = Machine(Plan(job_of(sketches, bed).pieces, bed), 1_000_000)
   for _ in 0..4 * machine.plan.cuts.size + 25 { _ = machine.step(1h) }
   expect machine.next_cut() is none
   expect machine.knife is :up
+}
+
+// ## A watcher who only sees the head, the cloth, the count of cuts and the blade's wear
+
+type Event = wait(Short) | run(Short) | lose_vacuum | restore_vacuum | new_blade(Short)
+type Short = Int where 1 <= it <= 20
+
+data Watcher { paths: List<Segment> = [], unfinished: Segment? = none, length: Int = 0 }
+
+fn Watcher.watch_step(edit self, edit machine: Machine, time: Duration) {
+  before = copy machine
+  _ = machine.step(time)
+  worn = before.blade_left - machine.blade_left
+  has_drilled = machine.done > before.done and worn == 0
+  if machine.window != before.window { expect before.knife is :up and machine.knife is :up }
+  if worn == 0 and not has_drilled { return }
+
+  expect before.has_vacuum and before.blade_left > 0
+  for x in [before.head.x, machine.head.x] {
+    expect 0 <= x - machine.window * machine.plan.bed <= machine.plan.bed
+  }
+
+  if has_drilled {
+    return @paths.push(Segment { from: before.head, to: machine.head })
+  }
+
+  @length += worn
+  so_far = @unfinished else Segment { from: before.head, to: before.head }
+  expect so_far.to == before.head
+  stroke = Segment { from: so_far.from, to: machine.head }
+  if machine.done > before.done { @paths.push(stroke) }
+  @unfinished = if machine.done > before.done { none } else { stroke }
+}
+
+test "however it's interrupted, a job is cut exactly once" (
+  sketch: Sketch,
+  bed: SmallBed,
+  events: List<Event>,
+) {
+  job = job_of([sketch], bed)
+  piece = job.pieces.first() else return
+  var machine = Machine(Plan(job.pieces, bed), 7), watcher = Watcher {}
+  for event in events {
+    match event {
+      :wait(units) => watcher.watch_step(edit machine, slicing_pace * units)
+      :run(steps) => for _ in 0..steps { watcher.watch_step(edit machine, 1h) }
+      :lose_vacuum => machine.set_vacuum(false)
+      :restore_vacuum => machine.set_vacuum(true)
+      :new_blade(life) => machine.change_blade(life)
+    }
+  }
+
+  machine.set_vacuum(true)
+  while machine.next_cut() is not none {
+    if machine.blade_left == 0 { machine.change_blade(5) }
+    watcher.watch_step(edit machine, 1h)
+  }
+
+  expected = expected_paths(piece.value, bed)
+  expect in_any_order(watcher.paths) == in_any_order(expected)
+  expect watcher.length == expected.sum(path => path.length())
 }

@@ -1,4 +1,4 @@
-// cutter --listen HOST:PORT [--bed MM] [--width MM] [--speed TIMES]
+// cutter --listen HOST:PORT [--bed MM] [--width MM] [--blade METRES] [--speed TIMES]
 //
 // Plays a conveyor cutting table. README.md describes the protocol.
 
@@ -12,12 +12,14 @@ import ./state { Setup, Shared, State }
 import ./talk
 
 type TableSize = Int where 100 <= it <= 10_000
+type BladeLife = Int where 1 <= it <= 1_000_000_000
 type Speed = Int where 1 <= it <= 1_000_000
 
 data Options is cli.Cli {
   listen: net.Address,       // where callers connect
   bed: TableSize = 2_000,    // the bed's length, in millimetres
   width: TableSize = 1_600,  // the cloth's width, in millimetres
+  blade: BladeLife = 500,    // how many metres a blade cuts before it's dull
   speed: Speed = 1,          // how many times faster than a real table to run
 }
 
@@ -27,6 +29,7 @@ fn main() {
   setup = Setup {
     width: options.width * millimetre,
     bed: options.bed * millimetre,
+    blade_life: options.blade * 1_000 * millimetre,
     speed: options.speed,
   }
 

@@ -17,7 +17,7 @@ test "callers share the table" with scenarios {
   with_server(() => {
     expect send("a", "# A cuff\n\nOUTLINE cuff 0,0 200,0 200,80 0,80 0,0") == "OK"
     expect send("b", "STATUS")
-      == "OK state=loading freed=0/1 cuts=0/4 window=1/1 head=0,0 knife=up lifts=0"
+      == "OK state=loading freed=0/1 cuts=0/4 window=1/1 head=0,0 knife=up lifts=0 vacuum=on blade=100%"
   })
 }
 
@@ -79,12 +79,12 @@ test "a caller polls a job from start to finish, and then clears it" with scenar
     expect send("a", "START") == "OK"
     wait(10s)  // By now the cloth is advancing.
     expect send("a", "STATUS")
-      == "OK state=cutting freed=0/1 cuts=3/7 window=1/2 head=0,0 knife=up lifts=3"
+      == "OK state=cutting freed=0/1 cuts=3/7 window=1/2 head=0,0 knife=up lifts=3 vacuum=on blade=100%"
     wait(1m)
     expect send("a", "STATUS")
-      == "OK state=finished freed=1/1 cuts=7/7 window=2/2 head=2000,50 knife=up lifts=6"
+      == "OK state=finished freed=1/1 cuts=7/7 window=2/2 head=2000,50 knife=up lifts=6 vacuum=on blade=99%"
     expect send("a", "CLEAR\nSTATUS")
-      == "OK\nOK state=loading freed=0/0 cuts=0/0 window=1/1 head=0,0 knife=up lifts=0"
+      == "OK\nOK state=loading freed=0/0 cuts=0/0 window=1/1 head=0,0 knife=up lifts=0 vacuum=on blade=99%"
   })
 }
 
@@ -101,6 +101,24 @@ test "the options set the bed's length and the speed" with scenarios {
   with_options(["--bed", "500", "--speed", "1000"], () => {
     _ = send("a", "{belt}\nSTART")
     expect send("a", "STATUS").starts_with("OK state=finished freed=1/1 cuts=15/15 window=6/6")
+  })
+}
+
+test "one caller can stop the table while another changes its blade" with scenarios {
+  with_options(["--blade", "5"], () => {
+    _ = send("a", "{belt}\nSTART")
+    wait(1m)
+    expect send("a", "STATUS").starts_with("OK state=dull_blade freed=0/1 cuts=4/7 window=2/2")
+    lines = ["VACUUM OFF", "BLADE", "STATUS"]
+    _ = simulate(only: [], () => tasks.map_index(3, i => send("caller-{i}", lines[i])))
+    wait(1m)
+    expect send("a", "STATUS").starts_with("OK state=no_vacuum freed=0/1 cuts=4/7")
+    expect send("a", "VACUUM ON") == "OK"
+    wait(1m)
+
+    // The belt's 6.1 m took one blade, and 1.1 m of the next.
+    expect send("a", "STATUS")
+      == "OK state=finished freed=1/1 cuts=7/7 window=2/2 head=2000,50 knife=up lifts=7 vacuum=on blade=78%"
   })
 }
 

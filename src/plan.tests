@@ -1,4 +1,6 @@
-import ./helpers { at, job_of, line, rectangle, Sketch, SmallBed, use_up }
+import ./helpers {
+  at, expected_paths, in_any_order, job_of, line, parts_of, rectangle, Sketch, SmallBed,
+}
 
 test "each window's marks come before its outlines" {
   var long = rectangle("long", 50, 0, 150, 20), short = rectangle("short", 10, 30, 40, 60)
@@ -40,17 +42,11 @@ test "a plan has every edge and mark exactly once" (sketches: [Sketch; 3], bed: 
   expect (plan.cuts.last()?.window else 0) + 1 == job.window_count()
   for index, piece in job.pieces {
     own = plan.cuts.filter(cut => cut.piece == index)
-    var edges = own.filter(cut => cut.work is :edge(_)).map(cut => cut.path())
-    var slits = own.filter(cut => cut.work is :notch(_)).map(cut => cut.path())
-    var holes = own.filter(cut => cut.work is :drill(_)).map(cut => cut.path().from)
-    for edge in piece.edges { expect use_up(edit edges, edge) }
-    for mark in piece.marks {
-      match mark {
-        :notch(slit) => expect use_up(edit slits, slit)
-        :drill(point) => _ = holes.remove(holes.find(point) else panic("a hole is missing"))
-      }
-    }
+    expect in_any_order(own.map(cut => cut.path()))
+      == in_any_order(expected_paths(piece.value, bed))
 
-    expect edges.is_empty() and slits.is_empty() and holes.is_empty()
+    outline = own.filter(cut => cut.work is :edge(_)).map(cut => cut.path())
+    expect in_any_order(outline) == in_any_order(piece.edges.flat_map(edge => parts_of(edge, bed)))
+    expect own.all(cut => (cut.work is :drill(_)) == (cut.path().from == cut.path().to))
   }
 }

@@ -9,6 +9,8 @@ pub type Request =
   | drill(name: Name, point: Point)
   | start
   | clear
+  | vacuum(is_on: Bool)
+  | blade
   | status
 
 // Returns none for a blank line or a comment, which a cutting file may have.
@@ -22,6 +24,9 @@ pub fn parse(line: [u8]) -> Request? {
     ["DRILL", name, point] => :drill(parse_name(name), parse_point(point))
     ["START"] => :start
     ["CLEAR"] => :clear
+    ["VACUUM", "ON"] => :vacuum(true)
+    ["VACUUM", "OFF"] => :vacuum(false)
+    ["BLADE"] => :blade
     ["STATUS"] => :status
     else => fail Refusal(:syntax, "write {usage(words[0]) else fail unknown_command()}")
   }
@@ -33,6 +38,8 @@ table usage(command: Str) -> Str? {
   "DRILL"   => "DRILL name x,y"
   "START"   => "START"
   "CLEAR"   => "CLEAR"
+  "VACUUM"  => "VACUUM ON or VACUUM OFF"
+  "BLADE"   => "BLADE"
   "STATUS"  => "STATUS"
   else      => none
 }

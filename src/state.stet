@@ -18,7 +18,8 @@ pub shared port Shared = SharedState<State>
 pub data Setup {
   width: Y,
   bed: BedLength,
-  speed: Int,  // how many times faster than a real table it runs
+  blade_life: Size,  // the length that a new blade can cut
+  speed: Int,        // how many times faster than a real table it runs
 }
 
 pub type State {
@@ -29,13 +30,13 @@ pub type State {
   spare_time: Duration = 0s,  // the time that has gone toward the machine's next motion
 }
 
-type Activity = loading | cutting | finished
+type Activity = loading | cutting | no_vacuum | dull_blade | finished
 
 pub fn State.new(setup: Setup, now: MonotonicTime) -> State {
   State {
     setup,
     job: Job(setup.width, setup.bed),
-    machine: Machine(Plan([], setup.bed)),
+    machine: Machine(Plan([], setup.bed), setup.blade_life),
     updated: now,
   }
 }
@@ -49,6 +50,8 @@ pub fn State.handle(edit self, request: Request, now: MonotonicTime) -> Text {
     :drill(name, point) => @job_to_load().add_drill(name, point)
     :start => @start()
     :clear => @clear()
+    :vacuum(is_on) => @machine.set_vacuum(is_on)
+    :blade => @machine.change_blade(@setup.blade_life)
     :status => return "OK {@status()}"
   }
 
@@ -66,7 +69,9 @@ fn State.run_until(edit self, now: MonotonicTime) {
 
 fn State.activity(self) -> Activity {
   if @machine.plan.cuts.is_empty() { return :loading }
-  if @machine.next_motion() is none { :finished } else { :cutting }
+  if @machine.next_motion() is not none { return :cutting }
+  if @machine.next_cut() is none { return :finished }
+  if @machine.has_vacuum { :dull_blade } else { :no_vacuum }
 }
 
 fn State.job_to_load(edit self) -> edit Job fails Refusal {
@@ -83,13 +88,13 @@ fn State.check_loading(self) {
 fn State.start(edit self) {
   @check_loading()
   if @job.pieces.is_empty() { fail Refusal(:empty, "there's nothing to cut") }
-  @machine = Machine(Plan(@job.pieces, @job.bed))
+  @machine = @machine.with_plan(Plan(@job.pieces, @job.bed))
 }
 
 // Drops the job, finished or not, and spreads a new roll.
 fn State.clear(edit self) {
   @job = Job(@setup.width, @setup.bed)
-  @machine = Machine(Plan([], @setup.bed))
+  @machine = @machine.with_plan(Plan([], @setup.bed))
 }
 
 fn State.status(self) -> Text {
@@ -101,5 +106,7 @@ fn State.status(self) -> Text {
     "head={@machine.head.in_mm()}",
     "knife={if @machine.knife is :up { "up" } else { "down" }}",
     "lifts={@machine.lifts}",
+    "vacuum={if @machine.has_vacuum { "on" } else { "off" }}",
+    "blade={(100 * @machine.blade_left).ceil_div(@setup.blade_life)}%",
   ].join(" ")
 }
