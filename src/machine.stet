@@ -65,6 +65,11 @@ pub fn Machine.change_blade(edit self, life: Size) {
 
 pub fn Machine.next_cut(self) -> Cut? { @plan.cuts.get(@done) }
 
+// A piece that isn't in the plan hasn't been freed.
+pub fn Machine.has_freed(self, piece: Size) -> Bool {
+  @plan.freeing_cuts.get(piece) is some(position) and position < @done
+}
+
 pub fn Machine.freed_count(self) -> Int { @plan.freeing_cuts.count(position => position < @done) }
 
 // Returns none if the machine is standing still.

@@ -134,6 +134,19 @@ test "a mark that races with START is either made or refused" with scenarios {
   })
 }
 
+test "a drawing is sent after its size, and shows what has been cut by then" with scenarios {
+  with_server(() => {
+    _ = send("a", "{belt}\nSTART")
+    wait(10s)
+    (first_line, rest) = send("b", "DRAWING\nCLEAR").cut('\n')
+    size = first_line.trim_prefix("OK ").to_int() else panic("there's no size")
+    body = rest else panic("there's no drawing")
+    expect body.starts_with("<svg") and body[..size].ends_with("</svg>\n")
+    expect body.contains(`class="outlines" d="M0,0L2000,0M2000,50L0,50M0,50L0,0"`)
+    expect body[size..] == "OK"
+  })
+}
+
 test "a shutdown doesn't wait for an idle caller" with scenarios {
   with_server(() => {
     expect send("a", "STATUS").starts_with("OK")

@@ -12,6 +12,7 @@ pub type Request =
   | vacuum(is_on: Bool)
   | blade
   | status
+  | drawing
 
 // Returns none for a blank line or a comment, which a cutting file may have.
 pub fn parse(line: [u8]) -> Request? {
@@ -28,6 +29,7 @@ pub fn parse(line: [u8]) -> Request? {
     ["VACUUM", "OFF"] => :vacuum(false)
     ["BLADE"] => :blade
     ["STATUS"] => :status
+    ["DRAWING"] => :drawing
     else => fail Refusal(:syntax, "write {usage(words[0]) else fail unknown_command()}")
   }
 }
@@ -41,6 +43,7 @@ table usage(command: Str) -> Str? {
   "VACUUM"  => "VACUUM ON or VACUUM OFF"
   "BLADE"   => "BLADE"
   "STATUS"  => "STATUS"
+  "DRAWING" => "DRAWING"
   else      => none
 }
 

@@ -4,6 +4,7 @@
 // No task drives the machine. Each request first runs it for the time since the last one, which
 // callers can't tell from its having run all along.
 import shared_state { SharedState }
+import ./drawing { Snapshot }
 import ./geometry { Y }
 import ./job { Job }
 import ./machine { Machine }
@@ -30,6 +31,9 @@ pub type State {
   spare_time: Duration = 0s,  // the time that has gone toward the machine's next motion
 }
 
+// A drawing is made after the request has let go of the table.
+pub type Reply = line(Text) | drawing(Snapshot)
+
 type Activity = loading | cutting | no_vacuum | dull_blade | finished
 
 pub fn State.new(setup: Setup, now: MonotonicTime) -> State {
@@ -41,8 +45,7 @@ pub fn State.new(setup: Setup, now: MonotonicTime) -> State {
   }
 }
 
-// Returns the reply.
-pub fn State.handle(edit self, request: Request, now: MonotonicTime) -> Text {
+pub fn State.handle(edit self, request: Request, now: MonotonicTime) -> Reply {
   @run_until(now)
   match request {
     :outline(name, points) => @job_to_load().add_piece(Piece(name, points))
@@ -52,10 +55,11 @@ pub fn State.handle(edit self, request: Request, now: MonotonicTime) -> Text {
     :clear => @clear()
     :vacuum(is_on) => @machine.set_vacuum(is_on)
     :blade => @machine.change_blade(@setup.blade_life)
-    :status => return "OK {@status()}"
+    :status => return :line("OK {@status()}")
+    :drawing => return :drawing(Snapshot { job: @job, machine: @machine })
   }
 
-  "OK"
+  :line("OK")
 }
 
 fn State.run_until(edit self, now: MonotonicTime) {

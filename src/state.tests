@@ -14,7 +14,11 @@ fn cutting_a_belt() -> State {
 }
 
 fn say(edit state: State, since_dawn: Duration, line: Str) -> Text {
-  state.handle(protocol.parse(line) else panic("that's a request"), dawn + since_dawn)
+  request = protocol.parse(line) else panic("that's a request")
+  match state.handle(request, dawn + since_dawn) {
+    :line(text) => text
+    :drawing(snapshot) => snapshot.svg()
+  }
 }
 
 test "the knife takes 100 ms to plunge, and then cuts 500 mm a second" {
@@ -65,5 +69,7 @@ test "polling doesn't change how far the table gets" (
     _ = polled.handle(:status, now)
   }
 
-  expect polled.handle(:status, now) == quiet.handle(:status, now)
+  for line in ["STATUS", "DRAWING"] {
+    expect say(edit polled, now - dawn, line) == say(edit quiet, now - dawn, line)
+  }
 }

@@ -3,7 +3,7 @@ import net
 import shared_state
 import server/listener
 import ./protocol
-import ./state { Shared }
+import ./state { Reply, Shared }
 
 const max_line_size = 65_536  // The largest outline takes about 38,000 bytes.
 
@@ -21,14 +21,21 @@ pub fn handle_connection(edit connection: listener.Connection) {
     reply = respond(line) catch refusal {
       // The caller may be speaking another protocol, so its later lines mustn't run as commands.
       if refusal.code is :unknown { return connection.send("{refusal.reply()}\n") }
-      refusal.reply()
+      :line(refusal.reply())
     }
 
-    if reply is some(text) { connection.send("{text}\n") }
+    match reply else continue {
+      :line(text) => connection.send("{text}\n")
+      :drawing(snapshot) => {
+        connection.reserve_memory(snapshot.memory_to_draw())
+        svg = snapshot.svg()
+        connection.send("OK {svg.size + 1}\n{svg}\n")
+      }
+    }
   }
 }
 
-fn respond(line: [u8]) -> Text? {
+fn respond(line: [u8]) -> Reply? {
   request = try protocol.parse(line)
   shared_state.change(Shared, (state, _) => state.handle(request, Clock.monotonic()))
 }

@@ -1,0 +1,110 @@
+// Draws the cloth as an SVG picture, in millimetres, with what has been cut so far.
+import markup
+import ./geometry { in_mm, millimetre, Point, Segment }
+import ./job { Job }
+import ./machine { Machine }
+import ./piece { Piece }
+import ./plan { Cut }
+
+const margin = 60 * millimetre
+
+const style: Html = embed "drawing_style.html"
+
+// The table at one moment. It shares the pieces and the plan, so it's quick to take.
+pub data Snapshot { job: Job, machine: Machine }
+
+// The most memory that `svg` needs.
+pub fn Snapshot.memory_to_draw(self) -> Int {
+  500 * @job.cut_count + 1_000 * (@job.pieces.size + @job.window_count())
+}
+
+pub fn Snapshot.svg(self) -> Text {
+  length = @job.window_count() * @job.bed
+  (wide, high) = (length + 2 * margin, @job.width + 2 * margin)
+  view = [-margin, -margin, wide, high].map(in_mm).join(" ")
+  traces = Traces.of(@machine)
+
+  // An SVG's y goes down, so the group is flipped, and the labels are outside it.
+  picture: Html = """
+    <svg xmlns="http://www.w3.org/2000/svg" viewBox="{view}">
+    {style}
+    <rect class="cloth" width="{in_mm(length)}" height="{in_mm(@job.width)}"/>
+    {@windows()}<g transform="translate(0 {in_mm(@job.width)}) scale(1 -1)">
+    {@shapes()}<path class="outlines" d="{traces.outlines}"/>
+    <path class="plunges" d="{traces.plunges}"/>
+    <path class="notches" d="{traces.notches}"/>
+    <path class="holes" d="{traces.holes}"/>
+    </g>
+    {@job.pieces.map(piece => @label(piece.value))}</svg>
+    """
+  picture.xml()
+}
+
+fn Snapshot.windows(self) -> List<Html> {
+  List.filled_by(@job.window_count(), window => {
+    end = in_mm((window + 1) * @job.bed)
+    middle = in_mm(window * @job.bed + @job.bed / 2)
+    """
+      <line class="window" x1="{end}" x2="{end}" y2="{in_mm(@job.width)}"/>
+      <text x="{middle}" y="-16">{window + 1}</text>
+
+      """
+  })
+}
+
+fn Snapshot.shapes(self) -> List<Html> {
+  List.filled_by(@job.pieces.size, index => {
+    class = if @machine.has_freed(index) { "freed" } else { "held" }
+    points = @job.pieces[index].edges.map(edge => edge.from.in_mm()).join(" ")
+    "<polygon class=\"{class}\" points=\"{points}\"/>\n"
+  })
+}
+
+fn Snapshot.label(self, piece: Piece) -> Html {
+  x = (piece.bounds.left + piece.bounds.right) / 2
+  y = @job.width - (piece.bounds.low + piece.bounds.high) / 2
+  "<text x=\"{in_mm(x)}\" y=\"{in_mm(y)}\" dy=\"11\">{piece.name}</text>\n"
+}
+
+// ## What has been cut
+
+// SVG path data. A run of strokes that the knife follows without lifting begins with one M.
+data Traces { outlines: Text = "", notches: Text = "", holes: Text = "", plunges: Text = "" }
+
+fn Traces.of(machine: Machine) -> Traces {
+  var traces = Traces {}, previous: Cut? = none
+  for cut in machine.plan.cuts[..machine.done] {
+    traces.add(cut, cut.path().to, previous)
+    previous = cut
+  }
+
+  if machine.reached > 0 and machine.next_cut() is some(cut) {
+    traces.add(cut, cut.path().point_after(machine.reached), previous)
+  }
+
+  traces
+}
+
+// Adds a cut, as far as `end`.
+fn Traces.add(edit self, cut: Cut, end: Point, previous: Cut?) {
+  start = cut.path().from.in_mm()
+  match cut.work {
+    :drill(_) => @holes.add(dot(start))
+    :notch(_) => @notches.add("M{start}L{end.in_mm()}")
+    :edge(path) => {
+      if not (previous is some(last) and last.window == cut.window and flows_into(last, path)) {
+        @outlines.add("M{start}")
+        @plunges.add(dot(start))
+      }
+
+      @outlines.add("L{end.in_mm()}")
+    }
+  }
+}
+
+fn flows_into(cut: Cut, next: Segment) -> Bool {
+  cut.work is :edge(path) and path.to == next.from and not path.turns_sharply_to(next)
+}
+
+// A line with no length, which its round ends make a dot.
+fn dot(place: Str) -> Text { "M{place}h0" }

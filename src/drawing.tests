@@ -1,0 +1,70 @@
+import ./helpers { at, job_of, rectangle, Sketch, SmallBed }
+import ./plan { Plan }
+
+fn about_to_cut(take job: Job) -> Snapshot {
+  Snapshot { machine: Machine(Plan(job.pieces, job.bed), 1_000_000), job }
+}
+
+fn path_data(svg: Str, class: Str) -> Text {
+  (_, rest) = svg.cut_text("<path class=\"{class}\" d=\"")
+  (rest else panic("there's no such path")).cut('"').0
+}
+
+fn marked_strip() -> Snapshot {
+  var job = Job(5_000, 10_000)
+  job.add_piece(rectangle("strip", 5_000, 0, 15_000, 2_000))
+  job.add_notch("strip", at(6_000, 0), at(6_000, 550))
+  job.add_drill("strip", at(14_000, 1_000))
+  about_to_cut(job)
+}
+
+test "nothing shows as cut before it is" {
+  svg = marked_strip().svg()
+  for class in ["outlines", "notches", "holes", "plunges"] { expect path_data(svg, class) == "" }
+  expect svg.contains(`<polygon class="held" points="50,0 150,0 150,20 50,20"/>`)
+}
+
+test "a stroke shows as far as the knife has gone" {
+  var table = marked_strip()
+  while table.machine.done < 1 or table.machine.next_motion() != :slice {
+    _ = table.machine.step(1h)
+  }
+
+  _ = table.machine.step(25ms)
+  svg = table.svg()
+  expect path_data(svg, "outlines") == "M50,0L62.5,0"
+  expect path_data(svg, "notches") == "M60,0L60,5.5"
+  expect path_data(svg, "holes") == ""
+}
+
+test "a piece shows as freed from its last cut" {
+  var table = marked_strip()
+  while table.machine.next_cut() is not none {
+    expect not table.svg().contains(`class="freed"`)
+    _ = table.machine.step(1h)
+  }
+
+  svg = table.svg()
+  expect svg.contains(`<polygon class="freed"`)
+  expect path_data(svg, "holes") == "M140,10h0"
+  expect path_data(svg, "outlines")
+    == "M50,0L100,0M100,20L50,20M50,20L50,0M100,0L150,0M150,0L150,20M150,20L100,20"
+}
+
+test "the outlines and their dots follow the knife" (sketches: [Sketch; 2], bed: SmallBed) {
+  var table = about_to_cut(job_of(sketches, bed)), outlines = "", plunges = ""
+  while table.machine.next_motion() is some(motion) {
+    is_outline = table.machine.next_cut()?.work is some(:edge(_))
+    _ = table.machine.step(1h)
+    head = table.machine.head.in_mm()
+    if is_outline and motion is :slice { outlines.add("L{head}") }
+    if is_outline and motion is :plunge {
+      outlines.add("M{head}")
+      plunges.add("M{head}h0")
+    }
+  }
+
+  svg = table.svg()
+  expect path_data(svg, "outlines") == outlines
+  expect path_data(svg, "plunges") == plunges
+}
