@@ -1,0 +1,128 @@
+#!/usr/bin/env python3
+"""Runs the built server on the example, and on the largest jobs that it accepts."""
+import collections
+import contextlib
+import os
+import pathlib
+import re
+import socket
+import subprocess
+import time
+import xml.etree.ElementTree as xml
+from concurrent.futures import ThreadPoolExecutor
+
+PORT = int(os.environ["PORT"])
+EXAMPLE = pathlib.Path(__file__).resolve().parent.parent / "examples" / "gown.cut"
+
+
+@contextlib.contextmanager
+def server(*options):
+    command = [os.environ["PROGRAM"], "--listen", f"127.0.0.1:{PORT}", *options]
+    with subprocess.Popen(command, stdout=subprocess.PIPE) as process:
+        try:
+            assert process.stdout.readline().startswith(b"listening")
+            yield Caller()
+        finally:
+            process.terminate()
+        assert process.wait(10) == 0
+
+
+class Caller:
+    def __init__(self):
+        self.stream = socket.create_connection(("127.0.0.1", PORT), 60).makefile("rwb")
+
+    def ask(self, line):
+        self.stream.write(line.encode() + b"\n")
+        self.stream.flush()
+        return self.stream.readline().decode().strip()
+
+    def do(self, line):
+        reply = self.ask(line)
+        assert reply == "OK", (line[:60], reply)
+
+    def status(self):
+        return dict(field.split("=") for field in self.ask("STATUS").split()[1:])
+
+    def drawing(self):
+        return self.stream.read(int(self.ask("DRAWING").removeprefix("OK ")))
+
+    def finish(self, meanwhile=lambda status: None):
+        deadline = time.monotonic() + 60
+        while (status := self.status())["state"] != "finished":
+            assert time.monotonic() < deadline, status
+            meanwhile(status)
+            time.sleep(0.01)
+        return status
+
+
+def strokes(svg):
+    """Counts each stroke of the outlines in a drawing."""
+    data = xml.fromstring(svg).find(".//*[@class='outlines']").get("d")
+    runs = [run.split("L") for run in data.split("M")[1:]]
+    return collections.Counter(pair for run in runs for pair in zip(run, run[1:]))
+
+
+def cut_example(caller, meanwhile):
+    for line in EXAMPLE.read_text().splitlines():
+        if re.match("[A-Z]", line):
+            caller.do(line)
+    assert caller.finish(meanwhile)["freed"] == "5/5"
+    return caller.drawing()
+
+
+def interruptions_leave_the_same_drawing():
+    with server("--speed", "1000") as caller:
+        undisturbed = cut_example(caller, lambda status: None)
+
+    def interrupt(status):
+        caller.do("BLADE" if status["state"] == "dull_blade" else "VACUUM OFF")
+        caller.do("VACUUM ON")
+
+    with server("--speed", "1000", "--blade", "1") as caller:
+        assert cut_example(caller, interrupt) == undisturbed
+
+
+def cut_largest(outlines, *options, marks=()):
+    """Cuts a job of 200,000 cuts, and returns its outlines' strokes."""
+    with server("--width", "10000", "--speed", "1000000", "--blade", "1000000000", *options) as caller:
+        for number, points in enumerate(outlines):
+            caller.do(f"OUTLINE p{number} " + " ".join(f"{x:.2f},{y:.2f}" for x, y in points))
+        for line in marks:
+            caller.do(line)
+        assert caller.ask("DRILL p0 0.5,1").startswith("ERR too_big")
+        caller.do("START")
+        assert caller.finish()["cuts"] == "200000/200000"
+        with ThreadPoolExecutor(8) as pool:
+            drawings = set(pool.map(lambda _: Caller().drawing(), range(8)))
+        assert len(drawings) == 1
+
+    found = strokes(drawings.pop())
+    assert set(found.values()) == {1}, "a stroke was cut twice"
+    assert sorted(start for start, _ in found) == sorted(end for _, end in found), "there's a gap"
+    return found
+
+
+def saw(left, point_count):
+    teeth = [(left + i, 9000.01 + i % 2) for i in range(point_count - 2)]
+    return teeth + [(teeth[-1][0], 0), (left, 0)]
+
+
+def most_points():
+    marks = [f"NOTCH p0 {i + 1},0 {i + 1},5" for i in range(500)]
+    outlines = [saw(n * 10_000, 1500 if n == 99 else 2000) for n in range(100)]
+    assert len(cut_largest(outlines, "--bed", "10000", marks=marks)) == 199_500
+
+
+def most_pieces():
+    assert len(cut_largest([saw(n * 500, 100) for n in range(2000)])) == 200_000
+
+
+def most_windows():
+    ribbons = [[(0, y), (999_900, y + 7), (999_900, y + 9), (0, y + 2)] for y in range(0, 100, 10)]
+    assert len(cut_largest(ribbons, "--bed", "100")) == 200_000
+
+
+for check in [interruptions_leave_the_same_drawing, most_points, most_pieces, most_windows]:
+    began = time.monotonic()
+    check()
+    print(f"{check.__name__}: {time.monotonic() - began:.1f} s")
