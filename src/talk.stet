@@ -1,4 +1,5 @@
 // Handles one connection: it reads each line, parses it, and sends the reply.
+import cores
 import net
 import shared_state
 import server/listener
@@ -28,7 +29,10 @@ pub fn handle_connection(edit connection: listener.Connection) {
       :line(text) => connection.send("{text}\n")
       :drawing(snapshot) => {
         connection.reserve_memory(snapshot.memory_to_draw())
-        svg = snapshot.svg()
+
+        // A large drawing takes long enough to hold up other callers. It's none only if this
+        // connection is being ended.
+        svg = cores.compute(() => snapshot.svg()) else return
         connection.send("OK {svg.size + 1}\n{svg}\n")
       }
     }
