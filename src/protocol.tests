@@ -28,3 +28,8 @@ expect parse([0xff]) fails Refusal { code: :unknown, .. }
 test "no line makes the parser panic" (line: List<u8>) {
   _ = parse(line) catch _ { none }
 }
+
+test "a line of one byte is ignored or unknown, whichever bytes count as spaces" {
+  byte = u8(each(0..256))
+  expect (parse([byte]) catch Refusal { code: :unknown, .. } { none }) is none
+}
