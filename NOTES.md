@@ -14,3 +14,16 @@
 5. The knife is lifted at every sharp corner.
 6. Nothing is cut off the bed, without the vacuum, or with a dull blade.
 7. The drawing shows as cut just what was cut.
+
+## Other rules
+- The roll is a kilometre long. A job may have 2,000 pieces and 200,000 cuts, a piece 2,000 points and 500 marks, and a line 65,536 bytes.
+- A name is up to 64 letters, digits, `-`, `_` and `.`. Commands are in capitals.
+- A refused request changes nothing, and later lines still run, so a file with a refused mark is cut without it.
+- The connection is closed after a line that isn't a command or is too long, and after ten minutes of silence. The table carries on. A caller who finds the server full gets `ERR busy`.
+- A point that an outline repeats in a row, or repeats to close itself, counts once.
+- A notch starts at the outline's nearest point, which has to be within 1 mm of the one given. It can't cross the outline or meet another notch, since that would free a part of the piece.
+- Windows begin at multiples of the bed's length. A cut along the line between two belongs to the earlier.
+- In each window, every piece's marks come before any outline. Otherwise cuts are made in the order that they were sent, piece by piece.
+- The table cuts at 500 mm a second, travels at 1,000 and advances the cloth at 250. A lift or a plunge takes 0.1 s, a hole 0.3 s, and a change of blade no time.
+- Only the knife's strokes wear the blade, but a dull blade stops the drill and the conveyor too.
+- The blade's wear and a lost vacuum carry over to the next job. A job that's started without the vacuum waits for it.
