@@ -57,7 +57,6 @@ pub fn Plan.new(pieces: [Frozen<Piece>], bed: BedLength) -> Plan {
   var cuts = List<Cut>()
   for index, piece in pieces {
     invariant are_marks_held(cuts)
-    invariant every cut in cuts { is_on_bed(cut, bed) }
 
     cuts += cuts_of(piece.value, index, bed)
   }

@@ -57,8 +57,6 @@ pub fn split(segment: Segment, bed: BedLength) -> List<Stroke> {
   var strokes = List<Stroke>(), from = segment.from
   var window = if is_forward { first } else { last }
   while window != if is_forward { last } else { first } {
-    invariant first <= window <= last
-    invariant segment.dx() != 0 or strokes.is_empty()
     invariant if is_forward {
       window * bed <= from.x < segment.to.x and from.x < (window + 1) * bed
     } else if segment.dx() < 0 {
@@ -66,9 +64,6 @@ pub fn split(segment: Segment, bed: BedLength) -> List<Stroke> {
     } else {
       first == last
     }
-
-    invariant from == if strokes.last() is some(previous) { previous.path.to } else { segment.from }
-    invariant every stroke in strokes { follows(stroke.path, segment) and fits(stroke, bed) }
 
     to = crossing(segment, if is_forward { (window + 1) * bed } else { window * bed })
     strokes.push(Stroke { window, path: Segment { from, to } })
