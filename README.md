@@ -55,6 +55,6 @@ In the drawing, cut lines are solid and uncut ones dashed, freed pieces are gree
 
 ## What's only tested
 - That the cuts which are gathered for a job are just the parts of its edges and its marks, and that the table finishes them all. Generated jobs are compared with a plain model, while the vacuum and the blade are interrupted at random.
-- That the turns which are judged sharp are those over 30 degrees, and how fast a blade wears.
+- That the turns which are judged sharp are those over 30 degrees, how fast a blade wears, and which point of a stroke the knife has reached when it's stopped.
 - Refusing outlines that cross or touch, and marks that are outside their piece.
 - The protocol, the timing, the status and the drawing.
