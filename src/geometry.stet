@@ -1,5 +1,6 @@
 // Points and segments on the cloth. Every length is a whole number of hundredths of a millimetre,
 // so that two points are either the same or not, with no tolerance.
+part proofs/geometry
 
 pub const millimetre = 100
 pub const roll_length = 100_000_000  // a kilometre
@@ -120,8 +121,48 @@ pub fn Segment.nearest_to(self, point: Point) -> Point {
 
 // ## Closed outlines
 
+// The segments from each point to the next. A point that's repeated makes no segment.
+pub spec fn joins(points: [Point]) -> [Segment] {
+  if points.size < 2 { return [] }
+  last = Segment { from: points[points.size - 2], to: points[points.size - 1] }
+  joins(points[..points.size - 1]) + if last.from == last.to { [] } else { [last] }
+}
+
+// Each edge ends where the next begins, and the last one where the first does.
+pub spec fn is_closed(edges: [Segment]) -> Bool {
+  edges.size >= 3
+    and edges[edges.size - 1].to == edges[0].from
+    and (every i in 1..edges.size { edges[i - 1].to == edges[i].from })
+    and (every edge in edges { edge.from != edge.to })
+}
+
+// Cutting files often repeat a point, or end on the one that they began with. Repeats are dropped.
+pub fn corners_of(take points: List<Point>) -> List<Point> {
+  claim has_no_repeats(result)
+  claim if result.size >= 2 { result[0] != result[result.size - 1] }
+  claim joins(result + result.first_items(1)) == joins(old points + (old points).first_items(1))
+
+  var corners = points
+  proof dedup_keeps_joins(corners)
+  corners.dedup()
+  if corners.size > 1 and corners.first() == corners.last() { _ = corners.pop() }
+  corners
+}
+
+spec fn has_no_repeats(points: [Point]) -> Bool {
+  every i in 1..points.size { points[i - 1] != points[i] }
+}
+
 // The last edge goes back to the first point.
 pub fn edges_of(outline: [Point]) -> List<Segment> {
+  claim if outline.size >= 3
+      and has_no_repeats(outline)
+      and outline[0] != outline[outline.size - 1] {
+    is_closed(result) and result == joins(outline + outline.first_items(1))
+  } by {
+    joins_without_repeats(outline + outline.first_items(1))
+  }
+
   List.filled_by(outline.size, i => Segment {
     from: outline[i],
     to: outline[(i + 1) % outline.size],

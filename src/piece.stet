@@ -1,5 +1,8 @@
 // One garment piece: its outline, and the marks inside it.
-import ./geometry { Bounds, edges_of, encloses, find_crossing, millimetre, Point, Segment, X }
+import ./geometry {
+  Bounds, corners_of, edges_of, encloses, find_crossing, is_closed, joins, millimetre, Point,
+  Segment, X,
+}
 import ./refusal { Refusal }
 
 const max_points = 2_000
@@ -20,11 +23,19 @@ pub type Piece {
   pub readonly bounds: Bounds,
   pub readonly marks: List<Mark> = [],
 }
+  claim is_closed(@edges)
+  claim every method { @name == old @name and @edges == old @edges }
+
   // No mark is further along the roll than the outline goes, so none has to wait for a later
   // window.
   claim every mark in @marks { mark.reach() <= @bounds.right }
   claim any edge in @edges { edge.from.x == @bounds.right }
   claim every edge in @edges { edge.bounds().right <= @bounds.right }
+
+// The piece has no marks yet, and its edges go through the points in order, and back to the first.
+pub spec fn Piece.is_made_from(self, name: Name, points: [Point]) -> Bool {
+  @name == name and @edges == joins(points + points.first_items(1)) and @marks.is_empty()
+}
 
 // How far along the roll a mark goes.
 pub fn Mark.reach(self) -> X {
@@ -34,11 +45,10 @@ pub fn Mark.reach(self) -> X {
   }
 }
 
-// Cutting files often repeat a point, or end on the one that they began with. Repeats are dropped.
 pub fn Piece.new(name: Name, take points: List<Point>) -> Piece {
-  var outline = points
-  outline.dedup()
-  if outline.size > 1 and outline.first() == outline.last() { _ = outline.pop() }
+  claim if succeeds { result.is_made_from(name, old points) }
+
+  outline = corners_of(points)
   if outline.size < 3 {
     fail Refusal(:outline, "an outline needs three different points")
   }
