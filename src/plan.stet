@@ -26,9 +26,13 @@ pub spec fn is_on_bed(cut: Cut, bed: Int) -> Bool {
 
 pub type Plan {
   pub readonly bed: BedLength,
+  pub readonly pieces: ProofOnly<List<Frozen<Piece>>>,  // those that it was made for
   pub readonly cuts: List<Cut>,
   pub readonly freeing_cuts: List<Size>,  // for each piece, the position of its outline's last cut
 }
+  // It has each hole, and each part of each notch and edge, exactly once. It has nothing else.
+  claim @pieces.size == @freeing_cuts.size and is_permutation(@cuts, cuts_for(@pieces, @bed))
+
   // A piece is never freed before its marks are made: after each mark, some of its outline is left.
   claim every i, mark in @cuts {
     if mark.is_mark() {
@@ -39,6 +43,27 @@ pub type Plan {
   // The cloth only goes forward, and no cut is off the bed.
   claim every i in 1..@cuts.size { @cuts[i - 1].window <= @cuts[i].window }
   claim every cut in @cuts { is_on_bed(cut, @bed) }
+
+// All that the pieces ask for. windows.stet proves that `split` covers a segment.
+pub spec fn cuts_for(pieces: [Frozen<Piece>], bed: BedLength) -> [Cut] {
+  piece = pieces.last() else return []
+  index = pieces.size - 1
+  cuts_for(pieces[..index], bed)
+    + piece.marks.flat_map(mark => cuts_for_mark(mark, index, bed))
+    + piece.edges.flat_map(edge => cuts_for_edge(edge, index, bed))
+}
+
+spec fn cuts_for_mark(mark: Mark, piece: Size, bed: BedLength) -> [Cut] {
+  match mark {
+    :drill(point) => [Cut { piece, window: window_of(point.x, bed), work: :drill(point) }]
+    :notch(slit) =>
+      split(slit, bed).map(part => Cut { piece, window: part.window, work: :notch(part.path) })
+  }
+}
+
+spec fn cuts_for_edge(edge: Segment, piece: Size, bed: BedLength) -> [Cut] {
+  split(edge, bed).map(part => Cut { piece, window: part.window, work: :edge(part.path) })
+}
 
 // The cut is on the outline of the mark's piece, and isn't in an earlier window.
 spec fn holds(cut: Cut, mark: Cut) -> Bool {
@@ -54,9 +79,12 @@ spec fn are_marks_held(cuts: [Cut]) -> Bool {
 }
 
 pub fn Plan.new(pieces: [Frozen<Piece>], bed: BedLength) -> Plan {
+  claim result.pieces == pieces and result.bed == bed
+
   var cuts = List<Cut>()
   for index, piece in pieces {
     invariant are_marks_held(cuts)
+    invariant cuts == cuts_for(pieces[..index], bed)
 
     cuts += cuts_of(piece.value, index, bed)
   }
@@ -67,7 +95,7 @@ pub fn Plan.new(pieces: [Frozen<Piece>], bed: BedLength) -> Plan {
     if not cut.is_mark() { freeing_cuts[cut.piece] = position }
   }
 
-  Plan { bed, cuts, freeing_cuts }
+  Plan { bed, pieces: proof_only(pieces), cuts, freeing_cuts }
 }
 
 // The sort is stable, so the knife still follows each outline around.
@@ -80,6 +108,9 @@ fn in_order(take cuts: List<Cut>) -> List<Cut> {
 }
 
 fn cuts_of(piece: Piece, index: Size, bed: BedLength) -> List<Cut> {
+  claim result
+    == piece.marks.flat_map(mark => cuts_for_mark(mark, index, bed))
+      + piece.edges.flat_map(edge => cuts_for_edge(edge, index, bed))
   claim are_marks_held(result)
   claim every cut in result { is_on_bed(cut, bed) }
 
@@ -87,6 +118,7 @@ fn cuts_of(piece: Piece, index: Size, bed: BedLength) -> List<Cut> {
 }
 
 fn mark_cuts(piece: Piece, index: Size, bed: BedLength) -> List<Cut> {
+  claim result == piece.marks.flat_map(mark => cuts_for_mark(mark, index, bed))
   claim every cut in result {
     cut.piece == index and cut.window <= window_of(piece.bounds.right, bed) and is_on_bed(cut, bed)
   }
@@ -106,6 +138,7 @@ fn mark_cuts(piece: Piece, index: Size, bed: BedLength) -> List<Cut> {
 }
 
 fn outline_cuts(piece: Piece, index: Size, bed: BedLength) -> List<Cut> {
+  claim result == piece.edges.flat_map(edge => cuts_for_edge(edge, index, bed))
   claim every cut in result {
     cut.piece == index and not cut.is_mark() and is_on_bed(cut, bed)
   }

@@ -45,7 +45,10 @@ pub spec fn fits(stroke: Stroke, bed: Int) -> Bool {
 }
 
 pub fn split(segment: Segment, bed: BedLength) -> List<Stroke> {
+  claim never panics
+  claim terminates
   claim covers(result, segment)
+  claim result.size == stroke_count(segment, bed)
   claim every stroke in result { fits(stroke, bed) }
 
   // The last of it is cut in the window of its furthest point.
@@ -57,6 +60,9 @@ pub fn split(segment: Segment, bed: BedLength) -> List<Stroke> {
   var strokes = List<Stroke>(), from = segment.from
   var window = if is_forward { first } else { last }
   while window != if is_forward { last } else { first } {
+    decreases last - first - strokes.size
+    invariant first <= window <= last
+    invariant strokes.size == if is_forward { window - first } else { last - window }
     invariant if is_forward {
       window * bed <= from.x < segment.to.x and from.x < (window + 1) * bed
     } else if segment.dx() < 0 {
