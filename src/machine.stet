@@ -65,12 +65,23 @@ pub fn Machine.change_blade(edit self, life: Size) {
 
 pub fn Machine.next_cut(self) -> Cut? { @plan.cuts.get(@done) }
 
+// None of the piece's cuts is left, whether on its outline or inside it.
+spec fn Machine.is_done_with(self, piece: Int) -> Bool {
+  every i in @done..@plan.cuts.size { @plan.cuts[i].piece != piece }
+}
+
 // A piece that isn't in the plan hasn't been freed.
 pub fn Machine.has_freed(self, piece: Size) -> Bool {
+  claim result == (piece < @plan.pieces.size and @is_done_with(piece))
+
   @plan.freeing_cuts.get(piece) is some(position) and position < @done
 }
 
-pub fn Machine.freed_count(self) -> Int { @plan.freeing_cuts.count(position => position < @done) }
+pub fn Machine.freed_count(self) -> Int {
+  claim result == range_list(0, @plan.pieces.size).count(piece => @is_done_with(piece))
+
+  @plan.freeing_cuts.count(position => position < @done)
+}
 
 // Returns none if the machine is standing still.
 pub fn Machine.next_motion(self) -> Motion? {

@@ -40,6 +40,17 @@ pub type Plan {
     }
   }
 
+  // A piece's freeing cut is on its outline, and nothing of that piece comes after it.
+  claim every piece, position in @freeing_cuts { is_last_of(@cuts, piece, position) }
+
+  // Nor can a neighbor's outline loosen the cloth too soon: a mark only follows an outline's cut if
+  // it's in a later window.
+  claim every j, mark in @cuts {
+    every i in 0..j {
+      if mark.is_mark() and not @cuts[i].is_mark() { @cuts[i].window < mark.window }
+    }
+  }
+
   // The cloth only goes forward, and no cut is off the bed.
   claim every i in 1..@cuts.size { @cuts[i - 1].window <= @cuts[i].window }
   claim every cut in @cuts { is_on_bed(cut, @bed) }
@@ -70,6 +81,13 @@ spec fn holds(cut: Cut, mark: Cut) -> Bool {
   not cut.is_mark() and cut.piece == mark.piece and cut.window >= mark.window
 }
 
+spec fn is_last_of(cuts: [Cut], piece: Int, position: Int) -> Bool {
+  0 <= position < cuts.size
+    and cuts[position].piece == piece
+    and not cuts[position].is_mark()
+    and every later in position + 1..cuts.size { cuts[later].piece != piece }
+}
+
 spec fn are_marks_held(cuts: [Cut]) -> Bool {
   every mark in cuts {
     if mark.is_mark() {
@@ -84,18 +102,37 @@ pub fn Plan.new(pieces: [Frozen<Piece>], bed: BedLength) -> Plan {
   var cuts = List<Cut>()
   for index, piece in pieces {
     invariant are_marks_held(cuts)
+    invariant every earlier in 0..index {
+      any cut in cuts { cut.piece == earlier and not cut.is_mark() }
+    }
+
     invariant cuts == cuts_for(pieces[..index], bed)
 
     cuts += cuts_of(piece.value, index, bed)
   }
 
   cuts = in_order(cuts)
-  var freeing_cuts = List<Size>.filled(pieces.size, 0)
-  for position, cut in cuts {
-    if not cut.is_mark() { freeing_cuts[cut.piece] = position }
+  freeing_cuts = last_outline_cuts(cuts, pieces.size)
+  Plan { bed, pieces: proof_only(pieces), cuts, freeing_cuts }
+}
+
+fn last_outline_cuts(cuts: [Cut], piece_count: Size) -> List<Size> {
+  claim result.size == piece_count
+  claim every i, cut in cuts {
+    if not cut.is_mark() {
+      cut.piece < piece_count
+        and i <= result[cut.piece] < cuts.size
+        and cuts[result[cut.piece]].piece == cut.piece
+        and not cuts[result[cut.piece]].is_mark()
+    }
   }
 
-  Plan { bed, pieces: proof_only(pieces), cuts, freeing_cuts }
+  var positions = List<Size>.filled(piece_count, 0)
+  for position, cut in cuts {
+    if not cut.is_mark() { positions[cut.piece] = position }
+  }
+
+  positions
 }
 
 // The sort is stable, so the knife still follows each outline around.
@@ -112,6 +149,7 @@ fn cuts_of(piece: Piece, index: Size, bed: BedLength) -> List<Cut> {
     == piece.marks.flat_map(mark => cuts_for_mark(mark, index, bed))
       + piece.edges.flat_map(edge => cuts_for_edge(edge, index, bed))
   claim are_marks_held(result)
+  claim any cut in result { cut.piece == index and not cut.is_mark() }
   claim every cut in result { is_on_bed(cut, bed) }
 
   mark_cuts(piece, index, bed) + outline_cuts(piece, index, bed)
