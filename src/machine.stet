@@ -35,18 +35,25 @@ pub type Machine {
   // The knife is never in cloth that the vacuum isn't holding.
   claim @has_vacuum or @knife is :up
 
-  // The cloth never advances with the knife down.
+  // Nor is it down when there's no job.
+  claim if @plan.cuts.is_empty() { @knife is :up }
+
+  // The cloth never advances with the knife down, nor is it taken away for a new roll.
   claim every method {
-    if @window != old @window { old @knife is :up and @knife is :up }
+    if @window != old @window or @plan != old @plan { old @knife is :up and @knife is :up }
   }
 
 pub fn Machine.new(take plan: Plan, blade_life: Size) -> Machine {
   Machine { plan: Frozen.of(plan), blade_left: blade_life }
 }
 
-// The machine at the start of a new roll, with its knife up. It keeps its blade and its vacuum.
-pub fn Machine.with_plan(self, take plan: Plan) -> Machine {
-  Machine { plan: Frozen.of(plan), has_vacuum: @has_vacuum, blade_left: @blade_left }
+// Spreads a new roll, which moves the cloth. The machine keeps its blade and its vacuum.
+pub fn Machine.spread_roll(edit self, take plan: Plan) {
+  proved require @knife is :up
+  claim @plan.value == old plan and @done == 0 and @reached == 0
+  claim @has_vacuum == old @has_vacuum and @blade_left == old @blade_left
+
+  self = Machine { plan: Frozen.of(plan), has_vacuum: @has_vacuum, blade_left: @blade_left }
 }
 
 pub fn Machine.set_vacuum(edit self, is_on: Bool) {
@@ -186,7 +193,7 @@ fn Machine.slice(edit self, most: Int) -> Int {
   length
 }
 
-fn Machine.lift(edit self) {
+pub fn Machine.lift(edit self) {
   if @knife is :up { return }
   @knife = :up
   @lifts += 1

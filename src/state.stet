@@ -92,13 +92,14 @@ fn State.check_loading(self) {
 fn State.start(edit self) {
   @check_loading()
   if @job.pieces.is_empty() { fail Refusal(:empty, "there's nothing to cut") }
-  @machine = @machine.with_plan(Plan(@job.pieces, @job.bed))
+  @machine.spread_roll(Plan(@job.pieces, @job.bed))
 }
 
 // Drops the job, finished or not, and spreads a new roll.
 fn State.clear(edit self) {
+  @machine.lift()  // It may be in the middle of a stroke.
+  @machine.spread_roll(Plan([], @setup.bed))
   @job = Job(@setup.width, @setup.bed)
-  @machine = @machine.with_plan(Plan([], @setup.bed))
 }
 
 fn State.status(self) -> Text {

@@ -55,6 +55,18 @@ test "the vacuum and the blade stay as they were for the next job" {
     == "OK state=no_vacuum freed=0/1 cuts=0/3 window=1/1 head=0,0 knife=up lifts=0 vacuum=off blade=90%"
 }
 
+test "clearing in the middle of a stroke lifts the knife, and leaves no trace on the next job" {
+  var state = cutting_a_belt()
+  now = 17_050ms
+  expect say(edit state, now, "STATUS").contains("window=2/2 head=2100,0 knife=down")
+  _ = say(edit state, now, "CLEAR")
+  expect say(edit state, now, "STATUS")
+    == "OK state=loading freed=0/0 cuts=0/0 window=1/1 head=0,0 knife=up lifts=0 vacuum=on blade=17%"
+  for line in ["OUTLINE a 0,0 90,0 90,90", "START"] { expect say(edit state, now, line) == "OK" }
+  expect say(edit state, now + 99ms, "STATUS").contains("head=0,0 knife=up")
+  expect say(edit state, now + 110ms, "DRAWING").contains(`class="outlines" d="M0,0L5,0"`)
+}
+
 test "polling doesn't change how far the table gets" (
   sketches: [Sketch; 2],
   bed: SmallBed,

@@ -3,6 +3,7 @@ import cores
 import net
 import shared_state
 import server/listener
+import ./machine { Machine }
 import ./protocol
 import ./state { Reply, Shared }
 
@@ -16,6 +17,9 @@ pub const options: listener.Options = listener.Options {
 }
 
 pub fn handle_connection(edit connection: listener.Connection) {
+  // No request gets around the machine's rules by making a new one.
+  claim never uses Machine.new
+
   loop {
     connection.mark_idle()  // A shutdown doesn't wait for a connection that is between requests.
     line = connection.read_line(max_line_size)
