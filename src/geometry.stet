@@ -57,8 +57,19 @@ pub fn Segment.dy(self) -> Int { @to.y - @from.y }
 pub fn Segment.dot(self, other: Segment) -> Int { @dx() * other.dx() + @dy() * other.dy() }
 pub fn Segment.cross(self, other: Segment) -> Int { @dx() * other.dy() - @dy() * other.dx() }
 pub fn Segment.squared_length(self) -> Int { @dot(self) }
-pub fn Segment.length(self) -> Int { @squared_length().isqrt() }
 pub fn Segment.in_mm(self) -> Text { "{@from.in_mm()} to {@to.in_mm()}" }
+
+// The length is rounded down.
+pub fn Segment.length(self) -> Int {
+  claim result >= 0
+  claim result * result <= squared_distance(@from, @to) < (result + 1) * (result + 1)
+
+  @squared_length().isqrt()
+}
+
+spec fn squared_distance(a: Point, b: Point) -> Int {
+  (b.x - a.x) * (b.x - a.x) + (b.y - a.y) * (b.y - a.y)
+}
 
 pub fn Segment.bounds(self) -> Bounds {
   Bounds {
@@ -81,16 +92,31 @@ pub fn Segment.touches(self, other: Segment) -> Bool {
 
 pub fn Segment.has(self, point: Point) -> Bool { @touches(Segment { from: point, to: point }) }
 
+// The angle between the two has a cosine that's less than that of 30 degrees, which is sqrt(3) / 2.
+pub spec fn is_sharp_turn(a: Segment, b: Segment) -> Bool {
+  dot = (a.to.x - a.from.x) * (b.to.x - b.from.x) + (a.to.y - a.from.y) * (b.to.y - b.from.y)
+  dot < 0 or 4 * dot * dot < 3 * squared_distance(a.from, a.to) * squared_distance(b.from, b.to)
+}
+
 // Whether going on along `next` is a turn of more than 30 degrees, whose tangent is 1 / sqrt(3).
 pub fn Segment.turns_sharply_to(self, next: Segment) -> Bool {
+  claim result == is_sharp_turn(self, next)
+
   (ahead, aside) = (i128(@dot(next)), i128(@cross(next)))
   ahead < 0 or 3 * aside * aside > ahead * ahead
+}
+
+// On each axis, the point is within half a unit of being `part / whole` of the way along.
+pub spec fn Segment.passes(self, point: Point, part: Int, whole: Int) -> Bool {
+  2 * (point.x * whole - @from.x * (whole - part) - @to.x * part).abs() <= whole
+    and 2 * (point.y * whole - @from.y * (whole - part) - @to.y * part).abs() <= whole
 }
 
 // The point that's `part / whole` of the way along, rounded to the nearest unit.
 pub fn Segment.point_at(self, part: Int, whole: Int) -> Point {
   require 0 <= part <= whole, whole > 0
   claim @bounds().has(result)
+  claim @passes(result, part, whole)
   claim if part == 0 { result == @from }
   claim if part == whole { result == @to }
 
@@ -98,6 +124,10 @@ pub fn Segment.point_at(self, part: Int, whole: Int) -> Point {
 }
 
 pub fn Segment.point_after(self, distance: Size) -> Point {
+  require distance <= @length()
+  claim never panics
+  claim @bounds().has(result) and @passes(result, distance, @length())
+
   if distance == 0 { @from } else { @point_at(distance, @length()) }
 }
 

@@ -1,6 +1,6 @@
 // The table's moving parts: the conveyor, and the head that carries the knife and the drill. The
 // machine works out each motion from where it is and the next cut, so it can stop at any moment.
-import ./geometry { Point, Segment }
+import ./geometry { is_sharp_turn, Point, Segment }
 import ./plan { Cut, Plan }
 
 // The times to go one unit, at 500, 1,000 and 250 mm a second.
@@ -29,6 +29,23 @@ pub type Machine {
 }
   claim @done <= @plan.cuts.size
 
+  claim @reached == 0 or (@next_cut() is some(cut) and @reached < cut.path().length())
+
+  // When the knife is down, it's on the next stroke, as far along as has been cut. Or else it's at
+  // the end of the stroke that it has just finished. Either way it points along that stroke.
+  claim if @knife is :down(heading) {
+    (@next_cut() is some(cut)
+        and heading == cut.path()
+        and heading.bounds().has(@head)
+        and heading.passes(@head, @reached, heading.length())
+        and @window == cut.window)
+      or (@done > 0
+        and @reached == 0
+        and heading == @plan.cuts[@done - 1].path()
+        and @head == heading.to
+        and @window == @plan.cuts[@done - 1].window)
+  }
+
   // The cloth never goes past a cut that hasn't been made.
   claim if @next_cut() is some(cut) { @window <= cut.window }
 
@@ -42,6 +59,58 @@ pub type Machine {
   claim every method {
     if @window != old @window or @plan != old @plan { old @knife is :up and @knife is :up }
   }
+
+  // The knife never turns by more than 30 degrees while it's in the cloth.
+  claim every method {
+    if old @knife is :down(before) and @knife is :down(after) { not is_sharp_turn(before, after) }
+  }
+
+  // Whatever is done to the machine during a job, it only cuts by the rules below. The knife isn't
+  // dragged anywhere else.
+  claim every method except [spread_roll] { @plan == old @plan }
+  claim every method except [spread_roll] {
+    if has_cut(old self, self) {
+      (old self).next_cut() is some(cut)
+        and goes_on_with(cut, old self, self)
+        and uses_the_right_tool(cut, old self, self)
+        and old @has_vacuum
+        and old @blade_left > 0
+    } else {
+      @head == old @head or (old @knife is :up and @knife is :up)
+    }
+  }
+
+spec fn has_cut(before: Machine, after: Machine) -> Bool {
+  after.done != before.done or after.reached != before.reached
+}
+
+// Cutting goes on from just where it stopped, with that cut's window on the bed, and a cut only
+// counts as finished at its end. So nothing is skipped or cut again.
+spec fn goes_on_with(cut: Cut, before: Machine, after: Machine) -> Bool {
+  path = cut.path()
+  before.window == cut.window
+    and after.window == cut.window
+    and before.reached <= path.length()
+    and before.head == path.point_after(before.reached)
+    and if after.done == before.done {
+      before.reached < after.reached < path.length()
+        and after.head == path.point_after(after.reached)
+    } else {
+      after.done == before.done + 1 and after.reached == 0 and after.head == path.to
+    }
+}
+
+// The drill works with the knife up. The knife is down for all of a stroke, and wears by the length
+// that it cuts.
+spec fn uses_the_right_tool(cut: Cut, before: Machine, after: Machine) -> Bool {
+  worn = before.blade_left - after.blade_left
+  if cut.work is :drill(_) {
+    return before.knife is :up and after.knife is :up and worn == 0
+  }
+
+  end = if after.done == before.done { after.reached } else { cut.path().length() }
+  before.knife is :down(_) and after.knife == :down(cut.path()) and worn == end - before.reached
+}
 
 pub fn Machine.new(take plan: Plan, blade_life: Size) -> Machine {
   Machine { plan: Frozen.of(plan), blade_left: blade_life }
@@ -90,8 +159,21 @@ pub fn Machine.freed_count(self) -> Int {
   @plan.freeing_cuts.count(position => position < @done)
 }
 
+spec fn Machine.is_ready_to_slice(self) -> Bool {
+  @has_vacuum
+    and @blade_left > 0
+    and @next_cut() is some(cut)
+    and cut.work is not :drill(_)
+    and @window == cut.window
+    and @head == cut.path().point_after(@reached)
+    and @knife is :down(heading)
+    and not is_sharp_turn(heading, cut.path())
+}
+
 // Returns none if the machine is standing still.
 pub fn Machine.next_motion(self) -> Motion? {
+  claim (result == :slice) == @is_ready_to_slice()
+
   is_able = @has_vacuum and @blade_left > 0
   (true, some(cut)) = (is_able, @next_cut()) else return if @knife is :up { none } else { :lift }
   start = cut.path().point_after(@reached)
@@ -108,44 +190,9 @@ pub fn Machine.next_motion(self) -> Motion? {
   }
 }
 
-spec fn has_cut(before: Machine, after: Machine) -> Bool {
-  after.done != before.done or after.reached != before.reached
-}
-
 // Makes the next motion if `time` is enough for it, and returns how long it took. Only a slice can
 // be made in part.
 pub fn Machine.step(edit self, time: Duration) -> Duration? {
-  // Cutting goes on from just where it stopped, with that cut's window on the bed, and a cut only
-  // counts as finished at its end. So nothing is skipped or cut again.
-  claim if has_cut(old self, self) {
-    (old self).next_cut() is some(cut)
-      and old @window == cut.window
-      and @window == cut.window
-      and old @head == cut.path().point_after(old @reached)
-      and if @done == old @done {
-        @reached > old @reached and @head == cut.path().point_after(@reached)
-      } else {
-        @done == old @done + 1 and @reached == 0 and @head == cut.path().to
-      }
-  }
-
-  // The knife is down for all of a stroke, and never turns a sharp corner in the cloth.
-  claim if has_cut(old self, self)
-      and (old self).next_cut() is some(cut)
-      and cut.work is not :drill(_) {
-    old @knife is :down(heading)
-      and not heading.turns_sharply_to(cut.path())
-      and @knife == :down(cut.path())
-  }
-
-  // Nothing is cut without the vacuum, or with a dull blade.
-  claim if has_cut(old self, self) { old @has_vacuum and old @blade_left > 0 }
-
-  // The knife isn't dragged anywhere else.
-  claim if not has_cut(old self, self) and @head != old @head {
-    old @knife is :up and @knife is :up
-  }
-
   motion = try @next_motion()
   duration = @time_for(motion)
   if time < duration { return none }
@@ -177,7 +224,7 @@ fn Machine.time_for(self, motion: Motion) -> Duration {
 
 // Cuts up to `most` units further along the next stroke, and returns how many it cut.
 fn Machine.slice(edit self, most: Int) -> Int {
-  proved require @knife is not :up
+  proved require most > 0 and @is_ready_to_slice()
 
   path = @plan.cuts[@done].path()
   length = min(min(most, @blade_left), path.length() - @reached)
