@@ -190,9 +190,32 @@ pub fn Machine.next_motion(self) -> Motion? {
   }
 }
 
+// The most motions that it can take to reach the cut and go into the cloth.
+spec fn Machine.motions_before(self, cut: Cut) -> Int {
+  advances = cut.window - @window
+  if @is_ready_to_slice() { return 0 }
+  if @knife is :down(_) { return advances + 3 }
+  if advances == 0
+      and @reached <= cut.path().length()
+      and @head == cut.path().point_after(@reached) {
+    1
+  } else {
+    advances + 2
+  }
+}
+
 // Makes the next motion if `time` is enough for it, and returns how long it took. Only a slice can
 // be made in part.
 pub fn Machine.step(edit self, time: Duration) -> Duration? {
+  // With the vacuum, a sharp blade and time, it always gets closer to finishing. No motion takes
+  // two hours, even on a bed that's as long as the roll.
+  claim if old @has_vacuum and old @blade_left > 0 and (old self).next_cut() is some(cut) {
+    (result is not none or time < 2h)
+      and (result is none
+        or has_cut(old self, self)
+        or 0 <= @motions_before(cut) < (old self).motions_before(cut))
+  }
+
   motion = try @next_motion()
   duration = @time_for(motion)
   if time < duration { return none }
