@@ -83,8 +83,29 @@ pub fn Segment.bounds(self) -> Bounds {
 // Returns 1 for a point to the left of the segment's line, -1 for one to its right, and 0 on it.
 fn Segment.side_of(self, point: Point) -> Int { @cross(Segment { from: @from, to: point }).sign() }
 
-// Whether the two have any point in common, even an end.
+// A place that's `first / whole` of the way along one segment, and `second / whole` along another.
+spec data Meeting { first: Int, second: Int, whole: Int }
+
+spec fn meet_at(a: Segment, b: Segment, at: Meeting) -> Bool {
+  at.whole > 0
+    and 0 <= at.first <= at.whole
+    and 0 <= at.second <= at.whole
+    and a.from.x * at.whole + a.dx() * at.first == b.from.x * at.whole + b.dx() * at.second
+    and a.from.y * at.whole + a.dy() * at.first == b.from.y * at.whole + b.dy() * at.second
+}
+
+// The two have a point in common, even an end, or a point that's between whole units.
+pub spec fn meet(a: Segment, b: Segment) -> Bool {
+  opaque
+  any at: Meeting { meet_at(a, b, at) }
+}
+
 pub fn Segment.touches(self, other: Segment) -> Bool {
+  claim result == meet(self, other) by {
+    meeting_is_found(self, other)
+    found_is_meeting(self, other)
+  }
+
   @bounds().touches(other.bounds())
     and @side_of(other.from) * @side_of(other.to) <= 0
     and other.side_of(@from) * other.side_of(@to) <= 0
