@@ -172,8 +172,11 @@ pub fn Segment.nearest_to(self, point: Point) -> Point {
 
 // ## Closed outlines
 
+// The segments that go through the points in order, and back to the first.
+pub spec fn loop_through(points: [Point]) -> [Segment] { joins(points + points.first_items(1)) }
+
 // The segments from each point to the next. A point that's repeated makes no segment.
-pub spec fn joins(points: [Point]) -> [Segment] {
+spec fn joins(points: [Point]) -> [Segment] {
   if points.size < 2 { return [] }
   last = Segment { from: points[points.size - 2], to: points[points.size - 1] }
   joins(points[..points.size - 1]) + if last.from == last.to { [] } else { [last] }
@@ -188,12 +191,15 @@ pub spec fn is_closed(edges: [Segment]) -> Bool {
 }
 
 // Cutting files often repeat a point, or end on the one that they began with. Repeats are dropped.
-pub fn corners_of(take points: List<Point>) -> List<Point> {
+pub fn corners_of(points: [Point]) -> List<Point> {
   claim has_no_repeats(result)
   claim if result.size >= 2 { result[0] != result[result.size - 1] }
-  claim joins(result + result.first_items(1)) == joins(old points + (old points).first_items(1))
+  claim loop_through(result) == loop_through(points)
+  claim loop_through(result).size == if result.size < 2 { 0 } else { result.size } by {
+    if result.size >= 2 { joins_without_repeats(result + result.first_items(1)) }
+  }
 
-  var corners = points
+  var corners = copy points
   proof dedup_keeps_joins(corners)
   corners.dedup()
   if corners.size > 1 and corners.first() == corners.last() { _ = corners.pop() }
@@ -209,7 +215,7 @@ pub fn edges_of(outline: [Point]) -> List<Segment> {
   claim if outline.size >= 3
       and has_no_repeats(outline)
       and outline[0] != outline[outline.size - 1] {
-    is_closed(result) and result == joins(outline + outline.first_items(1))
+    is_closed(result) and result == loop_through(outline)
   } by {
     joins_without_repeats(outline + outline.first_items(1))
   }
@@ -220,15 +226,46 @@ pub fn edges_of(outline: [Point]) -> List<Segment> {
   })
 }
 
+// The outline doesn't cross, touch or go back over itself.
+pub spec fn is_simple(edges: [Segment]) -> Bool {
+  every i in 0..edges.size { stays_clear(edges, i) }
+}
+
+// The edge only meets the next one at their corner, and meets no later one that isn't its neighbor.
+spec fn stays_clear(edges: [Segment], i: Int) -> Bool {
+  require 0 <= i < edges.size
+
+  only_share_corner(edges[i], edges[(i + 1) % edges.size]) and every j in i + 2..edges.size {
+    (i == 0 and j == edges.size - 1) or not meet(edges[i], edges[j])
+  }
+}
+
+spec fn only_share_corner(edge: Segment, next: Segment) -> Bool {
+  opaque
+  every at: Meeting {
+    if meet_at(edge, next, at) { at.first == at.whole and at.second == 0 }
+  }
+}
+
 // Returns two edges that touch, other than neighbors that only share their corner.
 pub fn find_crossing(edges: [Segment]) -> (Segment, Segment)? {
+  proved require is_closed(edges)
+  claim (result is none) == is_simple(edges)
+
   for i, edge in edges {
+    invariant every earlier in 0..i { stays_clear(edges, earlier) }
+
     next = edges[(i + 1) % edges.size]
     doubles_back = edge.cross(next) == 0 and edge.dot(next) < 0
+    proof neighbors_overlap_by_doubling_back(edge, next)
+    prove if doubles_back { not stays_clear(edges, i) }
     if doubles_back { return (edge, next) }
 
     end = if i == 0 { edges.size - 1 } else { edges.size }
     for j in i + 2..end {
+      invariant every earlier in i + 2..j { not meet(edge, edges[earlier]) }
+
+      prove if meet(edge, edges[j]) { not stays_clear(edges, i) }
       if edge.touches(edges[j]) { return (edge, edges[j]) }
     }
   }

@@ -1,7 +1,7 @@
 // One garment piece: its outline, and the marks inside it.
 import ./geometry {
-  Bounds, corners_of, edges_of, encloses, find_crossing, is_closed, joins, millimetre, Point,
-  Segment, X,
+  Bounds, corners_of, edges_of, encloses, find_crossing, is_closed, is_simple, loop_through,
+  millimetre, Point, Segment, X,
 }
 import ./refusal { Refusal }
 
@@ -19,11 +19,11 @@ pub type Mark = drill(Point) | notch(Segment)
 
 pub type Piece {
   pub readonly name: Name,
-  pub readonly edges: List<Segment>,  // The outline, which is closed and doesn't cross itself.
+  pub readonly edges: List<Segment>,  // the outline
   pub readonly bounds: Bounds,
   pub readonly marks: List<Mark> = [],
 }
-  claim is_closed(@edges)
+  claim is_closed(@edges) and is_simple(@edges)
   claim every method { @name == old @name and @edges == old @edges }
 
   // No mark is further along the roll than the outline goes, so none has to wait for a later
@@ -34,7 +34,7 @@ pub type Piece {
 
 // The piece has no marks yet, and its edges go through the points in order, and back to the first.
 pub spec fn Piece.is_made_from(self, name: Name, points: [Point]) -> Bool {
-  @name == name and @edges == joins(points + points.first_items(1)) and @marks.is_empty()
+  @name == name and @edges == loop_through(points) and @marks.is_empty()
 }
 
 // How far along the roll a mark goes.
@@ -45,8 +45,10 @@ pub fn Mark.reach(self) -> X {
   }
 }
 
-pub fn Piece.new(name: Name, take points: List<Point>) -> Piece {
-  claim if succeeds { result.is_made_from(name, old points) }
+pub fn Piece.new(name: Name, points: [Point]) -> Piece {
+  spec asked = loop_through(points)
+  claim succeeds == (3 <= asked.size <= max_points and is_simple(asked))
+  claim if succeeds { result.is_made_from(name, points) }
 
   outline = corners_of(points)
   if outline.size < 3 {
@@ -58,6 +60,7 @@ pub fn Piece.new(name: Name, take points: List<Point>) -> Piece {
   }
 
   edges = edges_of(outline)
+  prove edges == loop_through(points)
   if find_crossing(edges) is some((one, other)) {
     fail Refusal(:outline, "the edge from {one.in_mm()} meets the edge from {other.in_mm()}")
   }

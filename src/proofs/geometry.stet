@@ -132,3 +132,36 @@ proof fn found_is_meeting(a: Segment, b: Segment) {
     }
   }
 }
+
+// ## Neighboring edges
+
+proof fn overlap_doubles_back(edge: Segment, next: Segment, at: Meeting) {
+  require edge.to == next.from, edge.from != edge.to, next.from != next.to
+  require meet_at(edge, next, at), at.first != at.whole or at.second != 0
+  claim edge.cross(next) == 0 and edge.dot(next) < 0
+
+  back = at.whole - at.first
+  prove edge.dx() * back + next.dx() * at.second == 0
+  prove edge.dy() * back + next.dy() * at.second == 0
+  prove back > 0 and at.second > 0
+  prove edge.cross(next) * back == 0
+  prove edge.dot(next) * back == -next.squared_length() * at.second
+  prove next.squared_length() > 0
+}
+
+proof fn neighbors_overlap_by_doubling_back(edge: Segment, next: Segment) {
+  require edge.to == next.from, edge.from != edge.to, next.from != next.to
+  claim only_share_corner(edge, next) == not (edge.cross(next) == 0 and edge.dot(next) < 0)
+
+  if edge.cross(next) == 0 and edge.dot(next) < 0 {
+    (back, on) = (-edge.dot(next), edge.squared_length())
+    prove on > 0
+    prove meet_at(edge, next, Meeting { first: on, second: on, whole: back + on })
+  } else {
+    prove every at: Meeting {
+      if meet_at(edge, next, at) { at.first == at.whole and at.second == 0 }
+    } by {
+      if at.first != at.whole or at.second != 0 { overlap_doubles_back(edge, next, at) }
+    }
+  }
+}
