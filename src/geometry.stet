@@ -26,7 +26,7 @@ pub data Bounds { left: X, right: X, low: Y, high: Y }
 
 pub fn Bounds.around(points: [Point]) -> Bounds {
   require not points.is_empty()
-  claim every point in points { point.x <= result.right }
+  claim every point in points { result.has(point) }
   claim any point in points { point.x == result.right }
 
   var bounds = Bounds { left: points[0].x, right: points[0].x, low: points[0].y, high: points[0].y }

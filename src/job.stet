@@ -1,6 +1,6 @@
 // The pieces that are laid out on the roll.
 import ./geometry { in_mm, Point, Y }
-import ./piece { Piece }
+import ./piece { are_apart, Piece }
 import ./plan { cut_count }
 import ./refusal { Refusal }
 import ./windows { BedLength, window_of }
@@ -15,6 +15,12 @@ pub type Job {
   // Every request works on a copy of the job, and a Frozen piece is shared by those copies.
   pub readonly pieces: List<Frozen<Piece>> = [],
 }
+  // No two pieces share a name or any cloth.
+  claim every j, later in @pieces {
+    every i in 0..j {
+      @pieces[i].name != later.name and are_apart(@pieces[i].value, later.value)
+    }
+  }
 
 pub fn Job.new(width: Y, bed: BedLength) -> Job { Job { width, bed } }
 
@@ -23,6 +29,8 @@ pub fn Job.window_count(self) -> Int {
 }
 
 pub fn Job.add_piece(edit self, take piece: Piece) {
+  claim @pieces == if succeeds { old @pieces + [Frozen.of(old piece)] } else { old @pieces }
+
   if @pieces.any(other => other.name == piece.name) {
     fail Refusal(:exists, "there's already a piece named {piece.name}")
   }

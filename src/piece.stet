@@ -1,6 +1,6 @@
 // One garment piece: its outline, and the marks inside it.
 import ./geometry {
-  Bounds, corners_of, edges_of, encloses, find_crossing, is_closed, is_simple, loop_through,
+  Bounds, corners_of, edges_of, encloses, find_crossing, is_closed, is_simple, loop_through, meet,
   millimetre, Point, Segment, X,
 }
 import ./refusal { Refusal }
@@ -24,13 +24,15 @@ pub type Piece {
   pub readonly marks: List<Mark> = [],
 }
   claim is_closed(@edges) and is_simple(@edges)
-  claim every method { @name == old @name and @edges == old @edges }
+  claim every method {
+    @name == old @name and @edges == old @edges and @bounds == old @bounds
+  }
 
   // No mark is further along the roll than the outline goes, so none has to wait for a later
   // window.
   claim every mark in @marks { mark.reach() <= @bounds.right }
   claim any edge in @edges { edge.from.x == @bounds.right }
-  claim every edge in @edges { edge.bounds().right <= @bounds.right }
+  claim every edge in @edges { @bounds.has(edge.from) and @bounds.has(edge.to) }
 
 // The piece has no marks yet, and its edges go through the points in order, and back to the first.
 pub spec fn Piece.is_made_from(self, name: Name, points: [Point]) -> Bool {
@@ -68,10 +70,28 @@ pub fn Piece.new(name: Name, points: [Point]) -> Piece {
   Piece { name, edges, bounds: Bounds.around(outline) }
 }
 
+// Whether the point is inside the piece, and not on its outline.
+fn Piece.has_inside(self, point: Point) -> Bool { @bounds.has(point) and encloses(@edges, point) }
+
+// The outlines have no point in common, and neither begins inside the other.
+pub spec fn are_apart(a: Piece, b: Piece) -> Bool {
+  (every ours in a.edges {
+    every theirs in b.edges { not meet(ours, theirs) }
+  })
+    and not a.has_inside(b.edges[0].from)
+    and not b.has_inside(a.edges[0].from)
+}
+
 // Whether the two pieces have any cloth in common, even a point of their outlines.
 pub fn Piece.touches(self, other: Piece) -> Bool {
+  claim result == not are_apart(self, other)
+
+  prove every ours in @edges {
+    every theirs in other.edges { meet(ours, theirs) == ours.touches(theirs) }
+  }
+
   if not @bounds.touches(other.bounds) { return false }
-  if encloses(@edges, other.edges[0].from) or encloses(other.edges, @edges[0].from) { return true }
+  if @has_inside(other.edges[0].from) or other.has_inside(@edges[0].from) { return true }
 
   near = @edges.filter(edge => edge.bounds().touches(other.bounds))
   other.edges.any(theirs => {
@@ -115,9 +135,7 @@ fn squared_distance(edge: Segment, point: Point) -> Int {
 }
 
 fn Piece.check_mark_at(self, point: Point) {
-  if not (@bounds.has(point) and encloses(@edges, point)) {
-    fail Refusal(:mark, "{point.in_mm()} isn't inside {@name}")
-  }
+  if not @has_inside(point) { fail Refusal(:mark, "{point.in_mm()} isn't inside {@name}") }
 
   if @marks.size >= max_marks { fail Refusal(:too_big, "a piece may have {max_marks} marks") }
 }
