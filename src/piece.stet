@@ -118,8 +118,10 @@ pub fn Piece.add_notch(edit self, near: Point, tip: Point) {
   slit = Segment { from: home.nearest_to(near), to: tip }
   if slit.from == slit.to { fail Refusal(:mark, "the notch has no depth") }
 
-  // A slit that met another cut would free a part of the piece.
-  if @edges.any(edge => edge != home and not edge.has(slit.from) and edge.touches(slit)) {
+  // A slit that met the outline twice would free a part of the piece, or cut an edge again. Its
+  // start may be rounded to just outside, and then it can cross its own edge, but touch no other.
+  met = @edges.filter(edge => edge.touches(slit))
+  if not (met.all(edge => edge.has(slit.from)) or met.all(edge => edge == home)) {
     fail Refusal(:mark, "the notch cuts through {@name}")
   }
 

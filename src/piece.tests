@@ -1,4 +1,5 @@
 import ./helpers { at, line, rectangle }
+import ./plain_shapes { is_inside, outline_of, Place, shared_places, Small }
 
 test "an outline that crosses, touches or doubles back on itself is refused" {
   outlines: List<List<Point>> = [
@@ -89,4 +90,55 @@ test "a piece may have 500 marks" {
   for i in 0..500 { piece.add_drill(at(1 + i, 5)) }
   expect piece.add_drill(at(5, 9)) fails Refusal { code: :too_big, .. }
   expect piece.add_notch(at(0, 900), at(50, 900)) fails Refusal { code: :too_big, .. }
+}
+
+test "a notch can't run along the outline, even where a dart's two sides round to one point" {
+  dart: List<Point> = [at(1_510, 3_000), at(1_500, 1_000), at(1_500, 3_000)]
+  var outline = [at(0, 0), at(3_000, 0), at(3_000, 3_000)] + dart + [at(0, 3_000)]
+  if each(false, true) { outline.reverse() }
+  var piece = Piece("a", outline)
+  expect piece.add_notch(at(1_500, 1_090), at(1_500, 500)) fails Refusal(
+    :mark,
+    "the notch cuts through a",
+  )
+  piece.add_notch(at(1_500, 1_000), at(1_500, 500))
+}
+
+// ## Generated shapes
+
+fn grid() -> List<Point> { List.filled_by(25, i => at(i % 5, i / 5)) }
+
+fn places_on(edges: [Segment], slit: Segment) -> Set<Place> {
+  Set.of(edges.flat_map(edge => shared_places(edge, slit).keys()))
+}
+
+test "a hole is accepted just where it's inside the piece" (corners: [(Small, Small); 12]) {
+  piece = Piece("a", outline_of(corners)) catch _ { return }
+  for point in grid() {
+    var drilled = copy piece
+    drilled.add_drill(point) catch Refusal { code: :mark, .. } {}
+    expect drilled.marks.has(:drill(point)) == is_inside(piece.edges, point)
+  }
+}
+
+test "a notch is accepted just if it ends inside, and meets the outline once" (
+  corners: [(Small, Small); 12],
+) {
+  piece = Piece("a", outline_of(corners)) catch _ { return }
+  for tip in grid().filter(point => is_inside(piece.edges, point)) {
+    for near in grid() {
+      var notched = copy piece
+      notched.add_notch(near, tip) catch Refusal { code: :mark, .. } {}
+
+      // A second meeting would free a part of the piece, or cut some of the outline again.
+      if notched.marks.first() is some(:notch(slit)) {
+        expect slit.to == tip and places_on(piece.edges, slit).size <= 1
+      }
+
+      asked = Segment { from: near, to: tip }
+      if piece.edges.any(edge => edge.from == near) and places_on(piece.edges, asked).size == 1 {
+        expect notched.marks == [:notch(asked)]
+      }
+    }
+  }
 }
