@@ -1,4 +1,5 @@
 import ./helpers { at, rectangle }
+import ./plain_shapes { is_inside, outline_of, shared_places, Small }
 
 test "a piece can't cross, touch, hold or lie inside another" {
   var job = Job(1_000, 100)
@@ -15,6 +16,34 @@ test "a piece can't cross, touch, hold or lie inside another" {
     :overlap,
     "b touches a",
   )
+}
+
+// The first piece is four times as large, so that the second often fits in it, or in its hollows.
+test "a piece is refused just if it shares cloth with another" (
+  large: [(Small, Small); 12],
+  small: [(Small, Small); 6],
+) {
+  first = Piece("a", outline_of(large).map(point => at(4 * point.x, 4 * point.y))) catch _ {
+    return
+  }
+
+  outline = outline_of(small)
+  for shift in 0..49 {
+    (x, y) = (shift % 7 * 2, shift / 7 * 2)
+    second = Piece("b", outline.map(point => at(x + point.x, y + point.y))) catch _ { return }
+    shares_cloth = first.edges.any(ours => second.edges.any(theirs => {
+      not shared_places(ours, theirs).is_empty()
+        or is_inside(first.edges, theirs.to)
+        or is_inside(second.edges, ours.to)
+    }))
+
+    for (earlier, later) in [(first, second), (second, first)] {
+      var job = Job(1_000, 100)
+      job.add_piece(earlier)
+      job.add_piece(later) catch Refusal { code: :overlap, .. } {}
+      expect job.pieces.size == if shares_cloth { 1 } else { 2 }
+    }
+  }
 }
 
 test "pieces may nest closely" {

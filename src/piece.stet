@@ -28,6 +28,12 @@ pub type Piece {
     @name == old @name and @edges == old @edges and @bounds == old @bounds
   }
 
+  // Each mark is inside the piece, and no notch meets another.
+  claim every mark in @marks { is_well_placed(mark, @edges) }
+  claim every j, later in @marks {
+    every i in 0..j { not do_notches_meet(@marks[i], later) }
+  }
+
   // No mark is further along the roll than the outline goes, so none has to wait for a later
   // window.
   claim every mark in @marks { mark.reach() <= @bounds.right }
@@ -37,6 +43,34 @@ pub type Piece {
 // The piece has no marks yet, and its edges go through the points in order, and back to the first.
 pub spec fn Piece.is_made_from(self, name: Name, points: [Point]) -> Bool {
   @name == name and @edges == loop_through(points) and @marks.is_empty()
+}
+
+spec fn is_well_placed(mark: Mark, edges: [Segment]) -> Bool {
+  match mark {
+    :drill(point) => encloses(edges, point)
+    :notch(slit) => slit.from != slit.to and encloses(edges, slit.to) and enters_once(slit, edges)
+  }
+}
+
+// The slit only meets two edges if it starts on both, as it does at a corner.
+spec fn enters_once(slit: Segment, edges: [Segment]) -> Bool {
+  every one in edges {
+    every other in edges {
+      if one != other and meet(one, slit) and meet(other, slit) { one.has(slit.from) }
+    }
+  }
+}
+
+spec fn do_notches_meet(a: Mark, b: Mark) -> Bool {
+  a is :notch(one) and b is :notch(other) and meet(one, other)
+}
+
+// The piece has one more mark, which is a notch from within a millimetre of `near` to `tip`.
+pub spec fn Piece.is_notched(self, before: Piece, near: Point, tip: Point) -> Bool {
+  @marks.last() is some(:notch(slit))
+    and @marks == before.marks + [:notch(slit)]
+    and slit.to == tip
+    and Segment { from: slit.from, to: near }.squared_length() <= millimetre * millimetre
 }
 
 // How far along the roll a mark goes.
@@ -102,6 +136,9 @@ pub fn Piece.touches(self, other: Piece) -> Bool {
 // ## Marks
 
 pub fn Piece.add_drill(edit self, point: Point) {
+  claim succeeds == (@has_inside(point) and old @marks.size < max_marks)
+  claim @marks == if succeeds { old @marks + [:drill(point)] } else { old @marks }
+
   @check_mark_at(point)
   @marks.push(:drill(point))
 }
@@ -109,6 +146,8 @@ pub fn Piece.add_drill(edit self, point: Point) {
 // The slit starts at the outline's nearest point, since a point that's written to two decimals is
 // seldom exactly on a slanted edge.
 pub fn Piece.add_notch(edit self, near: Point, tip: Point) {
+  claim if succeeds { @is_notched(old self, near, tip) } else { @marks == old @marks }
+
   home = @edges.min_by(edge => squared_distance(edge, near)) else panic("a piece has edges")
   if squared_distance(home, near) > notch_tolerance * notch_tolerance {
     fail Refusal(:mark, "{near.in_mm()} isn't on the outline of {@name}")
@@ -120,9 +159,14 @@ pub fn Piece.add_notch(edit self, near: Point, tip: Point) {
 
   // A slit that met the outline twice would free a part of the piece, or cut an edge again. Its
   // start may be rounded to just outside, and then it can cross its own edge, but touch no other.
+  prove every edge in @edges { meet(edge, slit) == edge.touches(slit) }
   met = @edges.filter(edge => edge.touches(slit))
   if not (met.all(edge => edge.has(slit.from)) or met.all(edge => edge == home)) {
     fail Refusal(:mark, "the notch cuts through {@name}")
+  }
+
+  prove every mark in @marks {
+    if mark is :notch(other) { meet(other, slit) == other.touches(slit) }
   }
 
   if @marks.any(mark => mark is :notch(other) and other.touches(slit)) {

@@ -1,5 +1,5 @@
 import ./helpers { at, line, rectangle }
-import ./plain_shapes { is_inside, outline_of, Place, shared_places, Small }
+import ./plain_shapes { is_inside, is_plainly_simple, outline_of, Place, shared_places, Small }
 
 test "an outline that crosses, touches or doubles back on itself is refused" {
   outlines: List<List<Point>> = [
@@ -110,6 +110,21 @@ fn grid() -> List<Point> { List.filled_by(25, i => at(i % 5, i / 5)) }
 
 fn places_on(edges: [Segment], slit: Segment) -> Set<Place> {
   Set.of(edges.flat_map(edge => shared_places(edge, slit).keys()))
+}
+
+test "an outline is accepted just if it doesn't meet itself" (corners: [(Small, Small); 12]) {
+  outline = outline_of(corners)
+  for last in grid() {
+    if outline.size < 2 or last == outline[0] or last == outline.last() { continue }
+    is_accepted = {
+      _ = Piece("a", outline + [last])
+      true
+    } catch Refusal { code: :outline, .. } {
+      false
+    }
+
+    expect is_accepted == is_plainly_simple(outline + [last])
+  }
 }
 
 test "a hole is accepted just where it's inside the piece" (corners: [(Small, Small); 12]) {
