@@ -49,11 +49,40 @@ pub fn Job.add_piece(edit self, take piece: Piece) {
   @pieces.push(Frozen.of(piece))
 }
 
+// Only the marks of the piece with that name have changed, and they've changed as `is_marked` says.
+pub spec fn Job.has_marked(
+  self,
+  before: Job,
+  name: Str,
+  is_marked: fn(Piece, Piece) -> Bool,
+) -> Bool {
+  @pieces.size == before.pieces.size
+    and (any piece in @pieces { piece.name == name })
+    and every i, piece in @pieces {
+      was = before.pieces[i].value
+      piece.name == was.name
+        and piece.edges == was.edges
+        and if piece.name == name { is_marked(piece.value, was) } else { piece.marks == was.marks }
+    }
+}
+
+pub spec fn Job.has_drilled(self, before: Job, name: Str, point: Point) -> Bool {
+  @has_marked(before, name, (piece, was) => piece.marks == was.marks + [:drill(point)])
+}
+
+pub spec fn Job.has_notched(self, before: Job, name: Str, near: Point, tip: Point) -> Bool {
+  @has_marked(before, name, (piece, was) => piece.is_notched(was, near, tip))
+}
+
 pub fn Job.add_drill(edit self, name: Str, point: Point) {
+  claim if succeeds { @has_drilled(old self, name, point) }
+
   @mark_piece(name, piece => piece.add_drill(point))
 }
 
 pub fn Job.add_notch(edit self, name: Str, near: Point, tip: Point) {
+  claim if succeeds { @has_notched(old self, name, near, tip) }
+
   @mark_piece(name, piece => piece.add_notch(near, tip))
 }
 

@@ -80,6 +80,12 @@ pub type Machine {
     }
   }
 
+// It has the same plan, and is at least as far through it.
+pub spec fn Machine.has_gone_on_from(self, before: Machine) -> Bool {
+  @plan == before.plan
+    and (@done > before.done or (@done == before.done and @reached >= before.reached))
+}
+
 spec fn has_cut(before: Machine, after: Machine) -> Bool {
   after.done != before.done or after.reached != before.reached
 }

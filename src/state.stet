@@ -30,6 +30,10 @@ pub type State {
   updated: MonotonicTime,
   spare_time: Duration = 0s,  // the time that has gone toward the machine's next motion
 }
+  claim @job.width == @setup.width and @job.bed == @setup.bed and @machine.plan.bed == @setup.bed
+
+  // What's being cut is the job that was sent.
+  claim @machine.plan.cuts.is_empty() or @machine.plan.pieces == @job.pieces
 
 // A drawing is made after the request has let go of the table.
 pub type Reply = line(Text) | drawing(Snapshot)
@@ -46,11 +50,32 @@ pub fn State.new(setup: Setup, now: MonotonicTime) -> State {
 }
 
 pub fn State.handle(edit self, request: Request, now: MonotonicTime) -> Reply {
+  // The job holds just what was accepted since the last CLEAR.
+  claim if succeeds { is_carried_out(request, old @job, @job) }
+
+  // Any job that has a piece can be started, once.
+  claim if request is :start {
+    succeeds == (old @machine.plan.cuts.is_empty() and not old @job.pieces.is_empty())
+      and (fails
+        or (not @machine.plan.cuts.is_empty() and @machine.done == 0 and @machine.reached == 0))
+  }
+
+  // Once a job is started, no request but CLEAR can change it, or take it back to an earlier point.
+  claim if not old @machine.plan.cuts.is_empty() and request is not :clear {
+    @job == old @job and @machine.has_gone_on_from(old @machine)
+  }
+
+  // A drawing is of the table as it is now.
+  claim if succeeds and result is :drawing(snapshot) {
+    snapshot.job == @job and snapshot.machine == @machine
+  }
+
   @run_until(now)
+  if request is :outline(..) | :notch(..) | :drill(..) { @check_loading() }
   match request {
-    :outline(name, points) => @job_to_load().add_piece(Piece(name, points))
-    :notch(name, near, tip) => @job_to_load().add_notch(name, near, tip)
-    :drill(name, point) => @job_to_load().add_drill(name, point)
+    :outline(name, points) => @job.add_piece(Piece(name, points))
+    :notch(name, near, tip) => @job.add_notch(name, near, tip)
+    :drill(name, point) => @job.add_drill(name, point)
     :start => @start()
     :clear => @clear()
     :vacuum(is_on) => @machine.set_vacuum(is_on)
@@ -62,7 +87,21 @@ pub fn State.handle(edit self, request: Request, now: MonotonicTime) -> Reply {
   :line("OK")
 }
 
+spec fn is_carried_out(request: Request, before: Job, after: Job) -> Bool {
+  match request {
+    :outline(name, points) => after.pieces.last() is some(piece)
+      and piece.value.is_made_from(name, points)
+      and after.pieces == before.pieces + [piece]
+    :notch(name, near, tip) => after.has_notched(before, name, near, tip)
+    :drill(name, point) => after.has_drilled(before, name, point)
+    :clear => after.pieces.is_empty()
+    :start | :vacuum(_) | :blade | :status | :drawing => after == before
+  }
+}
+
 fn State.run_until(edit self, now: MonotonicTime) {
+  claim @job == old @job and @machine.has_gone_on_from(old @machine)
+
   @spare_time += (now - @updated) * @setup.speed
   @updated = now
   while @machine.step(@spare_time) is some(taken) { @spare_time -= taken }
@@ -72,15 +111,15 @@ fn State.run_until(edit self, now: MonotonicTime) {
 }
 
 fn State.activity(self) -> Activity {
+  // A job is only reported as finished when every one of its pieces is free.
+  claim if result is :finished {
+    every piece in 0..@job.pieces.size { @machine.has_freed(piece) }
+  }
+
   if @machine.plan.cuts.is_empty() { return :loading }
   if @machine.next_motion() is not none { return :cutting }
   if @machine.next_cut() is none { return :finished }
   if @machine.has_vacuum { :dull_blade } else { :no_vacuum }
-}
-
-fn State.job_to_load(edit self) -> edit Job fails Refusal {
-  @check_loading()
-  @job
 }
 
 fn State.check_loading(self) {
