@@ -28,6 +28,7 @@ pub fn Bounds.around(points: [Point]) -> Bounds {
   require not points.is_empty()
   claim every point in points { result.has(point) }
   claim any point in points { point.x == result.right }
+  claim any point in points { point.y == result.high }
 
   var bounds = Bounds { left: points[0].x, right: points[0].x, low: points[0].y, high: points[0].y }
   for point in points {

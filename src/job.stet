@@ -15,6 +15,8 @@ pub type Job {
   // Every request works on a copy of the job, and a Frozen piece is shared by those copies.
   pub readonly pieces: List<Frozen<Piece>> = [],
 }
+  claim every piece in @pieces { piece.bounds.high <= @width }
+
   // No two pieces share a name or any cloth.
   claim every j, later in @pieces {
     every i in 0..j {

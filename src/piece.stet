@@ -38,6 +38,10 @@ pub type Piece {
   // window.
   claim every mark in @marks { mark.reach() <= @bounds.right }
   claim any edge in @edges { edge.from.x == @bounds.right }
+
+  // The bounds hold all that's cut, and go no further across the roll than the outline does.
+  claim every mark in @marks { is_within(mark, @bounds) }
+  claim any edge in @edges { edge.from.y == @bounds.high }
   claim every edge in @edges { @bounds.has(edge.from) and @bounds.has(edge.to) }
 
 // The piece has no marks yet, and its edges go through the points in order, and back to the first.
@@ -49,6 +53,13 @@ spec fn is_well_placed(mark: Mark, edges: [Segment]) -> Bool {
   match mark {
     :drill(point) => encloses(edges, point)
     :notch(slit) => slit.from != slit.to and encloses(edges, slit.to) and enters_once(slit, edges)
+  }
+}
+
+spec fn is_within(mark: Mark, bounds: Bounds) -> Bool {
+  match mark {
+    :drill(point) => bounds.has(point)
+    :notch(slit) => bounds.has(slit.from) and bounds.has(slit.to)
   }
 }
 

@@ -24,6 +24,10 @@ pub spec fn is_on_bed(cut: Cut, bed: Int) -> Bool {
     and is_in_window(cut.path().to.x, cut.window, bed)
 }
 
+spec fn is_no_wider(cut: Cut, piece: Piece) -> Bool {
+  cut.path().bounds().high <= piece.bounds.high
+}
+
 pub type Plan {
   pub readonly bed: BedLength,
   pub readonly pieces: ProofOnly<List<Frozen<Piece>>>,  // those that it was made for
@@ -54,6 +58,9 @@ pub type Plan {
   // The cloth only goes forward, and no cut is off the bed.
   claim every i in 1..@cuts.size { @cuts[i - 1].window <= @cuts[i].window }
   claim every cut in @cuts { is_on_bed(cut, @bed) }
+  claim every cut in @cuts {
+    cut.piece < @pieces.size and is_no_wider(cut, @pieces[cut.piece].value)
+  }
 
 // All that the pieces ask for. windows.stet proves that `split` covers a segment.
 pub spec fn cuts_for(pieces: [Frozen<Piece>], bed: BedLength) -> [Cut] {
@@ -150,13 +157,16 @@ fn cuts_of(piece: Piece, index: Size, bed: BedLength) -> List<Cut> {
       + piece.edges.flat_map(edge => cuts_for_edge(edge, index, bed))
   claim are_marks_held(result)
   claim any cut in result { cut.piece == index and not cut.is_mark() }
-  claim every cut in result { is_on_bed(cut, bed) }
+  claim every cut in result {
+    cut.piece == index and is_on_bed(cut, bed) and is_no_wider(cut, piece)
+  }
 
   mark_cuts(piece, index, bed) + outline_cuts(piece, index, bed)
 }
 
 fn mark_cuts(piece: Piece, index: Size, bed: BedLength) -> List<Cut> {
   claim result == piece.marks.flat_map(mark => cuts_for_mark(mark, index, bed))
+  claim every cut in result { is_no_wider(cut, piece) }
   claim every cut in result {
     cut.piece == index and cut.window <= window_of(piece.bounds.right, bed) and is_on_bed(cut, bed)
   }
@@ -177,6 +187,7 @@ fn mark_cuts(piece: Piece, index: Size, bed: BedLength) -> List<Cut> {
 
 fn outline_cuts(piece: Piece, index: Size, bed: BedLength) -> List<Cut> {
   claim result == piece.edges.flat_map(edge => cuts_for_edge(edge, index, bed))
+  claim every cut in result { is_no_wider(cut, piece) }
   claim every cut in result {
     cut.piece == index and not cut.is_mark() and is_on_bed(cut, bed)
   }

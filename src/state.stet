@@ -35,6 +35,9 @@ pub type State {
   // What's being cut is the job that was sent.
   claim @machine.plan.cuts.is_empty() or @machine.plan.pieces == @job.pieces
 
+  // No cut goes off the side of the cloth.
+  claim every cut in @machine.plan.cuts { cut.path().bounds().high <= @setup.width }
+
 // A drawing is made after the request has let go of the table.
 pub type Reply = line(Text) | drawing(Snapshot)
 

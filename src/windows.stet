@@ -50,6 +50,7 @@ pub fn split(segment: Segment, bed: BedLength) -> List<Stroke> {
   claim covers(result, segment)
   claim result.size == stroke_count(segment, bed)
   claim every stroke in result { fits(stroke, bed) }
+  claim every stroke in result { stroke.path.bounds().high <= segment.bounds().high }
 
   // The last of it is cut in the window of its furthest point.
   claim every stroke in result { stroke.window <= window_of(segment.bounds().right, bed) }
@@ -95,7 +96,7 @@ fn window_span(segment: Segment, bed: BedLength) -> (Size, Size) {
 
 fn crossing(segment: Segment, x: X) -> Point {
   require segment.bounds().left < x < segment.bounds().right
-  claim result.x == x and is_near(result, segment)
+  claim result.x == x and is_near(result, segment) and segment.bounds().has(result)
 
   rise = share(segment.dy(), (x - segment.from.x).abs(), segment.dx().abs())
   Point { x, y: segment.from.y + rise }
