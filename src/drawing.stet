@@ -3,8 +3,9 @@ import markup
 import ./geometry { in_mm, millimetre, Point, Segment }
 import ./job { Job }
 import ./machine { Machine }
+import ./path_data { PathData }
 import ./piece { Piece }
-import ./plan { Cut }
+import ./plan { Cut, Work }
 
 const margin = 60 * millimetre
 
@@ -30,10 +31,10 @@ pub fn Snapshot.svg(self) -> Text {
     {style}
     <rect class="cloth" width="{in_mm(length)}" height="{in_mm(@job.width)}"/>
     {@windows()}<g transform="translate(0 {in_mm(@job.width)}) scale(1 -1)">
-    {@shapes()}<path class="outlines" d="{traces.outlines}"/>
-    <path class="plunges" d="{traces.plunges}"/>
-    <path class="notches" d="{traces.notches}"/>
-    <path class="holes" d="{traces.holes}"/>
+    {@shapes()}<path class="outlines" d="{traces.outlines.text}"/>
+    <path class="plunges" d="{traces.plunges.text}"/>
+    <path class="notches" d="{traces.notches.text}"/>
+    <path class="holes" d="{traces.holes.text}"/>
     </g>
     {@job.pieces.map(piece => @label(piece.value))}</svg>
     """
@@ -68,12 +69,29 @@ fn Snapshot.label(self, piece: Piece) -> Html {
 
 // ## What has been cut
 
-// SVG path data. A run of strokes that the knife follows without lifting begins with one M.
-data Traces { outlines: Text = "", notches: Text = "", holes: Text = "", plunges: Text = "" }
+// A run of strokes that the knife follows without lifting begins with one M.
+data Traces {
+  outlines: PathData = PathData(),
+  notches: PathData = PathData(),
+  holes: PathData = PathData(),
+  plunges: PathData = PathData(),
+}
+
+// Each kind of work is drawn in its own path, once, and nothing else is drawn there.
+spec fn Traces.shows(self, made: [Work]) -> Bool {
+  @outlines.lines == made.filter(work => work is :edge(_)).map(work => work.path())
+    and @notches.lines == made.filter(work => work is :notch(_)).map(work => work.path())
+    and @holes.lines == made.filter(work => work is :drill(_)).map(work => work.path())
+}
 
 fn Traces.of(machine: Machine) -> Traces {
+  claim result.shows(machine.work_done())
+
   var traces = Traces {}, previous: Cut? = none
-  for cut in machine.plan.cuts[..machine.done] {
+  for at, cut in machine.plan.cuts[..machine.done] {
+    invariant traces.shows(machine.plan.cuts[..at].map(each => each.work))
+    invariant traces.has_pen_after(previous)
+
     traces.add(cut, cut.path().to, previous)
     previous = cut
   }
@@ -85,19 +103,28 @@ fn Traces.of(machine: Machine) -> Traces {
   traces
 }
 
+spec fn Traces.has_pen_after(self, previous: Cut?) -> Bool {
+  if previous?.work is some(:edge(path)) { @outlines.pen == path.to } else { true }
+}
+
 // Adds a cut, as far as `end`.
 fn Traces.add(edit self, cut: Cut, end: Point, previous: Cut?) {
-  start = cut.path().from.in_mm()
+  proved require @has_pen_after(previous)
+
+  line = Segment { from: cut.path().from, to: end }
   match cut.work {
-    :drill(_) => @holes.add(dot(start))
-    :notch(_) => @notches.add("M{start}L{end.in_mm()}")
+    :drill(point) => @holes.add_dot(point)
+    :notch(_) => {
+      @notches.move_to(line.from)
+      @notches.draw(line)
+    }
     :edge(path) => {
       if not (previous is some(last) and last.window == cut.window and flows_into(last, path)) {
-        @outlines.add("M{start}")
-        @plunges.add(dot(start))
+        @outlines.move_to(line.from)
+        @plunges.add_dot(line.from)
       }
 
-      @outlines.add("L{end.in_mm()}")
+      @outlines.draw(line)
     }
   }
 }
@@ -105,6 +132,3 @@ fn Traces.add(edit self, cut: Cut, end: Point, previous: Cut?) {
 fn flows_into(cut: Cut, next: Segment) -> Bool {
   cut.work is :edge(path) and path.to == next.from and not path.turns_sharply_to(next)
 }
-
-// A line with no length, which its round ends make a dot.
-fn dot(place: Str) -> Text { "M{place}h0" }

@@ -1,7 +1,7 @@
 // The table's moving parts: the conveyor, and the head that carries the knife and the drill. The
 // machine works out each motion from where it is and the next cut, so it can stop at any moment.
 import ./geometry { is_sharp_turn, Point, Segment }
-import ./plan { Cut, Plan }
+import ./plan { Cut, Plan, Work }
 
 // The times to go one unit, at 500, 1,000 and 250 mm a second.
 const slicing_pace = 20us
@@ -146,6 +146,15 @@ pub fn Machine.change_blade(edit self, life: Size) {
 }
 
 pub fn Machine.next_cut(self) -> Cut? { @plan.cuts.get(@done) }
+
+// What has been cut: the cuts that are finished, and the next one as far as the knife has gone.
+pub spec fn Machine.work_done(self) -> [Work] {
+  finished = @plan.cuts[..@done].map(cut => cut.work)
+  if @reached == 0 { return finished }
+  cut = @plan.cuts[@done]
+  part = Segment { from: cut.path().from, to: cut.path().point_after(@reached) }
+  finished + [if cut.is_mark() { Work.notch(part) } else { Work.edge(part) }]
+}
 
 // None of the piece's cuts is left, whether on its outline or inside it.
 spec fn Machine.is_done_with(self, piece: Int) -> Bool {

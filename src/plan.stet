@@ -11,9 +11,11 @@ pub data Cut { piece: Size, window: Size, work: Work }
 
 pub fn Cut.is_mark(self) -> Bool { @work is not :edge(_) }
 
+pub fn Cut.path(self) -> Segment { @work.path() }
+
 // A drill hole's path begins and ends at the same point.
-pub fn Cut.path(self) -> Segment {
-  match @work {
+pub fn Work.path(self) -> Segment {
+  match self {
     :drill(point) => Segment { from: point, to: point }
     :notch(path) | :edge(path) => path
   }
