@@ -1,5 +1,6 @@
-import ./helpers { at, job_of, rectangle, Sketch, SmallBed }
+import ./helpers { at, in_any_order, job_of, parts_of, rectangle, Sketch, SmallBed }
 import ./plan { Plan }
+import ./watcher { Event, Watcher }
 
 fn about_to_cut(take job: Job) -> Snapshot {
   Snapshot { machine: Machine(Plan(job.pieces, job.bed), 1_000_000), job }
@@ -67,4 +68,65 @@ test "the outlines and their dots follow the knife" (sketches: [Sketch; 2], bed:
   svg = table.svg()
   expect path_data(svg, "outlines") == outlines
   expect path_data(svg, "plunges") == plunges
+}
+
+// ## Reading a drawing back
+
+// The lines and dots in one of the drawing's paths, written as `Segment.in_mm` does.
+fn lines_in(svg: Str, class: Str) -> List<Text> {
+  var lines = List<Text>()
+  for run in path_data(svg, class).split('M') {
+    if run.strip_suffix("h0") is some(place) { lines.push("{place} to {place}") }
+    points = run.split('L').list()
+    for i in 1..points.size { lines.push("{points[i - 1]} to {points[i]}") }
+  }
+
+  lines.sorted()
+}
+
+fn expect_to_show(table: Snapshot, watcher: Watcher) {
+  var seen = copy watcher.paths
+  if watcher.unfinished is some(part) { seen.push(part) }
+  var holes = List<Segment>(), notches = List<Segment>(), outlines = List<Segment>()
+  for i, path in seen {
+    match table.machine.plan.cuts[i].work {
+      :drill(_) => holes.push(path)
+      :notch(_) => notches.push(path)
+      :edge(_) => outlines.push(path)
+    }
+  }
+
+  svg = table.svg()
+  expect lines_in(svg, "holes") == in_any_order(holes)
+  expect lines_in(svg, "notches") == in_any_order(notches)
+  expect lines_in(svg, "outlines") == in_any_order(outlines)
+
+  finished = outlines.filter(path => path != watcher.unfinished)
+  shapes = table.job.pieces.map(piece => {
+    is_free = piece.edges.all(edge => parts_of(edge, table.job.bed).all(part => finished.has(part)))
+    corners = piece.edges.map(edge => edge.from.in_mm()).join(" ")
+    "<polygon class=\"{if is_free { "freed" } else { "held" }}\" points=\"{corners}\"/>"
+  })
+
+  expect svg.lines().filter(line => line.starts_with("<polygon")).join("") == shapes.join("")
+}
+
+test "at every stop, the drawing shows just what a watcher saw being cut" (
+  sketches: [Sketch; 2],
+  bed: SmallBed,
+  events: [Event; 12],
+) {
+  var table = about_to_cut(job_of(sketches, bed)), watcher = Watcher()
+  for event in events {
+    watcher.watch(edit table.machine, event)
+    expect_to_show(table, watcher)
+  }
+
+  // Then blades that only last three units stop it partway along many strokes.
+  table.machine.set_vacuum(true)
+  while table.machine.next_cut() is not none {
+    table.machine.change_blade(3)
+    while table.machine.next_motion() is not none { watcher.watch_step(edit table.machine, 1h) }
+    expect_to_show(table, watcher)
+  }
 }

@@ -1,5 +1,6 @@
 import ./helpers { at, expected_paths, in_any_order, job_of, rectangle, Sketch, SmallBed }
 import ./piece { Piece }
+import ./watcher { Event, Watcher }
 
 fn machine_for(take piece: Piece, bed: Int) -> Machine {
   Machine(Plan([Frozen.of(piece)], bed), 1_000_000)
@@ -62,38 +63,6 @@ test "the machine finishes any job" (sketches: [Sketch; 3], bed: SmallBed) {
   expect machine.knife is :up
 }
 
-// ## A watcher who only sees the head, the cloth, the count of cuts and the blade's wear
-
-type Event = wait(Short) | run(Short) | lose_vacuum | restore_vacuum | new_blade(Short)
-type Short = Int where 1 <= it <= 20
-
-data Watcher { paths: List<Segment> = [], unfinished: Segment? = none, length: Int = 0 }
-
-fn Watcher.watch_step(edit self, edit machine: Machine, time: Duration) {
-  before = copy machine
-  _ = machine.step(time)
-  worn = before.blade_left - machine.blade_left
-  has_drilled = machine.done > before.done and worn == 0
-  if machine.window != before.window { expect before.knife is :up and machine.knife is :up }
-  if worn == 0 and not has_drilled { return }
-
-  expect before.has_vacuum and before.blade_left > 0
-  for x in [before.head.x, machine.head.x] {
-    expect 0 <= x - machine.window * machine.plan.bed <= machine.plan.bed
-  }
-
-  if has_drilled {
-    return @paths.push(Segment { from: before.head, to: machine.head })
-  }
-
-  @length += worn
-  so_far = @unfinished else Segment { from: before.head, to: before.head }
-  expect so_far.to == before.head
-  stroke = Segment { from: so_far.from, to: machine.head }
-  if machine.done > before.done { @paths.push(stroke) }
-  @unfinished = if machine.done > before.done { none } else { stroke }
-}
-
 test "however it's interrupted, a job is cut exactly once" (
   sketch: Sketch,
   bed: SmallBed,
@@ -101,16 +70,8 @@ test "however it's interrupted, a job is cut exactly once" (
 ) {
   job = job_of([sketch], bed)
   piece = job.pieces.first() else return
-  var machine = Machine(Plan(job.pieces, bed), 7), watcher = Watcher {}
-  for event in events {
-    match event {
-      :wait(units) => watcher.watch_step(edit machine, slicing_pace * units)
-      :run(steps) => for _ in 0..steps { watcher.watch_step(edit machine, 1h) }
-      :lose_vacuum => machine.set_vacuum(false)
-      :restore_vacuum => machine.set_vacuum(true)
-      :new_blade(life) => machine.change_blade(life)
-    }
-  }
+  var machine = Machine(Plan(job.pieces, bed), 7), watcher = Watcher()
+  for event in events { watcher.watch(edit machine, event) }
 
   machine.set_vacuum(true)
   while machine.next_cut() is not none {

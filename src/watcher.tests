@@ -1,0 +1,45 @@
+// A watcher who only sees the head, the cloth, the count of cuts and the blade's wear.
+import ./geometry { Segment }
+import ./machine { Machine }
+
+pub type Event = wait(Short) | run(Short) | lose_vacuum | restore_vacuum | new_blade(Short)
+pub type Short = Int where 1 <= it <= 20
+
+pub data Watcher { paths: List<Segment> = [], unfinished: Segment? = none, length: Int = 0 }
+
+pub fn Watcher.new() -> Watcher { Watcher {} }
+
+pub fn Watcher.watch(edit self, edit machine: Machine, event: Event) {
+  match event {
+    :wait(units) => @watch_step(edit machine, 20us * units)  // The knife cuts a unit in 20 us.
+    :run(steps) => for _ in 0..steps { @watch_step(edit machine, 1h) }
+    :lose_vacuum => machine.set_vacuum(false)
+    :restore_vacuum => machine.set_vacuum(true)
+    :new_blade(life) => machine.change_blade(life)
+  }
+}
+
+pub fn Watcher.watch_step(edit self, edit machine: Machine, time: Duration) {
+  before = copy machine
+  _ = machine.step(time)
+  worn = before.blade_left - machine.blade_left
+  has_drilled = machine.done > before.done and worn == 0
+  if machine.window != before.window { expect before.knife is :up and machine.knife is :up }
+  if worn == 0 and not has_drilled { return }
+
+  expect before.has_vacuum and before.blade_left > 0
+  for x in [before.head.x, machine.head.x] {
+    expect 0 <= x - machine.window * machine.plan.bed <= machine.plan.bed
+  }
+
+  if has_drilled {
+    return @paths.push(Segment { from: before.head, to: machine.head })
+  }
+
+  @length += worn
+  so_far = @unfinished else Segment { from: before.head, to: before.head }
+  expect so_far.to == before.head
+  stroke = Segment { from: so_far.from, to: machine.head }
+  if machine.done > before.done { @paths.push(stroke) }
+  @unfinished = if machine.done > before.done { none } else { stroke }
+}
