@@ -3,6 +3,7 @@ import ./geometry { in_mm, Point, Y }
 import ./piece { are_apart, Piece }
 import ./plan { cut_count }
 import ./refusal { Refusal }
+import ./rounding
 import ./windows { BedLength, window_of }
 
 const max_pieces = 2_000
@@ -47,7 +48,21 @@ pub fn Job.add_piece(edit self, take piece: Piece) {
   }
 
   if @pieces.size >= max_pieces { fail Refusal(:too_big, "a job may have {max_pieces} pieces") }
-  @count_cuts(cut_count(piece, @bed))
+  total = @count_with(cut_count(piece, @bed))
+
+  // These checks split the piece's edges, so they come after the quota on cuts.
+  if rounding.pinches(piece, @bed) {
+    fail Refusal(:outline, "{piece.name} would meet itself once it's split between windows")
+  }
+
+  if @pieces.first_where(other => rounding.joins_pieces(other.value, piece, @bed)) is some(other) {
+    fail Refusal(
+      :overlap,
+      "{piece.name} would touch {other.name} once they're split between windows",
+    )
+  }
+
+  @cut_count = total
   @pieces.push(Frozen.of(piece))
 }
 
@@ -93,14 +108,18 @@ fn Job.mark_piece(edit self, name: Str, add_mark: fn(edit Piece) fails Refusal) 
     else fail Refusal(:missing, "there's no piece named {name}")
   var marked = copy @pieces[index].value
   add_mark(edit marked)
-  @count_cuts(cut_count(marked, @bed) - cut_count(@pieces[index].value, @bed))
+  if marked.marks.last() is some(mark) and rounding.spoils_mark(@pieces[index].value, mark, @bed) {
+    fail Refusal(:mark, "the mark is too close to a cut that's split between windows")
+  }
+
+  @cut_count = @count_with(cut_count(marked, @bed) - cut_count(@pieces[index].value, @bed))
   @pieces[index] = Frozen.of(marked)
 }
 
-fn Job.count_cuts(edit self, more: Int) {
+fn Job.count_with(self, more: Int) -> Int {
   if @cut_count + more > max_cuts {
     fail Refusal(:too_big, "a job may have {max_cuts} strokes and holes")
   }
 
-  @cut_count += more
+  @cut_count + more
 }

@@ -1,0 +1,64 @@
+// Where a segment is split between windows, the point is rounded, and the cut strays by up to half
+// a unit. So cuts that were sent clear of each other could still meet in the cloth.
+import ./geometry { Point, Segment }
+import ./piece { Mark, Piece }
+import ./windows { BedLength, split, stroke_count }
+
+// Whether the outline would pinch itself in two.
+pub fn pinches(piece: Piece, bed: BedLength) -> Bool { strays_into(piece.edges, piece.edges, bed) }
+
+pub fn joins_pieces(a: Piece, b: Piece, bed: BedLength) -> Bool {
+  a.bounds.touches(b.bounds) and brings_together(a.edges, b.edges, bed)
+}
+
+// Whether the outline could stray over a new mark, or a new notch would meet another cut.
+pub fn spoils_mark(piece: Piece, mark: Mark, bed: BedLength) -> Bool {
+  match mark {
+    :drill(point) => may_stray_over(piece.edges, point, bed)
+    :notch(slit) => {
+      edges = piece.edges.filter(edge => not starts_on(slit, edge))
+      notches = piece.marks.filter_map(other => if other is :notch(path) { path } else { none })
+      may_stray_over(piece.edges, slit.to, bed) or brings_together([slit], edges + notches, bed)
+    }
+  }
+}
+
+// A notch's start is rounded too, so it may be a unit from its edge each way.
+fn starts_on(slit: Segment, edge: Segment) -> Bool {
+  edge.bounds().has(slit.from)
+    and Segment { from: slit.from, to: edge.nearest_to(slit.from) }.squared_length() <= 2
+}
+
+// Whether the point is within half a unit, across the roll, of a segment that's split.
+fn may_stray_over(segments: [Segment], point: Point, bed: BedLength) -> Bool {
+  segments.any(segment => {
+    segment.bounds().has(point)
+      and 2 * segment.cross(Segment { from: segment.from, to: point }).abs() <= segment.dx().abs()
+      and stroke_count(segment, bed) > 1
+  })
+}
+
+fn brings_together(ours: [Segment], theirs: [Segment], bed: BedLength) -> Bool {
+  strays_into(ours, theirs, bed) or strays_into(theirs, ours, bed)
+}
+
+data Part { path: Segment, whole: Segment }
+
+// Whether a segment of ours that's split would meet one of theirs that it was clear of. A point
+// that's rounded is in both of its windows, so it's enough to compare the parts in each window.
+fn strays_into(ours: [Segment], theirs: [Segment], bed: BedLength) -> Bool {
+  straying = ours.filter(segment => segment.dy() != 0 and stroke_count(segment, bed) > 1)
+  if straying.is_empty() { return false }
+
+  var parts = Map<Size, List<Part>>()
+  for whole in theirs {
+    for stroke in split(whole, bed) {
+      parts.get_or_insert(stroke.window, []).push(Part { path: stroke.path, whole })
+    }
+  }
+
+  straying.any(whole => split(whole, bed).any(stroke => {
+    parts.get(stroke.window) is some(near)
+      and near.any(part => part.path.touches(stroke.path) and not part.whole.touches(whole))
+  }))
+}

@@ -1,0 +1,110 @@
+import ./helpers { at, parts_of, SmallBed }
+import ./job { Job }
+import ./plain_shapes { is_inside, outline_of, shared_places, Small }
+import ./refusal { Refusal }
+
+// The shortest bed is 10,000 units long. At its end, an edge from 0,0 to 30000,5 rounds up to 2.
+fn job_with(outline: [Point], bed: BedLength = 10_000) -> Job {
+  var job = Job(1_000, bed)
+  job.add_piece(Piece("a", outline))
+  job
+}
+
+test "a neck that rounding would close is refused" {
+  outline = [at(0, 0), at(30_000, 5), at(30_000, 900), at(10_000, 2), at(0, 900)]
+  expect job_with(outline, 30_000) succeeds
+  expect job_with(outline) fails Refusal(
+    :outline,
+    "a would meet itself once it's split between windows",
+  )
+}
+
+test "pieces that rounding would join are refused" {
+  var job = job_with([at(0, 0), at(30_000, 0), at(30_000, 5)])
+  expect job.add_piece(Piece("b", [at(10_000, 2), at(20_000, 900), at(0, 900)])) fails Refusal(
+    :overlap,
+    "b would touch a once they're split between windows",
+  )
+  expect job.cut_count == 7
+  job.add_piece(Piece("b", [at(10_000, 3), at(20_000, 900), at(0, 900)]))
+}
+
+test "a mark that the outline would be rounded onto is refused" {
+  var job = job_with([at(0, 0), at(30_000, 5), at(30_000, 900), at(0, 900)])
+  expect job.add_notch("a", at(10_000, 900), at(10_000, 2)) fails Refusal { code: :mark, .. }
+  expect job.add_drill("a", at(10_000, 2)) fails Refusal { code: :mark, .. }
+  job.add_notch("a", at(10_000, 900), at(10_000, 3))
+}
+
+test "a notch that a generated job once ran into its outline is refused" {
+  var job = job_with([at(13, 13), at(14, 16), at(7, 25), at(2, 13)], 1)
+  expect job.add_notch("a", at(13, 13), at(13, 17)) fails Refusal { code: :mark, .. }
+}
+
+// NOTES.md has this as an open question.
+test "a narrow corner just past a window's end is accepted, though its sides share a stroke" {
+  job = job_with([at(0, 0), at(10_002, 400), at(0, 800)])
+  tip = job.pieces[0].edges
+    .flat_map(edge => split(edge, job.bed))
+    .filter(stroke => stroke.window == 1)
+  expect tip.map(stroke => stroke.path.in_mm()) == ["100,4 to 100.02,4", "100.02,4 to 100,4"]
+}
+
+// ## Generated shapes
+
+fn plainly_meet(a: Segment, b: Segment) -> Bool { not shared_places(a, b).is_empty() }
+
+fn only_meet_as_cut(ours: [Segment], theirs: [Segment], bed: Int) -> Bool {
+  ours.any(a => theirs.any(b => {
+    not plainly_meet(a, b)
+      and parts_of(a, bed).any(one => parts_of(b, bed).any(other => plainly_meet(one, other)))
+  }))
+}
+
+type ShortBed = Int where 1 <= it <= 3
+
+test "an outline is refused just if rounding would pinch it or join it to another" (
+  first: [(Small, Small); 8],
+  second: [(Small, Small); 4],
+  bed: ShortBed,
+) {
+  a = Piece("a", outline_of(first)) catch _ { return }
+  expect pinches(a, bed) == only_meet_as_cut(a.edges, a.edges, bed)
+  for shift in 0..25 {
+    moved = outline_of(second).map(point => at(point.x + shift % 5, point.y + shift / 5))
+    b = Piece("b", moved) catch _ { return }
+    expect joins_pieces(a, b, bed) == only_meet_as_cut(a.edges, b.edges, bed)
+  }
+}
+
+test "as they're cut, marks are inside the outline, and notches are clear of other cuts" (
+  corners: [(Small, Small); 8],
+  bed: SmallBed,
+  start: Small,
+) {
+  outline = outline_of(corners).map(point => at(3 * point.x, 2 * point.y))
+  var job = job_with(outline, bed) catch _ { return }
+  for i in 0..13 * 9 {
+    point = at(i % 13, i / 13)
+    job.add_drill("a", point) catch _ {}
+    job.add_notch("a", outline[(start + i) % outline.size], point) catch _ {}
+  }
+
+  piece = job.pieces[0]
+  as_cut = piece.edges.flat_map(edge => parts_of(edge, bed))
+  notches = piece.marks.filter_map(mark => if mark is :notch(slit) { slit } else { none })
+  expect not only_meet_as_cut(notches, notches, bed)
+  for mark in piece.marks {
+    match mark {
+      :drill(point) => expect is_inside(as_cut, point)
+      :notch(slit) => {
+        expect is_inside(as_cut, slit.to)
+        expect not only_meet_as_cut(
+          [slit],
+          piece.edges.filter(edge => not starts_on(slit, edge)),
+          bed,
+        )
+      }
+    }
+  }
+}
