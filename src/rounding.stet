@@ -32,10 +32,26 @@ fn starts_on(slit: Segment, edge: Segment) -> Bool {
 // Whether the point is within half a unit, across the roll, of a segment that's split.
 fn may_stray_over(segments: [Segment], point: Point, bed: BedLength) -> Bool {
   segments.any(segment => {
-    segment.bounds().has(point)
-      and 2 * segment.cross(Segment { from: segment.from, to: point }).abs() <= segment.dx().abs()
-      and stroke_count(segment, bed) > 1
+    segment.bounds().has(point) and is_beside(point, segment, 1) and stroke_count(segment, bed) > 1
   })
+}
+
+// Whether the point is that close to the segment, measured across the roll.
+fn is_beside(point: Point, segment: Segment, half_units: Int) -> Bool {
+  segment.bounds().left <= point.x <= segment.bounds().right
+    and 2 * segment.cross(Segment { from: segment.from, to: point }).abs()
+      <= half_units * segment.dx().abs()
+}
+
+// Two segments that don't touch are closest at an end of one. If each strays by half a unit, they
+// can only meet if that's within a unit.
+fn barely_miss(a: Segment, b: Segment) -> Bool {
+  a.bounds().touches(b.bounds())
+    and (is_beside(a.from, b, 2)
+      or is_beside(a.to, b, 2)
+      or is_beside(b.from, a, 2)
+      or is_beside(b.to, a, 2))
+    and not a.touches(b)
 }
 
 fn brings_together(ours: [Segment], theirs: [Segment], bed: BedLength) -> Bool {
@@ -47,11 +63,16 @@ data Part { path: Segment, whole: Segment }
 // Whether a segment of ours that's split would meet one of theirs that it was clear of. A point
 // that's rounded is in both of its windows, so it's enough to compare the parts in each window.
 fn strays_into(ours: [Segment], theirs: [Segment], bed: BedLength) -> Bool {
-  straying = ours.filter(segment => segment.dy() != 0 and stroke_count(segment, bed) > 1)
+  straying = ours.filter(segment => {
+    segment.dy() != 0
+      and stroke_count(segment, bed) > 1
+      and theirs.any(other => barely_miss(segment, other))
+  })
+
   if straying.is_empty() { return false }
 
   var parts = Map<Size, List<Part>>()
-  for whole in theirs {
+  for whole in theirs.filter(other => straying.any(segment => barely_miss(segment, other))) {
     for stroke in split(whole, bed) {
       parts.get_or_insert(stroke.window, []).push(Part { path: stroke.path, whole })
     }
