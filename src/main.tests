@@ -134,6 +134,33 @@ test "a mark that races with START is either made or refused" with scenarios {
   })
 }
 
+test "a drawing that races with CLEAR, in the middle of a stroke, is of one roll or the other"
+    with scenarios {
+  with_server(() => {
+    _ = send("a", "{belt}\nSTART")
+    wait(1s)
+    lines = ["DRAWING", "CLEAR", "VACUUM OFF"]
+    replies = simulate(only: [], () => tasks.map_index(3, i => send("caller-{i}", lines[i])))
+    expect replies[1] == "OK" and replies[2] == "OK" and replies[0].ends_with("</svg>")
+    expect replies[0].contains("<polygon") == replies[0].contains(`class="outlines" d="M0,0L`)
+    expect send("a", "STATUS").starts_with(
+      "OK state=loading freed=0/0 cuts=0/0 window=1/1 head=0,0 knife=up lifts=0 vacuum=off"
+    )
+  })
+}
+
+test "a silent caller is dropped after ten minutes, and the table carries on" with scenarios {
+  with_server(() => {
+    _ = send("a", "{belt}\nSTART")
+    expect send("b", "STATUS").starts_with("OK")
+    wait(9m + 50s)
+    expect send("b", "STATUS").starts_with("OK")
+    wait(20s)
+    expect write_bytes("a", "STATUS\n", 1s).is_closed()
+    expect send("b", "STATUS").starts_with("OK state=finished")
+  })
+}
+
 test "a drawing is sent after its size, and shows what has been cut by then" with scenarios {
   with_server(() => {
     _ = send("a", "{belt}\nSTART")
