@@ -66,6 +66,12 @@ test "a notch starts at the nearest point of the outline, if that's within a mil
   )
 }
 
+test "a notch on a slanted edge is accepted, whichever side its start is rounded to" {
+  var piece = Piece("a", [at(0, 0), at(3_000, 1_000), at(0, 1_000)])
+  for start in [at(1_000, 333), at(2_000, 667)] { piece.add_notch(start, at(start.x, 900)) }
+  expect piece.marks == [:notch(line(1_000, 333, 1_000, 900)), :notch(line(2_000, 667, 2_000, 900))]
+}
+
 test "a notch can't free a part of its piece" {
   var piece = u_shape()
   piece.add_notch(at(500, 0), at(800, 500))

@@ -29,6 +29,19 @@ test "pieces that rounding would join are refused" {
   job.add_piece(Piece("b", [at(10_000, 3), at(20_000, 900), at(0, 900)]))
 }
 
+test "edges that would each be rounded toward the other are refused" {
+  var job = job_with([at(0, 0), at(30_000, 0), at(30_000, 5)])
+  expect job.add_piece(Piece("b", [at(0, 1), at(14_000, 3), at(0, 900)])) fails Refusal {
+    code: :overlap,
+    ..,
+  }
+}
+
+test "a notch may start just where its edge is split" {
+  var job = job_with([at(0, 0), at(30_000, 5), at(30_000, 900), at(0, 900)])
+  expect job.add_notch("a", at(10_000, 2), at(10_000, 500)) succeeds
+}
+
 test "a mark that the outline would be rounded onto is refused" {
   var job = job_with([at(0, 0), at(30_000, 5), at(30_000, 900), at(0, 900)])
   expect job.add_notch("a", at(10_000, 900), at(10_000, 2)) fails Refusal { code: :mark, .. }
@@ -59,6 +72,13 @@ fn only_meet_as_cut(ours: [Segment], theirs: [Segment], bed: Int) -> Bool {
     not plainly_meet(a, b)
       and parts_of(a, bed).any(one => parts_of(b, bed).any(other => plainly_meet(one, other)))
   }))
+}
+
+// The point is outside the edge's bounds, or more than two units from its line.
+fn is_far_from(point: Point, edge: Segment) -> Bool {
+  (run, rise) = (edge.to.x - edge.from.x, edge.to.y - edge.from.y)
+  aside = run * (point.y - edge.from.y) - rise * (point.x - edge.from.x)
+  aside * aside > 4 * (run * run + rise * rise) or not edge.bounds().has(point)
 }
 
 type ShortBed = Int where 1 <= it <= 3
@@ -101,7 +121,7 @@ test "as they're cut, marks are inside the outline, and notches are clear of oth
         expect is_inside(as_cut, slit.to)
         expect not only_meet_as_cut(
           [slit],
-          piece.edges.filter(edge => not starts_on(slit, edge)),
+          piece.edges.filter(edge => is_far_from(slit.from, edge)),
           bed,
         )
       }
