@@ -149,6 +149,7 @@ pub fn Segment.point_after(self, distance: Size) -> Point {
   require distance <= @length()
   claim never panics
   claim @bounds().has(result) and @passes(result, distance, @length())
+  claim if distance == @length() { result == @to }
 
   if distance == 0 { @from } else { @point_at(distance, @length()) }
 }
@@ -254,19 +255,15 @@ pub fn find_crossing(edges: [Segment]) -> (Segment, Segment)? {
   claim (result is none) == is_simple(edges)
 
   for i, edge in edges {
-    invariant every earlier in 0..i { stays_clear(edges, earlier) }
-
     next = edges[(i + 1) % edges.size]
     doubles_back = edge.cross(next) == 0 and edge.dot(next) < 0
     proof neighbors_overlap_by_doubling_back(edge, next)
-    prove if doubles_back { not stays_clear(edges, i) }
     if doubles_back { return (edge, next) }
 
     end = if i == 0 { edges.size - 1 } else { edges.size }
     for j in i + 2..end {
       invariant every earlier in i + 2..j { not meet(edge, edges[earlier]) }
 
-      prove if meet(edge, edges[j]) { not stays_clear(edges, i) }
       if edge.touches(edges[j]) { return (edge, edges[j]) }
     }
   }

@@ -44,8 +44,6 @@ proof fn meeting_straddles(a: Segment, b: Segment, at: Meeting) {
   claim straddles(a, b)
 
   prove side(a, b.from) * at.whole + (side(a, b.to) - side(a, b.from)) * at.second == 0
-
-  stays_between(side(a, b.from), side(a, b.to), at.second, at.whole)
 }
 
 proof fn meeting_is_in_bounds(a: Segment, b: Segment, at: Meeting) {
@@ -55,7 +53,7 @@ proof fn meeting_is_in_bounds(a: Segment, b: Segment, at: Meeting) {
   stays_between(a.from.x, a.to.x, at.first, at.whole)
   stays_between(b.from.x, b.to.x, at.second, at.whole)
   stays_between(a.from.y, a.to.y, at.first, at.whole)
-  stays_between(b.from.y, b.to.y, at.second, at.whole)
+  stays_between(b.from.y, b.to.y, at.second, at.whole)  // So both sets of bounds hold the place.
 }
 
 proof fn meeting_is_found(a: Segment, b: Segment) {
@@ -65,7 +63,7 @@ proof fn meeting_is_found(a: Segment, b: Segment) {
     if meet_at(a, b, at) { seem_to_meet(a, b) }
   } by {
     meeting_is_in_bounds(a, b, at)
-    meeting_straddles(a, b, at)
+    meeting_straddles(a, b, at)  // Each has an end on either side of the other.
     meeting_straddles(b, a, Meeting { first: at.second, second: at.first, whole: at.whole })
   }
 }
@@ -83,7 +81,6 @@ proof fn crossing_is_meeting(a: Segment, b: Segment) {
   claim meet(a, b) and meet(b, a)
 
   whole = side(a, b.to) - side(a, b.from)
-  prove whole == side(b, a.from) - side(b, a.to)
   do_meet(a, b, Meeting { first: side(b, a.from), second: -side(a, b.from), whole })
 }
 
@@ -115,12 +112,12 @@ proof fn found_is_meeting(a: Segment, b: Segment) {
   claim if seem_to_meet(a, b) { meet(a, b) }
 
   if seem_to_meet(a, b) {
-    prove side(a, b.to) - side(a, b.from) == side(b, a.from) - side(b, a.to)
     if side(a, b.to) > side(a, b.from) {
       crossing_is_meeting(a, b)
     } else if side(a, b.to) < side(a, b.from) {
-      crossing_is_meeting(b, a)
+      crossing_is_meeting(b, a)  // They cross the other way.
     } else {
+      // They're on one line, so one of the four ends is on the other segment.
       in_line_is_in_bounds(a, b.from)
       in_line_is_in_bounds(a, b.to)
       in_line_is_in_bounds(b, a.from)
@@ -142,9 +139,8 @@ proof fn overlap_doubles_back(edge: Segment, next: Segment, at: Meeting) {
 
   back = at.whole - at.first
   prove edge.dx() * back + next.dx() * at.second == 0
-  prove edge.dy() * back + next.dy() * at.second == 0
+  prove edge.dy() * back + next.dy() * at.second == 0  // So the two go opposite ways.
   prove back > 0 and at.second > 0
-  prove edge.cross(next) * back == 0
   prove edge.dot(next) * back == -next.squared_length() * at.second
   prove next.squared_length() > 0
 }
@@ -155,7 +151,6 @@ proof fn neighbors_overlap_by_doubling_back(edge: Segment, next: Segment) {
 
   if edge.cross(next) == 0 and edge.dot(next) < 0 {
     (back, on) = (-edge.dot(next), edge.squared_length())
-    prove on > 0
     prove meet_at(edge, next, Meeting { first: on, second: on, whole: back + on })
   } else {
     prove every at: Meeting {
