@@ -46,15 +46,36 @@ The state is `loading`, `cutting`, `no_vacuum`, `dull_blade` or `finished`. A st
 In the drawing, cut lines are solid and uncut ones dashed, freed pieces are green, and notches and holes are red. An orange dot shows where the knife goes into an outline: at its start, after a sharp corner, or at a window's edge.
 
 ## What's proved
+The proofs begin at a request that has been parsed, and end at the table's state and the lines that go into the drawing. Apart from splitting a segment and finding a point along one, they don't rule out a panic, which would end that one connection and change nothing.
+
+**The job**
+- The job holds just the outlines and marks that were accepted since the last `CLEAR`. A piece's edges go through its points in order, and back to the first. Once it's started, only `CLEAR` can change it.
+- As they were sent, no outline crosses, touches or goes back over itself, and no two pieces' outlines have a point in common.
+- No notch meets another of its piece, or meets two of its edges, unless it starts on both. That it starts on the outline is only tested.
+- Holes and the tips of notches are in places that are judged to be inside their piece, and no piece begins in a place that's judged to be inside another. That judgment is only tested.
+
+**The plan**
+- The plan that's being cut has each hole, and each part of each edge and notch of the job, exactly once, and nothing else.
 - When a segment is split between windows, its parts run from one end to the other and never go back. Each begins at the very point where the last one ends, which is within 0.005 mm of the segment.
-- Putting the cuts in order loses none and repeats none. The table makes them in that order, and goes on from just where it stopped, so it skips nothing and cuts nothing again.
-- A piece is never freed before its marks are made: after each mark in the plan, some of that piece's outline is still to be cut.
-- The cloth never advances with the knife down.
-- Nothing is cut off the bed, without the vacuum, or with a dull blade.
-- The knife never takes a turn that's judged sharp without lifting, and is never dragged between cuts.
+- A piece is never freed before its marks are made: its last cut is on its outline. In each window, all the marks come before any piece's outline.
+- A piece counts as freed just when none of its cuts is left, and a job is only `finished` when all its pieces are.
+
+**The table**
+- It makes the cuts in the plan's order, and goes on from just where it stopped, so it skips nothing and cuts nothing again. Given the vacuum, a sharp blade and time, each motion brings it closer to finishing. Handing it that time is only tested.
+- The cloth never advances with the knife down, and the knife is up before `START` or `CLEAR` spreads a new roll.
+- In the cloth, the knife never turns by more than 30 degrees, and is never dragged between cuts. Partway along a stroke, it's within 0.005 mm each way of where the length that it has cut would put it. These are the strokes as they're split, whose directions can differ from their edges' if they're very short.
+- Nothing is cut off the bed or the side of the cloth, without the vacuum, or with a dull blade. A blade wears by the length that it cuts.
+
+**The drawing**
+- Its outlines, notches and holes are given just the strokes and holes that have been made, each once, and the stroke in hand as far as the knife has gone. Writing those lines as SVG is only tested.
 
 ## What's only tested
-- That the cuts which are gathered for a job are just the parts of its edges and its marks, and that the table finishes them all. Generated jobs are compared with a plain model, while the vacuum and the blade are interrupted at random.
-- That the turns which are judged sharp are those over 30 degrees, how fast a blade wears, and which point of a stroke the knife has reached when it's stopped.
-- Refusing outlines that cross or touch, and marks that are outside their piece.
-- The protocol, the timing, the status and the drawing.
+Except for the last, these are compared with plain models on generated shapes or jobs, as well as tried on examples.
+- Which points are inside an outline, and so that no piece lies inside another.
+- That a notch meets its outline at one point at most, and that fair notches and neighbors are accepted.
+- Refusing cuts that would only meet once they're split between windows and rounded. NOTES.md has a case that isn't refused.
+- The drawing's text, green pieces and orange dots. The SVG is read back at each stop, and compared with what a watcher saw the knife do.
+- The totals of cuts and windows in the status, and that polling doesn't change how far the table gets.
+- The protocol, the quotas, the timing, the status's text, and callers who act at the same time.
+
+Nothing tests the `ERR busy` reply, or how the drawing looks in a browser.
