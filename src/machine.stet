@@ -60,6 +60,10 @@ pub type Machine {
     if @window != old @window or @plan != old @plan { old @knife is :up and @knife is :up }
   }
 
+  // A lost vacuum doesn't come back by itself, and a blade doesn't get sharper.
+  claim every method except [set_vacuum] { @has_vacuum == old @has_vacuum }
+  claim every method except [change_blade] { @blade_left <= old @blade_left }
+
   // The knife never turns by more than 30 degrees while it's in the cloth.
   claim every method {
     if old @knife is :down(before) and @knife is :down(after) { not is_sharp_turn(before, after) }
@@ -132,6 +136,7 @@ pub fn Machine.spread_roll(edit self, take plan: Plan) {
 }
 
 pub fn Machine.set_vacuum(edit self, is_on: Bool) {
+  claim @has_vacuum == is_on and @blade_left == old @blade_left
   claim not has_cut(old self, self) and @head == old @head
 
   if not is_on { @lift() }
@@ -139,6 +144,7 @@ pub fn Machine.set_vacuum(edit self, is_on: Bool) {
 }
 
 pub fn Machine.change_blade(edit self, life: Size) {
+  claim @blade_left == life and @knife is :up
   claim not has_cut(old self, self) and @head == old @head
 
   @lift()

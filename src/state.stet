@@ -68,6 +68,11 @@ pub fn State.handle(edit self, request: Request, now: MonotonicTime) -> Reply {
     @job == old @job and @machine.has_gone_on_from(old @machine)
   }
 
+  // The vacuum is as a caller last set it, and only BLADE renews the blade.
+  claim @machine.has_vacuum
+    == if request is :vacuum(is_on) { is_on } else { old @machine.has_vacuum }
+  claim request is :blade or @machine.blade_left <= old @machine.blade_left
+
   // A drawing is of the table as it is now.
   claim if succeeds and result is :drawing(snapshot) {
     snapshot.job == @job and snapshot.machine == @machine
@@ -104,6 +109,8 @@ spec fn is_carried_out(request: Request, before: Job, after: Job) -> Bool {
 
 fn State.run_until(edit self, now: MonotonicTime) {
   claim @job == old @job and @machine.has_gone_on_from(old @machine)
+  claim @machine.has_vacuum == old @machine.has_vacuum
+    and @machine.blade_left <= old @machine.blade_left
 
   @spare_time += (now - @updated) * @setup.speed
   @updated = now
