@@ -54,6 +54,20 @@ test "a notch that a generated job once ran into its outline is refused" {
   expect job.add_notch("a", at(13, 13), at(13, 17)) fails Refusal { code: :mark, .. }
 }
 
+// The corner's sides both round to 10000,400, so the first window's cuts free the piece.
+test "a notch that would only be finished once its piece is loose is refused" {
+  var job = job_with([at(0, 0), at(10_002, 400), at(0, 800)])
+  expect job.add_notch("a", at(10_002, 400), at(9_000, 400)) fails Refusal { code: :mark, .. }
+  job.add_notch("a", at(0, 400), at(1_000, 400))
+}
+
+test "a notch that would be rounded across a neck, and cut its piece in two, is refused" {
+  neck = at(9_000, 3)
+  var job = job_with([at(0, 0), at(15_000, 4), at(15_000, 900), neck, at(0, 900)])
+  expect job.add_notch("a", neck, at(11_000, 4)) fails Refusal { code: :mark, .. }
+  job.add_notch("a", neck, at(11_000, 100))
+}
+
 // NOTES.md has this as an open question.
 test "a narrow corner just past a window's end is accepted, though its sides share a stroke" {
   job = job_with([at(0, 0), at(10_002, 400), at(0, 800)])
