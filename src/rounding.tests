@@ -1,4 +1,4 @@
-import ./helpers { at, parts_of, SmallBed }
+import ./helpers { at, parts_of, SmallBed, Spot }
 import ./job { Job }
 import ./plain_shapes { is_inside, outline_of, shared_places, Small }
 import ./refusal { Refusal }
@@ -95,6 +95,14 @@ fn is_far_from(point: Point, edge: Segment) -> Bool {
   aside * aside > 4 * (run * run + rise * rise) or not edge.bounds().has(point)
 }
 
+// As it's cut, the notch meets the outline in one place at most. Each of its parts ends inside, so
+// wherever the cloth advances in the middle of it, there's still cloth to hold the piece.
+fn leaves_piece_whole(slit: Segment, outline: [Segment], bed: Int) -> Bool {
+  parts = parts_of(slit, bed)
+  places = parts.flat_map(part => outline.flat_map(stroke => shared_places(part, stroke).keys()))
+  Set.of(places).size <= 1 and parts.all(part => is_inside(outline, part.to))
+}
+
 type ShortBed = Int where 1 <= it <= 3
 
 test "an outline is refused just if rounding would pinch it or join it to another" (
@@ -132,7 +140,7 @@ test "as they're cut, marks are inside the outline, and notches are clear of oth
     match mark {
       :drill(point) => expect is_inside(as_cut, point)
       :notch(slit) => {
-        expect is_inside(as_cut, slit.to)
+        expect leaves_piece_whole(slit, as_cut, bed)
         expect not only_meet_as_cut(
           [slit],
           piece.edges.filter(edge => is_far_from(slit.from, edge)),
@@ -140,5 +148,39 @@ test "as they're cut, marks are inside the outline, and notches are clear of oth
         )
       }
     }
+  }
+}
+
+test "a notch from a corner is refused just if rounding would spoil it" (
+  corners: [(Small, Small); 8],
+  bed: SmallBed,
+) {
+  outline = outline_of(corners).map(point => at(3 * point.x, 2 * point.y))
+  piece = (job_with(outline, bed) catch _ { return }).pieces[0].value
+  as_cut = piece.edges.flat_map(edge => parts_of(edge, bed))
+  for i in 0..13 * 9 {
+    tip = at(i % 13, i / 13)
+    if may_stray_over(piece.edges, tip, bed) { continue }
+    for corner in outline {
+      var notched = copy piece
+      notched.add_notch(corner, tip) catch _ { continue }
+      slit = Segment { from: corner, to: tip }
+      expect spoils_mark(piece, :notch(slit), bed) == not leaves_piece_whole(slit, as_cut, bed)
+    }
+  }
+}
+
+test "a notch from anywhere along an outline leaves its piece whole" (
+  corners: [(Small, Small); 8],
+  bed: SmallBed,
+  start: (Spot, Spot),
+) {
+  outline = outline_of(corners).map(point => at(3 * point.x, 2 * point.y))
+  plain = job_with(outline, bed) catch _ { return }
+  as_cut = plain.pieces[0].edges.flat_map(edge => parts_of(edge, bed))
+  for i in 0..13 * 9 {
+    var job = copy plain
+    job.add_notch("a", at(start.0, start.1), at(i % 13, i / 13)) catch _ { continue }
+    expect job.pieces[0].marks[0] is :notch(slit) and leaves_piece_whole(slit, as_cut, bed)
   }
 }
