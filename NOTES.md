@@ -1,7 +1,7 @@
 # Notes
 
 ## Open questions
-- **How close may two cuts come?** A split point is rounded to 0.01 mm, which can bring cuts together. Here that's refused, unless the two already meet, as a corner's sides do, or a notch and its edge. Those can share a stroke where they're under 0.01 mm apart at a window's end, so the knife goes over it twice. Refusing that would turn away an ordinary dart for where it happens to lie. A real knife is far wider, so should there be a least gap?
+- **How close may two cuts come?** A split point is rounded to 0.01 mm, which can bring cuts together. Here that's refused, except for the two sides of a corner. Those can share a stroke where they're under 0.01 mm apart at a window's end, so the knife goes over it twice. Refusing that would turn away an ordinary dart for where it happens to lie. A real knife is far wider, so should there be a least gap?
 - **Is there one table for everyone?** The spec speaks of "a table" and of "callers", so all callers share one, and any of them may stop or clear another's job.
 - **May two pieces share an edge?** That edge would be cut twice, or a neighbor's cuts could free a piece. So pieces that touch are refused.
 - **How sharp is a sharp corner?** Here it's a turn of more than 30 degrees.
@@ -23,7 +23,7 @@
 - The connection is closed after a line that isn't a command or is too long, and after ten minutes of silence. The table carries on. A caller who finds the server full gets `ERR busy`.
 - A point that an outline repeats in a row, or repeats to close itself, counts once.
 - A notch starts at the outline's nearest point, which has to be within 1 mm of the one given. It can't cross the outline, run along it or meet another notch, since that would free a part of the piece or cut an edge again.
-- An outline or a notch is refused if it would meet a cut that it's clear of, once they're split between windows. So is a hole or a notch's tip within 0.005 mm, across the roll, of an edge that's split. Whether such a file is accepted depends on the bed's length.
+- An outline or a notch is refused if it would meet a cut that it's clear of, once they're split between windows. So is a notch that would then meet its own edge a second time, and a hole or a notch's tip within 0.005 mm, across the roll, of an edge that's split. Whether such a file is accepted depends on the bed's length.
 - `CLEAR` lifts the knife before it spreads the new roll, which takes no time.
 - Windows begin at multiples of the bed's length. A cut along the line between two belongs to the earlier.
 - In each window, every piece's marks come before any outline. Otherwise cuts are made in the order that they were sent, piece by piece.

@@ -16,9 +16,12 @@ pub fn spoils_mark(piece: Piece, mark: Mark, bed: BedLength) -> Bool {
   match mark {
     :drill(point) => may_stray_over(piece.edges, point, bed)
     :notch(slit) => {
-      edges = piece.edges.filter(edge => not starts_on(slit, edge))
+      near = piece.edges.filter(edge => starts_on(slit, edge))
+      far = piece.edges.filter(edge => not starts_on(slit, edge))
       notches = piece.marks.filter_map(other => if other is :notch(path) { path } else { none })
-      may_stray_over(piece.edges, slit.to, bed) or brings_together([slit], edges + notches, bed)
+      may_stray_over(piece.edges, slit.to, bed)
+        or meets_again(slit, near, bed)
+        or brings_together([slit], far + notches, bed)
     }
   }
 }
@@ -27,6 +30,30 @@ pub fn spoils_mark(piece: Piece, mark: Mark, bed: BedLength) -> Bool {
 fn starts_on(slit: Segment, edge: Segment) -> Bool {
   edge.bounds().has(slit.from)
     and Segment { from: slit.from, to: edge.nearest_to(slit.from) }.squared_length() <= 2
+}
+
+// Whether a notch would meet the edges that it starts on anywhere but where it goes in. That would
+// cut a part of the piece off, or leave some of the notch until the piece had come loose.
+fn meets_again(slit: Segment, edges: [Segment], bed: BedLength) -> Bool {
+  outline = edges.flat_map(edge => split(edge, bed))
+  strokes = split(slit, bed)
+
+  // A start that's rounded to just outside goes in by crossing one stroke.
+  first = strokes[0].path
+  met = outline.map(side => side.path).filter(side => side.touches(first))
+  if met.size > 1 and not met.all(side => side.has(slit.from)) { return true }
+  if met.any(side => runs_along(first, side)) { return true }
+
+  sides = outline.group_by(side => side.window)
+  strokes[1..].any(stroke => {
+    sides.get(stroke.window) is some(near) and near.any(side => side.path.touches(stroke.path))
+  })
+}
+
+// Whether a side that touches the stroke lies along it, and not just behind its start.
+fn runs_along(stroke: Segment, side: Segment) -> Bool {
+  stroke.cross(side) == 0
+    and [side.from, side.to].any(end => stroke.dot(Segment { from: stroke.from, to: end }) > 0)
 }
 
 // Whether the point is within half a unit, across the roll, of a segment that's split.

@@ -42,6 +42,18 @@ test "a notch may start just where its edge is split" {
   expect job.add_notch("a", at(10_000, 2), at(10_000, 500)) succeeds
 }
 
+test "a notch that's square to its edge may start anywhere near a window's end" {
+  for (run, rise) in [(900, 0), (900, 37), (700, 310), (450, 450), (130, 470), (11, 490)] {
+    for x in 9_995..=10_005 {
+      edge = Segment { from: at(10_000 - run / 2, 100), to: at(10_000 + run / 2, 100 + rise) }
+      var job = job_with([edge.from, edge.to, at(edge.to.x, 1_000), at(0, 1_000), at(0, 100)])
+      start = edge.point_at(x - edge.from.x, edge.dx())
+      tip = at(start.x - rise / 3, start.y + run / 3)
+      expect job.add_notch("a", start, tip) succeeds
+    }
+  }
+}
+
 test "a mark that the outline would be rounded onto is refused" {
   var job = job_with([at(0, 0), at(30_000, 5), at(30_000, 900), at(0, 900)])
   expect job.add_notch("a", at(10_000, 900), at(10_000, 2)) fails Refusal { code: :mark, .. }
@@ -66,6 +78,11 @@ test "a notch that would be rounded across a neck, and cut its piece in two, is 
   var job = job_with([at(0, 0), at(15_000, 4), at(15_000, 900), neck, at(0, 900)])
   expect job.add_notch("a", neck, at(11_000, 4)) fails Refusal { code: :mark, .. }
   job.add_notch("a", neck, at(11_000, 100))
+}
+
+test "a notch that would be rounded along both sides of a dart is refused" {
+  var job = job_with([at(9, 0), at(0, 0), at(0, 4), at(9, 2), at(3, 2)], 1)
+  expect job.add_notch("a", at(4, 2), at(2, 3)) fails Refusal { code: :mark, .. }
 }
 
 // NOTES.md has this as an open question.
