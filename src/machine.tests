@@ -39,6 +39,16 @@ test "the knife stays down along a curve, and lifts at its corners" {
     == "plunge slice slice slice lift plunge slice lift plunge slice lift"
 }
 
+// The corner turns by 51 degrees, but the one unit between it and the window's end is cut level.
+test "the knife lifts at a sharp corner that's just beside a window's end" {
+  corner = at(each(99, 101), 48)
+  var outline: List<Point> = [at(0, 0), corner, at(200, 0)]
+  if each(false, true) { outline.reverse() }
+  var machine = machine_for(Piece("a", outline), 100)
+  while machine.head != corner { _ = machine.step(1h) }
+  expect machine.next_motion() == :lift
+}
+
 test "the cloth advances through windows that have nothing to cut" {
   var machine = machine_for(rectangle("a", 300, 0, 310, 10), 100)
   expect motions(edit machine)
