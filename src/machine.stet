@@ -11,8 +11,8 @@ const conveyor_pace = 40us
 const knife_time = 100ms  // to lift or plunge
 const drill_time = 300ms
 
-// The knife points along the path that it last cut, or that it was plunged for.
-pub type Knife = up | down(heading: Segment)
+// The knife points along the cut that it last worked on, or that it was plunged for.
+pub type Knife = up | down(along: Cut)
 
 pub type Motion = lift | advance | travel(to: Point) | plunge | slice | drill
 
@@ -33,17 +33,13 @@ pub type Machine {
 
   // When the knife is down, it's on the next stroke, as far along as has been cut. Or else it's at
   // the end of the stroke that it has just finished. Either way it points along that stroke.
-  claim if @knife is :down(heading) {
-    (@next_cut() is some(cut)
-        and heading == cut.path()
-        and heading.bounds().has(@head)
-        and heading.passes(@head, @reached, heading.length())
-        and @window == cut.window)
-      or (@done > 0
-        and @reached == 0
-        and heading == @plan.cuts[@done - 1].path()
-        and @head == heading.to
-        and @window == @plan.cuts[@done - 1].window)
+  claim if @knife is :down(along) {
+    path = along.path()
+    @window == along.window
+      and ((@next_cut() == along
+          and path.bounds().has(@head)
+          and path.passes(@head, @reached, path.length()))
+        or (@done > 0 and @reached == 0 and along == @plan.cuts[@done - 1] and @head == path.to))
   }
 
   // The cloth never goes past a cut that hasn't been made.
@@ -64,9 +60,13 @@ pub type Machine {
   claim every method except [set_vacuum] { @has_vacuum == old @has_vacuum }
   claim every method except [change_blade] { @blade_left <= old @blade_left }
 
-  // The knife never turns by more than 30 degrees while it's in the cloth.
+  // While it's in the cloth, the knife never turns by more than 30 degrees. Nor does it go around
+  // a corner that was sent as sharper than that, however its edges are split.
   claim every method {
-    if old @knife is :down(before) and @knife is :down(after) { not is_sharp_turn(before, after) }
+    if old @knife is :down(before) and @knife is :down(after) {
+      not is_sharp_turn(before.path(), after.path())
+        and not is_sharp_turn(before.whole, after.whole)
+    }
   }
 
   // Whatever is done to the machine during a job, it only cuts by the rules below. The knife isn't
@@ -119,7 +119,7 @@ spec fn uses_the_right_tool(cut: Cut, before: Machine, after: Machine) -> Bool {
   }
 
   end = if after.done == before.done { after.reached } else { cut.path().length() }
-  before.knife is :down(_) and after.knife == :down(cut.path()) and worn == end - before.reached
+  before.knife is :down(_) and after.knife == :down(cut) and worn == end - before.reached
 }
 
 pub fn Machine.new(take plan: Plan, blade_life: Size) -> Machine {
@@ -187,8 +187,8 @@ spec fn Machine.is_ready_to_slice(self) -> Bool {
     and cut.work is not :drill(_)
     and @window == cut.window
     and @head == cut.path().point_after(@reached)
-    and @knife is :down(heading)
-    and not is_sharp_turn(heading, cut.path())
+    and @knife is :down(along)
+    and not is_sharp_turn(along.path(), cut.path())
 }
 
 // Returns none if the machine is standing still.
@@ -200,9 +200,9 @@ pub fn Machine.next_motion(self) -> Motion? {
   start = cut.path().point_after(@reached)
   is_in_place = @window == cut.window and @head == start
   match @knife {
-    :down(heading) => {
+    :down(along) => {
       can_go_on =
-        is_in_place and cut.work is not :drill(_) and not heading.turns_sharply_to(cut.path())
+        is_in_place and cut.work is not :drill(_) and not along.path().turns_sharply_to(cut.path())
       if can_go_on { :slice } else { :lift }
     }
     :up if @window < cut.window => :advance
@@ -247,7 +247,7 @@ pub fn Machine.step(edit self, time: Duration) -> Duration? {
       @head.x = @window * @plan.bed  // The head goes back to the start of the bed meanwhile.
     }
     :travel(to) => @head = to
-    :plunge => @knife = :down(@plan.cuts[@done].path())
+    :plunge => @knife = :down(@plan.cuts[@done])
     :slice => return slicing_pace * @slice(time / slicing_pace)
     :drill => @done += 1
   }
@@ -270,10 +270,11 @@ fn Machine.time_for(self, motion: Motion) -> Duration {
 fn Machine.slice(edit self, most: Int) -> Int {
   proved require most > 0 and @is_ready_to_slice()
 
-  path = @plan.cuts[@done].path()
+  cut = @plan.cuts[@done]
+  path = cut.path()
   length = min(min(most, @blade_left), path.length() - @reached)
   @blade_left -= length
-  @knife = :down(path)
+  @knife = :down(cut)
   @reached += length
   @head = path.point_after(@reached)
   if @reached == path.length() {

@@ -6,8 +6,13 @@ import ./windows { BedLength, is_in_window, split, stroke_count, window_of }
 
 pub type Work = drill(Point) | notch(Segment) | edge(Segment)
 
-// A hole or a straight stroke, in one window. `piece` is a position among the job's pieces.
-pub data Cut { piece: Size, window: Size, work: Work }
+// A hole or a straight stroke, in one window.
+pub data Cut {
+  piece: Size,  // a position among the job's pieces
+  window: Size,
+  work: Work,
+  whole: Segment,  // the edge or the mark that it's a part of
+}
 
 pub fn Cut.is_mark(self) -> Bool { @work is not :edge(_) }
 
@@ -75,14 +80,20 @@ pub spec fn cuts_for(pieces: [Frozen<Piece>], bed: BedLength) -> [Cut] {
 
 spec fn cuts_for_mark(mark: Mark, piece: Size, bed: BedLength) -> [Cut] {
   match mark {
-    :drill(point) => [Cut { piece, window: window_of(point.x, bed), work: :drill(point) }]
-    :notch(slit) =>
-      split(slit, bed).map(part => Cut { piece, window: part.window, work: :notch(part.path) })
+    :drill(point) => {
+      whole = Segment { from: point, to: point }
+      [Cut { piece, window: window_of(point.x, bed), work: :drill(point), whole }]
+    }
+    :notch(slit) => split(slit, bed).map(part => {
+      Cut { piece, window: part.window, work: :notch(part.path), whole: slit }
+    })
   }
 }
 
 spec fn cuts_for_edge(edge: Segment, piece: Size, bed: BedLength) -> [Cut] {
-  split(edge, bed).map(part => Cut { piece, window: part.window, work: :edge(part.path) })
+  split(edge, bed).map(part => {
+    Cut { piece, window: part.window, work: :edge(part.path), whole: edge }
+  })
 }
 
 // The cut is on the outline of the mark's piece, and isn't in an earlier window.
@@ -176,10 +187,17 @@ fn mark_cuts(piece: Piece, index: Size, bed: BedLength) -> List<Cut> {
   var cuts = List<Cut>()
   for mark in piece.marks {
     match mark {
-      :drill(point) =>
-        cuts.push(Cut { piece: index, window: window_of(point.x, bed), work: :drill(point) })
+      :drill(point) => {
+        whole = Segment { from: point, to: point }
+        cuts.push(Cut { piece: index, window: window_of(point.x, bed), work: :drill(point), whole })
+      }
       :notch(slit) => for stroke in split(slit, bed) {
-        cuts.push(Cut { piece: index, window: stroke.window, work: :notch(stroke.path) })
+        cuts.push(Cut {
+          piece: index,
+          window: stroke.window,
+          work: :notch(stroke.path),
+          whole: slit,
+        })
       }
     }
   }
@@ -203,7 +221,7 @@ fn outline_cuts(piece: Piece, index: Size, bed: BedLength) -> List<Cut> {
     }
 
     cuts += split(edge, bed).map(stroke => {
-      Cut { piece: index, window: stroke.window, work: :edge(stroke.path) }
+      Cut { piece: index, window: stroke.window, work: :edge(stroke.path), whole: edge }
     })
   }
 
