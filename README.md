@@ -63,7 +63,7 @@ The proofs begin at a request that has been parsed, and end at the table's state
 **The table**
 - It makes the cuts in the plan's order, and goes on from just where it stopped, so it skips nothing and cuts nothing again. Given the vacuum, a sharp blade and time, each motion brings it closer to finishing. Handing it that time is only tested.
 - The cloth never advances with the knife down, and the knife is up before `START` or `CLEAR` spreads a new roll.
-- In the cloth, the knife never turns by more than 30 degrees, and is never dragged between cuts. Partway along a stroke, it's within 0.005 mm each way of where the length that it has cut would put it. These are the strokes as they're split, whose directions can differ from their edges' if they're very short.
+- The knife is lifted wherever one edge turns from the last by more than 30 degrees, however they're split. In the cloth it never turns by more than that, and is never dragged between cuts. Partway along a stroke, it's within 0.005 mm each way of where the length that it has cut would put it.
 - Nothing is cut off the bed or the side of the cloth, without the vacuum, or with a dull blade. The vacuum is as a caller last set it, and a blade wears by the length that it cuts until `BLADE` changes it.
 
 **The drawing**

@@ -118,8 +118,8 @@ fn Traces.add(edit self, cut: Cut, end: Point, previous: Cut?) {
       @notches.move_to(line.from)
       @notches.draw(line)
     }
-    :edge(path) => {
-      if not (previous is some(last) and last.window == cut.window and flows_into(last, path)) {
+    :edge(_) => {
+      if not (previous is some(last) and flows_into(last, cut)) {
         @outlines.move_to(line.from)
         @plunges.add_dot(line.from)
       }
@@ -129,6 +129,9 @@ fn Traces.add(edit self, cut: Cut, end: Point, previous: Cut?) {
   }
 }
 
-fn flows_into(cut: Cut, next: Segment) -> Bool {
-  cut.work is :edge(path) and path.to == next.from and not path.turns_sharply_to(next)
+fn flows_into(cut: Cut, next: Cut) -> Bool {
+  cut.work is :edge(path)
+    and cut.window == next.window
+    and path.to == next.path().from
+    and not cut.turns_sharply_to(next)
 }

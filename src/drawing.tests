@@ -52,6 +52,14 @@ test "a piece shows as freed from its last cut" {
     == "M50,0L100,0M100,20L50,20M50,20L50,0M100,0L150,0M150,0L150,20M150,20L100,20"
 }
 
+test "a sharp corner that's just beside a window's end has a dot" {
+  var job = Job(5_000, 10_000)
+  job.add_piece(Piece("a", [at(0, 0), at(10_001, 4_800), at(20_000, 0)]))
+  var table = about_to_cut(job)
+  while table.machine.step(1h) is not none {}
+  expect path_data(table.svg(), "plunges").contains("M100,48h0M100.01,48h0")
+}
+
 test "the outlines and their dots follow the knife" (sketches: [Sketch; 2], bed: SmallBed) {
   var table = about_to_cut(job_of(sketches, bed)), outlines = "", plunges = ""
   while table.machine.next_motion() is some(motion) {

@@ -189,6 +189,7 @@ spec fn Machine.is_ready_to_slice(self) -> Bool {
     and @head == cut.path().point_after(@reached)
     and @knife is :down(along)
     and not is_sharp_turn(along.path(), cut.path())
+    and not is_sharp_turn(along.whole, cut.whole)
 }
 
 // Returns none if the machine is standing still.
@@ -201,8 +202,7 @@ pub fn Machine.next_motion(self) -> Motion? {
   is_in_place = @window == cut.window and @head == start
   match @knife {
     :down(along) => {
-      can_go_on =
-        is_in_place and cut.work is not :drill(_) and not along.path().turns_sharply_to(cut.path())
+      can_go_on = is_in_place and cut.work is not :drill(_) and not along.turns_sharply_to(cut)
       if can_go_on { :slice } else { :lift }
     }
     :up if @window < cut.window => :advance

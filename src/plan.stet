@@ -18,6 +18,12 @@ pub fn Cut.is_mark(self) -> Bool { @work is not :edge(_) }
 
 pub fn Cut.path(self) -> Segment { @work.path() }
 
+// Whether the knife has to lift between the two. A short part of a split edge can be rounded to
+// another direction, which may hide a corner or make one, so both turns count.
+pub fn Cut.turns_sharply_to(self, next: Cut) -> Bool {
+  @path().turns_sharply_to(next.path()) or @whole.turns_sharply_to(next.whole)
+}
+
 // A drill hole's path begins and ends at the same point.
 pub fn Work.path(self) -> Segment {
   match self {
