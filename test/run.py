@@ -82,11 +82,15 @@ def interruptions_leave_the_same_drawing():
         assert cut_example(caller, interrupt) == undisturbed
 
 
+def outline_request(number, points):
+    return f"OUTLINE p{number} " + " ".join(f"{x:.2f},{y:.2f}" for x, y in points)
+
+
 def cut_largest(outlines, *options, marks=()):
     """Cuts a job of 200,000 cuts, and returns its outlines' strokes."""
     with server("--width", "10000", "--speed", "1000000", "--blade", "1000000000", *options) as caller:
         for number, points in enumerate(outlines):
-            caller.do(f"OUTLINE p{number} " + " ".join(f"{x:.2f},{y:.2f}" for x, y in points))
+            caller.do(outline_request(number, points))
         for line in marks:
             caller.do(line)
         assert caller.ask("DRILL p0 0.5,1").startswith("ERR too_big")
@@ -122,7 +126,26 @@ def most_windows():
     assert len(cut_largest(ribbons, "--bed", "100")) == 200_000
 
 
-for check in [interruptions_leave_the_same_drawing, most_points, most_pieces, most_windows]:
+def refusals_are_quick_after_a_large_job():
+    with server("--width", "10000", "--speed", "1000000", "--blade", "1000000000") as caller:
+        for number in range(2000):
+            caller.do(outline_request(number, saw(number * 500, 100)))
+        caller.do("START")
+        time.sleep(0.5)  # The job finishes with nobody polling.
+        deadline = time.monotonic() + 20
+        for number in range(10_000):
+            assert caller.ask("DRILL p0 5,5").startswith("ERR started")
+            assert time.monotonic() < deadline, f"only {number} refusals in 20 s"
+        assert caller.status()["state"] == "finished"
+
+
+for check in [
+    interruptions_leave_the_same_drawing,
+    most_points,
+    most_pieces,
+    most_windows,
+    refusals_are_quick_after_a_large_job,
+]:
     began = time.monotonic()
     check()
     print(f"{check.__name__}: {time.monotonic() - began:.1f} s")
