@@ -54,7 +54,10 @@ pub fn State.new(setup: Setup, now: MonotonicTime) -> State {
 
 pub fn State.handle(edit self, request: Request, now: MonotonicTime) -> Reply {
   // The job holds just what was accepted since the last CLEAR.
-  claim if succeeds { is_carried_out(request, old @job, @job) }
+  claim if succeeds { is_carried_out(request, old @job, @job) } else { @job == old @job }
+
+  // Even if the request is refused, the table has been run up to now.
+  claim @updated == now
 
   // Any job that has a piece can be started, once.
   claim if request is :start {
@@ -108,7 +111,7 @@ spec fn is_carried_out(request: Request, before: Job, after: Job) -> Bool {
 }
 
 fn State.run_until(edit self, now: MonotonicTime) {
-  claim @job == old @job and @machine.has_gone_on_from(old @machine)
+  claim @job == old @job and @machine.has_gone_on_from(old @machine) and @updated == now
   claim @machine.has_vacuum == old @machine.has_vacuum
     and @machine.blade_left <= old @machine.blade_left
 

@@ -44,6 +44,9 @@ pub fn handle_connection(edit connection: listener.Connection) {
 }
 
 fn respond(line: [u8]) -> Reply? {
+  // No draft is dropped, since the table's run up to now would go with it, and be done over.
+  claim if fails { shared_state.change never called }
+
   request = try protocol.parse(line)
   shared_state.change(Shared, (state, _) => state.handle(request, Clock.monotonic()))
 }
