@@ -97,6 +97,25 @@ test "a job can't be changed once it's started" with scenarios {
   })
 }
 
+test "refusals change neither the job nor how far the table gets" with scenarios {
+  with_server(() => {
+    _ = send("a", belt)
+    loaded = send("a", "STATUS\nDRAWING")
+    for line in ["OUTLINE b 5,5 9,5 9,9", "DRILL belt 5,50", "NOTCH belt 5,0 5,60"] {
+      expect send("a", line).starts_with("ERR")
+    }
+
+    expect send("a", "STATUS\nDRAWING") == loaded
+    _ = send("a", "START")
+    for _ in 0..10 {
+      wait(900ms)
+      expect send("a", "START").starts_with("ERR started")
+    }
+
+    expect send("a", "STATUS").starts_with("OK state=cutting freed=0/1 cuts=3/7 window=1/2")
+  })
+}
+
 test "the options set the bed's length and the speed" with scenarios {
   with_options(["--bed", "500", "--speed", "1000"], () => {
     _ = send("a", "{belt}\nSTART")

@@ -1,5 +1,4 @@
-// The one table that all callers share, and what each request does to it. A request runs on a
-// draft, so one that's refused changes nothing.
+// The one table that all callers share, and what each request does to it.
 //
 // No task drives the machine. Each request first runs it for the time since the last one, which
 // callers can't tell from its having run all along.
@@ -53,7 +52,7 @@ pub fn State.new(setup: Setup, now: MonotonicTime) -> State {
 }
 
 pub fn State.handle(edit self, request: Request, now: MonotonicTime) -> Reply {
-  // The job holds just what was accepted since the last CLEAR.
+  // The job holds just what was accepted since the last CLEAR, and nothing of what was refused.
   claim if succeeds { is_carried_out(request, old @job, @job) } else { @job == old @job }
 
   // Even if the request is refused, the table has been run up to now.

@@ -48,7 +48,9 @@ fn respond(line: [u8]) -> Reply? {
   claim if fails { shared_state.change never called }
 
   request = try protocol.parse(line)
-  shared_state.change(Shared, (state, _) => state.handle(request, Clock.monotonic()))
+  shared_state.change(Shared, (state, _) => {
+    state.handle(request, Clock.monotonic()) catch refusal { Reply.line(refusal.reply()) }
+  })
 }
 
 pub fn send_goodbye(socket: net.Conn, reason: listener.EndReason) {
