@@ -78,4 +78,4 @@ Except for the last, these are compared with plain models on generated shapes or
 - The totals of cuts and windows in the status, and that polling doesn't change how far the table gets.
 - The protocol, the quotas, the timing, the status's text, and callers who act at the same time.
 
-Nothing tests the `ERR busy` reply, or how the drawing looks in a browser.
+Nothing tests how the drawing looks in a browser.

@@ -61,6 +61,12 @@ test "a mark that the outline would be rounded onto is refused" {
   job.add_notch("a", at(10_000, 900), at(10_000, 3))
 }
 
+test "a hole is refused within half a unit of a split edge, and no further" {
+  var job = job_with([at(0, 0), at(30_000, 5), at(30_000, 900), at(0, 900)])
+  expect job.add_drill("a", at(9_000, 2)) fails Refusal { code: :mark, .. }
+  expect job.add_drill("a", at(8_999, 2)) succeeds
+}
+
 test "a notch that a generated job once ran into its outline is refused" {
   var job = job_with([at(13, 13), at(14, 16), at(7, 25), at(2, 13)], 1)
   expect job.add_notch("a", at(13, 13), at(13, 17)) fails Refusal { code: :mark, .. }

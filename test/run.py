@@ -5,6 +5,7 @@ import contextlib
 import os
 import pathlib
 import re
+import resource
 import socket
 import subprocess
 import time
@@ -16,9 +17,9 @@ EXAMPLE = pathlib.Path(__file__).resolve().parent.parent / "examples" / "gown.cu
 
 
 @contextlib.contextmanager
-def server(*options):
+def server(*options, prepare=None):
     command = [os.environ["PROGRAM"], "--listen", f"127.0.0.1:{PORT}", *options]
-    with subprocess.Popen(command, stdout=subprocess.PIPE) as process:
+    with subprocess.Popen(command, stdout=subprocess.PIPE, preexec_fn=prepare) as process:
         try:
             assert process.stdout.readline().startswith(b"listening")
             yield Caller()
@@ -139,12 +140,23 @@ def refusals_are_quick_after_a_large_job():
         assert caller.status()["state"] == "finished"
 
 
+def a_full_server_says_so():
+    with server(prepare=lambda: resource.setrlimit(resource.RLIMIT_NOFILE, (128, 128))) as first:
+        first.do("OUTLINE a 0,0 9,0 9,9")
+        callers = [Caller()]
+        while (reply := callers[-1].ask("STATUS")).startswith("OK"):
+            callers.append(Caller())
+        assert reply == "ERR busy the server is full", reply
+        assert first.status()["cuts"] == "0/3"
+
+
 for check in [
     interruptions_leave_the_same_drawing,
     most_points,
     most_pieces,
     most_windows,
     refusals_are_quick_after_a_large_job,
+    a_full_server_says_so,
 ]:
     began = time.monotonic()
     check()
