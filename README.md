@@ -25,7 +25,7 @@ Then, in another bash, cut the example gown and save its drawing as /tmp/gown.sv
 There's one table, which all callers share with no sign-in. Nothing is saved when the server stops.
 
 ## The protocol
-A request is one line, and its reply is `OK …` or `ERR code explanation` (src/refusal.stet lists the codes). Blank lines, and those that begin with `#`, get no reply. A point is `x,y` in millimetres, with up to two decimals. x runs along the roll, and y across it.
+A request is one line that ends with a newline, and its reply is `OK …` or `ERR code explanation` (src/refusal.stet lists the codes). Blank lines, and those that begin with `#`, get no reply. A point is `x,y` in millimetres, with up to two decimals. x runs along the roll, and y across it.
 
 | Request | What it does |
 |-|-|
@@ -43,13 +43,13 @@ A request is one line, and its reply is `OK …` or `ERR code explanation` (src/
 
 The state is `loading`, `cutting`, `no_vacuum`, `dull_blade` or `finished`. A stopped table goes on by itself, from the same point, once it has the vacuum and a sharp blade. `freed` counts pieces, `cuts` counts straight strokes and holes, and `blade` is the life that's left.
 
-In the drawing, cut lines are solid and uncut ones dashed, freed pieces are green, and notches and holes are red. An orange dot shows where the knife goes into an outline: at its start, after a sharp corner, or at a window's edge.
+In the drawing, outlines are dashed until they're cut, and then solid. Freed pieces are green, and notches and holes appear in red as they're made. An orange dot shows where the knife goes into an outline: at its start, after a sharp corner, or at a window's edge.
 
 ## What's proved
 The proofs begin at a request that has been parsed, and end at the table's state and the lines that go into the drawing. Apart from splitting a segment and finding a point along one, they don't rule out a panic, which would end that one connection and change nothing.
 
 **The job**
-- The job holds just the outlines and marks that were accepted since the last `CLEAR`. A piece's edges go through its points in order, and back to the first. Once it's started, only `CLEAR` can change it.
+- The job holds just the outlines and marks that were accepted since the last `CLEAR`, and a refused request leaves it as it was. A piece's edges go through its points in order, and back to the first. Once it's started, only `CLEAR` can change it.
 - As they were sent, no outline crosses, touches or goes back over itself, and no two pieces' outlines have a point in common.
 - No notch meets another of its piece, or meets two of its edges, unless it starts on both. That it starts on the outline is only tested.
 - Holes and the tips of notches are in places that are judged to be inside their piece, and no piece begins in a place that's judged to be inside another. That judgment is only tested.
@@ -57,7 +57,7 @@ The proofs begin at a request that has been parsed, and end at the table's state
 **The plan**
 - The plan that's being cut has each hole, and each part of each edge and notch of the job, exactly once, and nothing else.
 - When a segment is split between windows, its parts run from one end to the other and never go back. Each begins at the very point where the last one ends, which is within 0.005 mm of the segment.
-- A piece is never freed before its marks are made: its last cut is on its outline. In each window, all the marks come before any piece's outline.
+- A piece is never freed before its marks are made: its last cut is on its outline. In each window, all the marks come before any piece's outline. That rounding can't let it come loose sooner is only tested.
 - A piece counts as freed just when none of its cuts is left, and a job is only `finished` when all its pieces are.
 
 **The table**
@@ -73,7 +73,7 @@ The proofs begin at a request that has been parsed, and end at the table's state
 Except for the last, these are compared with plain models on generated shapes or jobs, as well as tried on examples.
 - Which points are inside an outline, and so that no piece lies inside another.
 - That a notch meets its outline at one point at most, and that fair notches and neighbors are accepted.
-- Refusing cuts that would only meet once they're split between windows and rounded. NOTES.md has a case that isn't refused.
+- Refusing cuts that would only meet once they're split between windows and rounded, and notches that would then meet their outline twice. NOTES.md has two cases that aren't refused.
 - The drawing's text, green pieces and orange dots. The SVG is read back at each stop, and compared with what a watcher saw the knife do.
 - The totals of cuts and windows in the status, and that polling doesn't change how far the table gets.
 - The protocol, the quotas, the timing, the status's text, and callers who act at the same time.
