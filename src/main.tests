@@ -1,4 +1,5 @@
 // These tests run the real main on a simulated network and clock.
+import net
 import tasks
 import server/scenarios { checkpoint, send_sigterm, wait, write_bytes }
 
@@ -200,5 +201,77 @@ test "a shutdown doesn't wait for an idle caller" with scenarios {
     send_sigterm()
     expect since.exit_codes() == [0]
     expect checkpoint().at - since.at < 1000
+  })
+}
+
+// ## Unfinished lines
+
+const square = "OUTLINE a 0,0 100,0 100,100 0,100\n"
+const unfinished = "ERR syntax the line has no newline at its end, so it wasn't run\n"
+
+// Sends bytes on a new connection, and closes its sending side. Returns all that the server says
+// before it closes the connection.
+fn send_and_hang_up(bytes: [u8]) -> Text {
+  socket = open_and_write(bytes)
+  Net.shutdown(socket)
+  read_to_end(socket)
+}
+
+fn open_and_write(bytes: [u8]) -> net.Conn {
+  :ok(socket) = Net.connect("127.0.0.1", 8090) else panic("the server is listening")
+  expect Net.write(socket, bytes) is :sent
+  socket
+}
+
+fn read_to_end(socket: net.Conn) -> Text {
+  var replies = List<u8>()
+  loop {
+    outcome = Net.read(socket, edit replies, 4_096)
+    if outcome is :closed { return replies.utf8_lossy() }
+    expect outcome is :ok(_)
+  }
+}
+
+test "a last line with no newline isn't run, and its caller is told" with scenarios {
+  with_server(() => {
+    expect send_and_hang_up("{square}DRILL a 50,50") == "OK\n{unfinished}"
+    expect send("b", "STATUS").contains("cuts=0/4")
+  })
+}
+
+test "a START with no newline doesn't start the table" with scenarios {
+  with_server(() => {
+    expect send_and_hang_up("{square}DRILL a 50,50\nSTART") == "OK\nOK\n{unfinished}"
+    expect send("b", "STATUS").starts_with("OK state=loading freed=0/1 cuts=0/5")
+  })
+}
+
+test "a last line that's blank or a comment gets no reply" with scenarios {
+  with_server(() => {
+    expect send_and_hang_up(square + each("# the end", "   ", "")) == "OK\n"
+  })
+}
+
+test "a carriage return doesn't end a line" with scenarios {
+  with_server(() => {
+    expect send_and_hang_up("{square}STATUS\r") == "OK\n{unfinished}"
+  })
+}
+
+test "a line may arrive in parts" with scenarios {
+  with_server(() => {
+    expect write_bytes("a", "STA", 1s).bytes().is_empty()
+    expect send("a", "TUS") == send("b", "STATUS")
+  })
+}
+
+test "the server gives up on a line after 30 seconds, and says so" with scenarios {
+  with_server(() => {
+    expect write_bytes("a", "{square}DRILL a 5", 1s).bytes() == "OK\n"
+    expect write_bytes("a", "0,", 20s).bytes().is_empty()
+    expect write_bytes("a", "50", 9s).bytes().is_empty()
+    reply = write_bytes("a", "", 2s)
+    expect reply.bytes() == unfinished and reply.is_closed()
+    expect send("b", "STATUS").contains("cuts=0/4")
   })
 }
