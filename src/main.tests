@@ -275,3 +275,75 @@ test "the server gives up on a line after 30 seconds, and says so" with scenario
     expect send("b", "STATUS").contains("cuts=0/4")
   })
 }
+
+// The ways that a connection can end while its caller is still listening.
+type Ending = hang_up | silence | shutdown
+
+fn replies_until(ending: Ending, bytes: [u8]) -> Text {
+  if ending is :hang_up { return send_and_hang_up(bytes) }
+  socket = open_and_write(bytes)
+  wait(1s)
+  if ending is :shutdown { send_sigterm() }
+  read_to_end(socket)
+}
+
+type Line = status | outline | malformed | comment | blank
+
+fn Line.written(self, number: Int) -> Text {
+  match self {
+    :status => "STATUS"
+    :outline => "OUTLINE p{number} {number}0,0 {number}9,0 {number}9,90"
+    :malformed => " DRILL é"
+    :comment => "\t# é START"
+    :blank => "  "
+  }
+}
+
+test "wherever a file is cut short, its whole lines are run, and its caller is told of the rest" (
+  lines: [Line; 4],
+  is_crlf: Bool,
+  size: u8,
+  ending: Ending,
+) with scenarios {
+  newline = if is_crlf { "\r\n" } else { "\n" }
+  file = List.filled_by(lines.size, i => lines[i].written(i) + newline).join("")
+  sent = file.bytes[..size % (file.size + 1)]
+  whole = sent[..(sent.find_last('\n') else -1) + 1]
+  is_lost =
+    sent[whole.size..].first_where(byte => not byte.is_space()) is some(first) and first != '#'
+
+  with_server(() => {
+    replies = send_and_hang_up(whole)
+    status = send("b", "STATUS")
+    _ = send("b", "CLEAR")
+    expect replies_until(ending, sent) == replies + if is_lost { unfinished } else { "" }
+    if ending is not :shutdown { expect send("c", "STATUS") == status }
+  })
+}
+
+test "an unfinished line gets one reply, whatever it holds, and however long it is" with scenarios {
+  too_big = "ERR too_big a line may have 65536 bytes\n"
+  longest = "x".repeat(65_536)
+  (line, reply) = each<(List<u8>, Text)>(
+    ([0xff, 0], unfinished),
+    (concat(["HELO"]), unfinished),
+    (concat([longest]), unfinished),
+    (concat([longest, "\r"]), unfinished),
+    (concat([longest, "x"]), too_big),
+    (concat([longest, "x\r"]), too_big),
+    (concat([longest, "\r\r"]), too_big),
+    (concat(["#", longest]), too_big),
+    (concat(["#", longest, "x"]), too_big),
+  )
+  ending = each(Ending.all)
+  with_server(() => {
+    expect replies_until(ending, concat([square, line])) == "OK\n{reply}"
+  })
+}
+
+test "a browser's request still gets no reply" with scenarios {
+  with_server(() => {
+    expect send_and_hang_up("POST / HTTP/1.1\r\nHost: a\r\n\r\n{square}START") == ""
+    expect send("b", "STATUS").contains("freed=0/0")
+  })
+}

@@ -20,6 +20,10 @@ pub fn handle_connection(edit connection: listener.Connection) {
   // No request gets around the machine's rules by making a new one.
   claim never uses Machine.new
 
+  // Only a line that was read up to its newline is run.
+  claim before respond(line) { last listener.Connection.read_line returned line }
+  claim never uses shared_state.change except [respond]
+
   loop {
     connection.mark_idle()  // A shutdown doesn't wait for a connection that is between requests.
     line = connection.read_line(max_line_size)
