@@ -27,6 +27,10 @@ There's one table, which all callers share with no sign-in. Nothing is saved whe
 ## The protocol
 A request is one line that ends with a newline, and its reply is `OK …` or `ERR code explanation` (src/refusal.stet lists the codes). Blank lines, and those that begin with `#`, get no reply. A point is `x,y` in millimetres, with up to two decimals. x runs along the roll, and y across it.
 
+End the last line of a file too. If you close your sending side partway through a line, or take over 30 seconds to send it, it isn't run. Unless it's blank or a comment, this follows the replies to your earlier lines, and the connection is closed:
+
+    ERR syntax the line has no newline at its end, so it wasn't run
+
 | Request | What it does |
 |-|-|
 | `OUTLINE name x,y x,y x,y ...` | Adds a piece. Its outline is closed for you, and can't cross itself or touch another piece. |
@@ -46,7 +50,9 @@ The state is `loading`, `cutting`, `no_vacuum`, `dull_blade` or `finished`. A st
 In the drawing, outlines are dashed until they're cut, and then solid. Freed pieces are green, and notches and holes appear in red as they're made. An orange dot shows where the knife goes into an outline: at its start, after a sharp corner, or at a window's edge.
 
 ## What's proved
-The proofs begin at a request that has been parsed, and end at the table's state and the lines that go into the drawing. Apart from splitting a segment and finding a point along one, they don't rule out a panic, which would end that one connection and change nothing.
+Only a line that has been read up to its newline is run. Telling the caller of an unfinished one is only tested.
+
+The other proofs begin at a request that has been parsed, and end at the table's state and the lines that go into the drawing. Apart from splitting a segment and finding a point along one, they don't rule out a panic, which would end that one connection and change nothing.
 
 **The job**
 - The job holds just the outlines and marks that were accepted since the last `CLEAR`, and a refused request leaves it as it was. A piece's edges go through its points in order, and back to the first. Once it's started, only `CLEAR` can change it.
@@ -76,6 +82,7 @@ Except for the last, these are compared with plain models on generated shapes or
 - Refusing cuts that would only meet once they're split between windows and rounded, and notches that would then meet their outline twice. NOTES.md has two cases that aren't refused.
 - The drawing's text, green pieces and orange dots. The SVG is read back at each stop, and compared with what a watcher saw the knife do.
 - The totals of cuts and windows in the status, and that polling doesn't change how far the table gets.
+- The reply to an unfinished line, for files that are cut short at any byte by a hang-up, silence or a shutdown.
 - The protocol, the quotas, the timing, the status's text, and callers who act at the same time.
 
 Nothing tests how the drawing looks in a browser.

@@ -14,9 +14,13 @@ pub type Request =
   | status
   | drawing
 
+pub fn is_blank_or_comment(line: [u8]) -> Bool {
+  line.trim().is_empty() or line.trim().starts_with("#")
+}
+
 // Returns none for a blank line or a comment, which a cutting file may have.
 pub fn parse(line: [u8]) -> Request? {
-  if line.trim().is_empty() or line.trim().starts_with("#") { return none }
+  if is_blank_or_comment(line) { return none }
   text = line.utf8() else fail unknown_command()
   words = text.words().list()
   match words[..] {

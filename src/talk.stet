@@ -26,7 +26,11 @@ pub fn handle_connection(edit connection: listener.Connection) {
 
   loop {
     connection.mark_idle()  // A shutdown doesn't wait for a connection that is between requests.
-    line = connection.read_line(max_line_size)
+    line = connection.read_line(max_line_size) catch reason {
+      if reason is :closed | :idle | :draining { refuse_unfinished_line(edit connection) }
+      fail reason
+    }
+
     reply = respond(line) catch refusal {
       // The caller may be speaking another protocol, so its later lines mustn't run as commands.
       if refusal.code is :unknown { return connection.send("{refusal.reply()}\n") }
@@ -55,6 +59,19 @@ fn respond(line: [u8]) -> Reply? {
   shared_state.change(Shared, (state, _) => {
     state.handle(request, Clock.monotonic()) catch refusal { Reply.line(refusal.reply()) }
   })
+}
+
+// Tells the caller of a line that will never get its newline. It isn't run, since an outline that
+// was cut short looks like a whole one.
+fn refuse_unfinished_line(edit connection: listener.Connection) {
+  // The listener allows a byte over the limit, in case that's the start of a CR LF.
+  line = connection.buffered().strip_suffix("\r") else connection.buffered()
+  if line.has('\n') { return }  // A shutdown ran out of time for lines that were finished.
+  if line.size > max_line_size { fail listener.EndReason.too_long }
+  if protocol.is_blank_or_comment(line) { return }
+  connection.send("ERR syntax the line has no newline at its end, so it wasn't run\n")
+  connection.flush()
+  connection.mark_idle()  // Otherwise the connection would be reset, as if the reply weren't whole.
 }
 
 pub fn send_goodbye(socket: net.Conn, reason: listener.EndReason) {

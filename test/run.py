@@ -140,6 +140,20 @@ def refusals_are_quick_after_a_large_job():
         assert caller.status()["state"] == "finished"
 
 
+def an_unfinished_line_is_reported_after_a_large_drawing():
+    with server("--width", "10000") as caller:
+        for number in range(2000):
+            caller.do(outline_request(number, saw(number * 500, 100)))
+        svg = caller.drawing()
+        with socket.create_connection(("127.0.0.1", PORT), 60) as other:
+            other.sendall(b"DRAWING\n" + b"START".ljust(65_536))
+            other.shutdown(socket.SHUT_WR)
+            replies = other.makefile("rb").read()
+        unfinished = b"ERR syntax the line has no newline at its end, so it wasn't run\n"
+        assert replies == b"OK %d\n" % len(svg) + svg + unfinished, replies[-100:]
+        assert caller.status()["state"] == "loading"
+
+
 def a_full_server_says_so():
     with server(prepare=lambda: resource.setrlimit(resource.RLIMIT_NOFILE, (128, 128))) as first:
         first.do("OUTLINE a 0,0 9,0 9,9")
@@ -156,6 +170,7 @@ for check in [
     most_pieces,
     most_windows,
     refusals_are_quick_after_a_large_job,
+    an_unfinished_line_is_reported_after_a_large_drawing,
     a_full_server_says_so,
 ]:
     began = time.monotonic()
