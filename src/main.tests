@@ -347,3 +347,35 @@ test "a browser's request still gets no reply" with scenarios {
     expect send("b", "STATUS").contains("freed=0/0")
   })
 }
+
+// ## Sending the same thing again
+
+test "a hole is refused where its piece already has one, however the point is written"
+    with scenarios {
+  with_server(() => {
+    expect send("a", "{square}DRILL a 50,50") == "OK\nOK"
+    expect send("a", "DRILL a 50.00,50.0") == "ERR mark a already has a hole at 50,50"
+    expect send("a", "DRILL a 50.01,50") == "OK"
+    expect send("a", "STATUS").contains("cuts=0/6")
+    expect send("a", "START") == "OK"
+    expect send("a", "DRILL a 50,50").starts_with("ERR started")
+    wait(1m)
+    expect send("a", "DRAWING").contains(`class="holes" d="M50,50h0M50.01,50h0"`)
+  })
+}
+
+test "a hole may lie on a notch, and be sent again for the next job" with scenarios {
+  with_server(() => {
+    expect send("a", "{square}NOTCH a 50,0 50,5\nDRILL a 50,5") == "OK\nOK\nOK"
+    expect send("a", "CLEAR\n{square}DRILL a 50,5") == "OK\nOK\nOK"
+  })
+}
+
+test "of callers who send the same hole at once, only one gets it" with scenarios {
+  with_server(() => {
+    _ = send("a", square)
+    replies = simulate(only: [], () => tasks.map_index(3, i => send("caller-{i}", "DRILL a 5,5")))
+    taken = "ERR mark a already has a hole at 5,5"
+    expect replies.sorted() == [taken, taken, "OK"]
+  })
+}

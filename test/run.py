@@ -63,10 +63,13 @@ def strokes(svg):
     return collections.Counter(pair for run in runs for pair in zip(run, run[1:]))
 
 
+def example_requests():
+    return [line for line in EXAMPLE.read_text().splitlines() if re.match("[A-Z]", line)]
+
+
 def cut_example(caller, meanwhile):
-    for line in EXAMPLE.read_text().splitlines():
-        if re.match("[A-Z]", line):
-            caller.do(line)
+    for line in example_requests():
+        caller.do(line)
     assert caller.finish(meanwhile)["freed"] == "5/5"
     return caller.drawing()
 
@@ -81,6 +84,19 @@ def interruptions_leave_the_same_drawing():
 
     with server("--speed", "1000", "--blade", "1") as caller:
         assert cut_example(caller, interrupt) == undisturbed
+
+
+def a_file_that_is_sent_again_is_refused():
+    lines = [line for line in example_requests() if line != "START"]
+    with server() as caller:
+        for line in lines:
+            caller.do(line)
+        loaded = caller.status()
+        for line in lines:
+            code = "exists" if line.startswith("OUTLINE") else "mark"
+            reply = caller.ask(line)
+            assert reply.startswith(f"ERR {code} "), (line[:60], reply)
+        assert caller.status() == loaded
 
 
 def outline_request(number, points):
@@ -166,6 +182,7 @@ def a_full_server_says_so():
 
 for check in [
     interruptions_leave_the_same_drawing,
+    a_file_that_is_sent_again_is_refused,
     most_points,
     most_pieces,
     most_windows,
