@@ -1,6 +1,6 @@
 // The pieces that are laid out on the roll.
 import ./geometry { in_mm, Point, Y }
-import ./piece { are_apart, Piece }
+import ./piece { are_apart, Mark, Piece }
 import ./plan { cut_count }
 import ./refusal { Refusal }
 import ./rounding
@@ -25,6 +25,15 @@ pub type Job {
     }
   }
 
+  // No piece has two holes at one point.
+  claim every piece in @pieces { has_no_hole_twice(piece.marks) }
+
+spec fn has_no_hole_twice(marks: [Mark]) -> Bool {
+  every j, later in marks {
+    every i in 0..j { later is not :drill(_) or marks[i] != later }
+  }
+}
+
 pub fn Job.new(width: Y, bed: BedLength) -> Job { Job { width, bed } }
 
 pub fn Job.window_count(self) -> Int {
@@ -32,6 +41,7 @@ pub fn Job.window_count(self) -> Int {
 }
 
 pub fn Job.add_piece(edit self, take piece: Piece) {
+  proved require piece.marks.is_empty()  // Marks have checks of their own, in `mark_piece`.
   claim @pieces == if succeeds { old @pieces + [Frozen.of(old piece)] } else { old @pieces }
 
   if @pieces.any(other => other.name == piece.name) {
@@ -99,6 +109,9 @@ pub fn Job.add_drill(edit self, name: Str, point: Point) {
 
 pub fn Job.add_notch(edit self, name: Str, near: Point, tip: Point) {
   claim if succeeds { @has_notched(old self, name, near, tip) }
+  claim if any piece in old @pieces { piece.name == name and piece.value.has_notch_to(tip) } {
+    fails
+  }
 
   @mark_piece(name, piece => piece.add_notch(near, tip))
 }

@@ -1,4 +1,6 @@
-import ./helpers { at, rectangle }
+import ./geometry { Segment }
+import ./helpers { at, in_any_order, job_of, rectangle, Sketch, SmallBed }
+import ./plan { Plan }
 import ./plain_shapes { is_inside, outline_of, shared_places, Small }
 
 test "a piece can't cross, touch, hold or lie inside another" {
@@ -69,4 +71,45 @@ test "a job may have 200,000 cuts, counting each part of a split segment" {
   job.add_notch("a", at(95, 0), at(95, 5))
   expect job.add_drill("a", at(9, 5)) fails Refusal { code: :too_big, .. }
   expect (job.cut_count, job.pieces.size, job.pieces[0].marks.size) == (200_000, 1, 2)
+}
+
+// ## Holes that are sent again
+
+// Each point is tried on every piece, as the tip of a notch and then as a hole.
+test "a hole is accepted just if it would be as the job's first, and there's none there yet" (
+  sketches: [Sketch; 2],
+  bed: SmallBed,
+  spots: List<(Small, Small)>,
+) {
+  // A hole at a corner of the box is never inside, so these pieces start with none.
+  bare = job_of(sketches.map(sketch => Sketch { ..sketch, drills: [(0, 0); 3] }), bed)
+  var job = copy bare, drilled = List<Point>()
+  for (x, y) in spots {
+    point = at(4 + 3 * x, 4 + 4 * y)
+    for piece in bare.pieces {
+      var alone = copy bare
+      alone.add_drill(piece.name, point) catch _ {}
+      is_wanted = alone != bare and not drilled.has(point)
+      job.add_notch(piece.name, piece.edges[0].from, point) catch _ {}
+      if is_wanted {
+        job.add_drill(piece.name, point)
+        drilled.push(point)
+      } else {
+        expect job.add_drill(piece.name, point) fails Refusal { code: :mark, .. }
+      }
+    }
+  }
+
+  holes = Plan(job.pieces, bed).cuts.filter(cut => cut.work is :drill(_)).map(cut => cut.path())
+  expect in_any_order(holes)
+    == in_any_order(drilled.map(point => Segment { from: point, to: point }))
+}
+
+test "a hole that's sent again to a full piece or a full job is refused as too big" {
+  var job = Job(1_000, 100)
+  (length, count) = each((1_000, 500), (9_999_800, 2))
+  job.add_piece(rectangle("a", 0, 0, length, 10))
+  for x in 1..=count { job.add_drill("a", at(x, 5)) }
+  expect job.add_drill("a", at(1, 5)) fails Refusal { code: :too_big, .. }
+  expect job.add_drill("a", at(1, 10)) fails Refusal { code: :mark, .. }
 }

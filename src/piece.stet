@@ -84,6 +84,10 @@ pub spec fn Piece.is_notched(self, before: Piece, near: Point, tip: Point) -> Bo
     and Segment { from: slit.from, to: near }.squared_length() <= millimetre * millimetre
 }
 
+pub spec fn Piece.has_notch_to(self, tip: Point) -> Bool {
+  any mark in @marks { mark is :notch(slit) and slit.to == tip }
+}
+
 // How far along the roll a mark goes.
 pub fn Mark.reach(self) -> X {
   match self {
@@ -158,6 +162,7 @@ pub fn Piece.add_drill(edit self, point: Point) {
 // seldom exactly on a slanted edge.
 pub fn Piece.add_notch(edit self, near: Point, tip: Point) {
   claim if succeeds { @is_notched(old self, near, tip) } else { @marks == old @marks }
+  claim if (old self).has_notch_to(tip) { fails }
 
   home = @edges.min_by(edge => squared_distance(edge, near)) else panic("a piece has edges")
   if squared_distance(home, near) > notch_tolerance * notch_tolerance {

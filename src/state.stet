@@ -55,6 +55,16 @@ pub fn State.handle(edit self, request: Request, now: MonotonicTime) -> Reply {
   // The job holds just what was accepted since the last CLEAR, and nothing of what was refused.
   claim if succeeds { is_carried_out(request, old @job, @job) } else { @job == old @job }
 
+  // An outline, a notch or a hole that was accepted is refused from then on, until CLEAR.
+  claim if is_in_job(request, old @job) { fails }
+  claim if succeeds and request is :outline(..) | :notch(..) | :drill(..) {
+    is_in_job(request, @job)
+  }
+
+  claim every earlier: Request {
+    if is_in_job(earlier, old @job) and request is not :clear { is_in_job(earlier, @job) }
+  }
+
   // Even if the request is refused, the table has been run up to now.
   claim @updated == now
 
@@ -106,6 +116,18 @@ spec fn is_carried_out(request: Request, before: Job, after: Job) -> Bool {
     :drill(name, point) => after.has_drilled(before, name, point)
     :clear => after.pieces.is_empty()
     :start | :vacuum(_) | :blade | :status | :drawing => after == before
+  }
+}
+
+// The job has a piece of that name, and for a mark, a notch with that tip or a hole at that point.
+spec fn is_in_job(request: Request, job: Job) -> Bool {
+  any piece in job.pieces {
+    match request {
+      :outline(name, _) => piece.name == name
+      :notch(name, _, tip) => piece.name == name and piece.value.has_notch_to(tip)
+      :drill(name, point) => piece.name == name and piece.marks.has(:drill(point))
+      :start | :clear | :vacuum(_) | :blade | :status | :drawing => false
+    }
   }
 }
 
