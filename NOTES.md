@@ -5,7 +5,6 @@
 - **Is there one table for everyone?** The spec speaks of "a table" and of "callers", so all callers share one, and any of them may stop or clear another's job.
 - **May two pieces share an edge?** That edge would be cut twice, or a neighbor's cuts could free a piece. So pieces that touch are refused.
 - **How sharp is a sharp corner?** Here it's a turn of more than 30 degrees from one edge to the next. So a right angle that's rounded off by a few tiny edges, even within 0.1 mm, is cut without lifting. Should there be a least radius?
-- **Should a hole that's sent twice be refused?** Here it's drilled twice. So a file that's sent again before `START` has its outlines and notches refused, and its holes doubled.
 - **Should there be a limit on the time to check an outline?** Pieces whose bounding boxes overlap are compared edge by edge, and other callers wait meanwhile. 99 bias strips of 2,000 points each load in about 10 s. Contrived combs take up to 4 s a piece, and minutes in all. A limit would refuse some jobs that are within the quotas.
 - **Does a lost vacuum spoil the cloth?** Here it doesn't. The table stops in time, and the cloth stays where it was.
 
@@ -18,6 +17,8 @@
 6. Nothing is cut off the bed, without the vacuum, or with a dull blade.
 7. The drawing shows as cut just what was cut.
 8. A line that I didn't finish is never run, and I'm told so if I'm still listening, unless it's blank or a comment.
+9. No hole is drilled twice.
+10. An outline, a notch or a hole that was accepted is refused if I send it again for the same job.
 
 ## Other rules
 - The roll is a kilometre long. A job may have 2,000 pieces and 200,000 cuts, a piece 2,000 points and 500 marks, and a line 65,536 bytes.
@@ -28,6 +29,7 @@
 - A connection that begins as HTTP, TLS or STUN does is closed with no reply, since a web page could have made it.
 - A point that an outline repeats in a row, or repeats to close itself, counts once.
 - A notch starts at the outline's nearest point, which has to be within 1 mm of the one given. It can't cross the outline, run along it or meet another notch, since that would free a part of the piece or cut an edge again.
+- A hole at the very point where its piece has one gets `ERR mark`, or `ERR too_big` if the piece or the job is full. Points are compared by value. Holes that are 0.01 mm apart are different holes, and a hole may lie on a notch.
 - An outline or a notch is refused if it would meet a cut that it's clear of, once they're split between windows. So is a notch that would then meet its own edge a second time, and a hole or a notch's tip within 0.005 mm, across the roll, of an edge that's split. Whether such a file is accepted depends on the bed's length.
 - `CLEAR` lifts the knife before it spreads the new roll, which takes no time.
 - Windows begin at multiples of the bed's length. A cut along the line between two belongs to the earlier.

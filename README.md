@@ -35,7 +35,7 @@ End the last line of a file too. If you close your sending side partway through 
 |-|-|
 | `OUTLINE name x,y x,y x,y ...` | Adds a piece. Its outline is closed for you, and can't cross itself or touch another piece. |
 | `NOTCH name x,y x,y` | Adds a slit, from a point on the piece's outline to one inside it. |
-| `DRILL name x,y` | Adds a hole inside the piece. |
+| `DRILL name x,y` | Adds a hole inside the piece, unless it already has one at that very point. |
 | `START` | Begins cutting. The job can't be changed after this. |
 | `STATUS` | Reports progress, as below. |
 | `VACUUM OFF`, `VACUUM ON` | Loses the vacuum, which lifts the knife and stops the table, or restores it. |
@@ -56,6 +56,7 @@ The other proofs begin at a request that has been parsed, and end at the table's
 
 **The job**
 - The job holds just the outlines and marks that were accepted since the last `CLEAR`, and a refused request leaves it as it was. A piece's edges go through its points in order, and back to the first. Once it's started, only `CLEAR` can change it.
+- An outline, a notch or a hole that was accepted is refused if it's sent again before `CLEAR`, and no piece has two holes at one point. That fair holes are accepted is only tested.
 - As they were sent, no outline crosses, touches or goes back over itself, and no two pieces' outlines have a point in common.
 - No notch meets another of its piece, or meets two of its edges, unless it starts on both. That it starts on the outline is only tested.
 - Holes and the tips of notches are in places that are judged to be inside their piece, and no piece begins in a place that's judged to be inside another. That judgment is only tested.
@@ -77,8 +78,8 @@ The other proofs begin at a request that has been parsed, and end at the table's
 
 ## What's only tested
 Except for the last, these are compared with plain models on generated shapes or jobs, as well as tried on examples.
-- Which points are inside an outline, and so that no piece lies inside another.
-- That a notch meets its outline at one point at most, and that fair notches and neighbors are accepted.
+- Which points are inside an outline, and so that no piece lies inside another, or has a hole in another.
+- That a notch meets its outline at one point at most, and that fair notches, holes and neighbors are accepted.
 - Refusing cuts that would only meet once they're split between windows and rounded, and notches that would then meet their outline twice. NOTES.md has two cases that aren't refused.
 - The drawing's text, green pieces and orange dots. The SVG is read back at each stop, and compared with what a watcher saw the knife do.
 - The totals of cuts and windows in the status, and that polling doesn't change how far the table gets.

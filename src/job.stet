@@ -125,7 +125,14 @@ fn Job.mark_piece(edit self, name: Str, add_mark: fn(edit Piece) fails Refusal) 
     fail Refusal(:mark, "the mark is too close to a cut that's split between windows")
   }
 
-  @cut_count = @count_with(cut_count(marked, @bed) - cut_count(@pieces[index].value, @bed))
+  total = @count_with(cut_count(marked, @bed) - cut_count(@pieces[index].value, @bed))
+
+  // This comes after the quotas, so that any hole that doesn't fit is refused as too big.
+  if marked.marks.last() is some(:drill(point)) and @pieces[index].marks.has(:drill(point)) {
+    fail Refusal(:mark, "{name} already has a hole at {point.in_mm()}")
+  }
+
+  @cut_count = total
   @pieces[index] = Frozen.of(marked)
 }
 
