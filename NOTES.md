@@ -1,12 +1,7 @@
 # Notes
 
 ## Open questions
-- **How close may two cuts come?** A split point is rounded to 0.01 mm, which can bring cuts together. Here that's refused, except for the two sides of a corner. Those can share a stroke where they're under 0.01 mm apart at a window's end, so the knife goes over it twice. Refusing that would turn away an ordinary dart for where it happens to lie. A notch's start is rounded too, and may touch a neighbor that's under 0.01 mm from its piece. A real knife is far wider, so should there be a least gap?
-- **Is there one table for everyone?** The spec speaks of "a table" and of "callers", so all callers share one, and any of them may stop or clear another's job.
-- **May two pieces share an edge?** That edge would be cut twice, or a neighbor's cuts could free a piece. So pieces that touch are refused.
-- **How sharp is a sharp corner?** Here it's a turn of more than 30 degrees from one edge to the next. So a right angle that's rounded off by a few tiny edges, even within 0.1 mm, is cut without lifting. Should there be a least radius?
-- **Should there be a limit on the time to check an outline?** Pieces whose bounding boxes overlap are compared edge by edge, and other callers wait meanwhile. 99 bias strips of 2,000 points each load in about 10 s. Contrived combs take up to 4 s a piece, and minutes in all. A limit would refuse some jobs that are within the quotas.
-- **Does a lost vacuum spoil the cloth?** Here it doesn't. The table stops in time, and the cloth stays where it was.
+- **Is `ERR busy` enough for an unfinished line?** To make room, a full server may drop a caller who is slow to finish a line. Rule 8 says that they have to be told, but not how. Here they get only `ERR busy`, which gives the cause.
 
 ## Rules that must always hold
 1. Every segment of my outline is cut exactly once, however often the table is stopped.
@@ -21,11 +16,17 @@
 10. An outline, a notch or a hole that was accepted is refused if I send it again for the same job.
 
 ## Other rules
+- All callers share one table, and any of them may stop or clear another's job.
+- Pieces that touch are refused, since a shared edge would be cut twice, or a neighbor's cuts could free a piece.
+- There's no least gap between cuts. Where rounding lays the two sides of a needle-thin corner on one stroke, the knife goes over it twice, and each side still counts as cut once. A notch's start is rounded too, and may touch a neighbor that's under 0.01 mm from its piece.
+- There's no least radius. A corner is sharp when one edge turns from the last by more than 30 degrees, so a corner that's rounded off by tiny edges is cut without lifting.
+- There's no limit on the time to check an outline, and other callers wait meanwhile.
+- A lost vacuum leaves the cloth where it was.
 - The roll is a kilometre long. A job may have 2,000 pieces and 200,000 cuts, a piece 2,000 points and 500 marks, and a line 65,536 bytes.
 - A name is up to 64 letters, digits, `-`, `_` and `.`. Commands are in capitals.
 - A refused request changes nothing, and later lines still run, so a file with a refused mark is cut without it.
 - The connection is closed after a line that isn't a command or is too long, after ten minutes of silence, and when a line takes over 30 seconds to arrive. The table carries on. A caller who finds the server full gets `ERR busy`.
-- A line that's still unfinished when the server shuts down gets the same reply as one that takes over 30 seconds. One that a full server drops, to make room, gets only `ERR busy`. One that's too long gets only `ERR too_big`, even if it's a comment.
+- A line that's still unfinished when the server shuts down gets the same reply as one that takes over 30 seconds. One that's too long gets only `ERR too_big`, even if it's a comment.
 - A connection that begins as HTTP, TLS or STUN does is closed with no reply, since a web page could have made it.
 - A point that an outline repeats in a row, or repeats to close itself, counts once.
 - A notch starts at the outline's nearest point, which has to be within 1 mm of the one given. It can't cross the outline, run along it or meet another notch, since that would free a part of the piece or cut an edge again.

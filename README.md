@@ -49,6 +49,11 @@ The state is `loading`, `cutting`, `no_vacuum`, `dull_blade` or `finished`. A st
 
 In the drawing, outlines are dashed until they're cut, and then solid. Freed pieces are green, and notches and holes appear in red as they're made. An orange dot shows where the knife goes into an outline: at its start, after a sharp corner, or at a window's edge.
 
+## Limits that you may meet
+- There's no least gap between cuts, so rounding to 0.01 mm can lay the two sides of a needle-thin corner on one stroke, and each side still counts as cut once.
+- There's no least radius: a corner is sharp when one edge turns from the last by more than 30 degrees, so one that's rounded off by tiny edges is cut without lifting.
+- There's no limit on the time to check an outline, so intricate pieces that nest closely can keep every caller waiting for seconds a piece.
+
 ## What's proved
 Only a line that has been read up to its newline is run. Telling the caller of an unfinished one is only tested.
 
