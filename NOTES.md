@@ -1,7 +1,7 @@
 # Notes
 
 ## Open questions
-- **Is `ERR busy` enough for an unfinished line?** To make room, a full server may drop a caller who is slow to finish a line. Rule 8 says that they have to be told, but not how. Here they get only `ERR busy`, which gives the cause.
+None.
 
 ## Rules that must always hold
 1. Every segment of my outline is cut exactly once, however often the table is stopped.
@@ -14,6 +14,9 @@
 8. A line that I didn't finish is never run, and I'm told so if I'm still listening, unless it's blank or a comment.
 9. No hole is drilled twice.
 10. An outline, a notch or a hole that was accepted is refused if I send it again for the same job.
+11. After `START WHOLE`, the cloth never moves between the first and the last cut of a piece that fits the bed.
+12. The windows and the split pieces are just those that `WINDOWS`, or `WINDOWS WHOLE`, gave.
+13. Every rule that must hold after `START` holds after `START WHOLE` too.
 
 ## Other rules
 - All callers share one table, and any of them may stop or clear another's job.
@@ -25,7 +28,7 @@
 - The roll is a kilometre long. A job may have 2,000 pieces and 200,000 cuts, a piece 2,000 points and 500 marks, and a line 65,536 bytes.
 - A name is up to 64 letters, digits, `-`, `_` and `.`. Commands are in capitals.
 - A refused request changes nothing, and later lines still run, so a file with a refused mark is cut without it.
-- The connection is closed after a line that isn't a command or is too long, after ten minutes of silence, and when a line takes over 30 seconds to arrive. The table carries on. A caller who finds the server full gets `ERR busy`.
+- The connection is closed after a line that isn't a command or is too long, after ten minutes of silence, and when a line takes over 30 seconds to arrive. The table carries on. A caller who finds the server full gets `ERR busy`, and that's all that one gets who is dropped partway through a line to make room.
 - A line that's still unfinished when the server shuts down gets the same reply as one that takes over 30 seconds. One that's too long gets only `ERR too_big`, even if it's a comment.
 - A connection that begins as HTTP, TLS or STUN does is closed with no reply, since a web page could have made it.
 - A point that an outline repeats in a row, or repeats to close itself, counts once.
@@ -33,8 +36,12 @@
 - A hole at the very point where its piece has one gets `ERR mark`, or `ERR too_big` if the piece or the job is full. Points are compared by value. Holes that are 0.01 mm apart are different holes, and a hole may lie on a notch.
 - An outline or a notch is refused if it would meet a cut that it's clear of, once they're split between windows. So is a notch that would then meet its own edge a second time, and a hole or a notch's tip within 0.005 mm, across the roll, of an edge that's split. Whether such a file is accepted depends on the bed's length.
 - `CLEAR` lifts the knife before it spreads the new roll, which takes no time.
-- Windows begin at multiples of the bed's length. A cut along the line between two belongs to the earlier.
+- After plain `START`, windows begin at multiples of the bed's length. A cut along the line between two belongs to the earlier.
+- A piece is short if its greatest x minus its least x is at most the bed's length. After `START WHOLE`, the first window begins at 0, and the next at this one's far end or at the least x of a short piece that's still uncut, whichever is less. The last window is the last that has a cut, and empty ones before it count.
+- After `START WHOLE`, a short piece is cut with all its marks in the first window that holds all of it, ends included. A long piece is split at each window's far end, and each part or hole is made in the first window that reaches all of it.
+- Lines are judged as they arrive for plain `START`, even if the job will be started with `WHOLE`. `START WHOLE` and `WINDOWS WHOLE` judge the job again as it would be cut, for rounding and for the limit on cuts. A job that they refuse can still be started with plain `START`.
+- The status and the drawing have plain `START`'s windows and cuts until a job is started, and then its own. A window's number is drawn midway between its far end and the one before.
 - In each window, every piece's marks come before any outline. Otherwise cuts are made in the order that they were sent, piece by piece.
-- The table cuts at 500 mm a second, travels at 1,000 and advances the cloth at 250. A lift or a plunge takes 0.1 s, a hole 0.3 s, and a change of blade no time.
+- The table cuts at 500 mm a second, travels at 1,000 and advances the cloth at 250. A lift or a plunge takes 0.1 s, a hole 0.3 s, and a change of blade no time. An advance takes time by its length.
 - Only the knife's strokes wear the blade, but a dull blade stops the drill and the conveyor too.
 - The blade's wear and a lost vacuum carry over to the next job. A job that's started without the vacuum waits for it.
