@@ -14,13 +14,15 @@ const style: Html = embed "drawing_style.html"
 // The table at one moment. It shares the pieces and the plan, so it's quick to take.
 pub data Snapshot { job: Job, machine: Machine }
 
+fn Snapshot.window_count(self) -> Int { @job.window_count(@machine.plan.windows) }
+
 // The most memory that `svg` needs.
 pub fn Snapshot.memory_to_draw(self) -> Int {
-  500 * @job.cut_count + 1_000 * (@job.pieces.size + @job.window_count())
+  500 * @job.cut_count + 1_000 * (@job.pieces.size + @window_count())
 }
 
 pub fn Snapshot.svg(self) -> Text {
-  length = @job.window_count() * @job.bed
+  length = @machine.plan.windows.end_of(@window_count() - 1)
   (wide, high) = (length + 2 * margin, @job.width + 2 * margin)
   view = [-margin, -margin, wide, high].map(in_mm).join(" ")
   traces = Traces.of(@machine)
@@ -42,9 +44,11 @@ pub fn Snapshot.svg(self) -> Text {
 }
 
 fn Snapshot.windows(self) -> List<Html> {
-  List.filled_by(@job.window_count(), window => {
-    end = in_mm((window + 1) * @job.bed)
-    middle = in_mm(window * @job.bed + @job.bed / 2)
+  windows = @machine.plan.windows
+  List.filled_by(@window_count(), window => {
+    last_end = if window == 0 { 0 } else { windows.end_of(window - 1) }
+    end = in_mm(windows.end_of(window))
+    middle = in_mm((last_end + windows.end_of(window)) / 2)
     """
       <line class="window" x1="{end}" x2="{end}" y2="{in_mm(@job.width)}"/>
       <text x="{middle}" y="-16">{window + 1}</text>

@@ -4,7 +4,7 @@ import ./piece { are_apart, Mark, Piece }
 import ./plan { cut_count }
 import ./refusal { Refusal }
 import ./rounding
-import ./windows { BedLength, window_of }
+import ./windows { BedLength, Windows }
 
 const max_pieces = 2_000
 const max_cuts = 200_000
@@ -36,8 +36,11 @@ spec fn has_no_hole_twice(marks: [Mark]) -> Bool {
 
 pub fn Job.new(width: Y, bed: BedLength) -> Job { Job { width, bed } }
 
-pub fn Job.window_count(self) -> Int {
-  window_of(@pieces.map(piece => piece.bounds.right).max() else 0, @bed) + 1
+// The windows that outlines and marks are judged for as they arrive.
+pub fn Job.windows(self) -> Windows { Windows(@bed) }
+
+pub fn Job.window_count(self, windows: Windows) -> Int {
+  windows.first_to_reach(@pieces.map(piece => piece.bounds.right).max() else 0) + 1
 }
 
 pub fn Job.add_piece(edit self, take piece: Piece) {
@@ -58,14 +61,16 @@ pub fn Job.add_piece(edit self, take piece: Piece) {
   }
 
   if @pieces.size >= max_pieces { fail Refusal(:too_big, "a job may have {max_pieces} pieces") }
-  total = @count_with(cut_count(piece, @bed))
+  windows = @windows()
+  total = @count_with(cut_count(piece, windows))
 
   // These checks split the piece's edges, so they come after the quota on cuts.
-  if rounding.pinches(piece, @bed) {
+  if rounding.pinches(piece, windows) {
     fail Refusal(:outline, "{piece.name} would meet itself once it's split between windows")
   }
 
-  if @pieces.first_where(other => rounding.joins_pieces(other.value, piece, @bed)) is some(other) {
+  if @pieces.first_where(other => rounding.joins_pieces(other.value, piece, windows))
+      is some(other) {
     fail Refusal(
       :overlap,
       "{piece.name} would touch {other.name} once they're split between windows",
@@ -121,11 +126,13 @@ fn Job.mark_piece(edit self, name: Str, add_mark: fn(edit Piece) fails Refusal) 
     else fail Refusal(:missing, "there's no piece named {name}")
   var marked = copy @pieces[index].value
   add_mark(edit marked)
-  if marked.marks.last() is some(mark) and rounding.spoils_mark(@pieces[index].value, mark, @bed) {
+  windows = @windows()
+  if marked.marks.last() is some(mark)
+      and rounding.spoils_mark(@pieces[index].value, mark, windows) {
     fail Refusal(:mark, "the mark is too close to a cut that's split between windows")
   }
 
-  total = @count_with(cut_count(marked, @bed) - cut_count(@pieces[index].value, @bed))
+  total = @count_with(cut_count(marked, windows) - cut_count(@pieces[index].value, windows))
 
   // This comes after the quotas, so that any hole that doesn't fit is refused as too big.
   if marked.marks.last() is some(:drill(point)) and @pieces[index].marks.has(:drill(point)) {

@@ -244,7 +244,7 @@ pub fn Machine.step(edit self, time: Duration) -> Duration? {
     :lift => @lift()
     :advance => {
       @window += 1
-      @head.x = @window * @plan.bed  // The head goes back to the start of the bed meanwhile.
+      @head.x = @plan.windows.start_of(@window)  // It goes back to the bed's start meanwhile.
     }
     :travel(to) => @head = to
     :plunge => @knife = :down(@plan.cuts[@done])
@@ -259,7 +259,9 @@ pub fn Machine.step(edit self, time: Duration) -> Duration? {
 fn Machine.time_for(self, motion: Motion) -> Duration {
   match motion {
     :lift | :plunge => knife_time
-    :advance => conveyor_pace * @plan.bed
+    :advance => {
+      conveyor_pace * (@plan.windows.start_of(@window + 1) - @plan.windows.start_of(@window))
+    }
     :travel(to) => travel_pace * Segment { from: @head, to }.length()
     :slice => slicing_pace
     :drill => drill_time

@@ -1,9 +1,10 @@
 import ./helpers { at, expected_paths, in_any_order, job_of, rectangle, Sketch, SmallBed }
 import ./piece { Piece }
 import ./watcher { Event, Watcher }
+import ./windows { Windows }
 
 fn machine_for(take piece: Piece, bed: Int) -> Machine {
-  Machine(Plan([Frozen.of(piece)], bed), 1_000_000)
+  Machine(Plan([Frozen.of(piece)], Windows(bed)), 1_000_000)
 }
 
 // Runs the machine until it stands still, and names its motions.
@@ -67,7 +68,7 @@ test "a slice goes as far as the time allows, and other motions wait for all of 
 }
 
 test "the machine finishes any job" (sketches: [Sketch; 3], bed: SmallBed) {
-  var machine = Machine(Plan(job_of(sketches, bed).pieces, bed), 1_000_000)
+  var machine = Machine(Plan(job_of(sketches, bed).pieces, Windows(bed)), 1_000_000)
   for _ in 0..4 * machine.plan.cuts.size + 25 { _ = machine.step(1h) }
   expect machine.next_cut() is none
   expect machine.knife is :up
@@ -80,7 +81,7 @@ test "however it's interrupted, a job is cut exactly once" (
 ) {
   job = job_of([sketch], bed)
   piece = job.pieces.first() else return
-  var machine = Machine(Plan(job.pieces, bed), 7), watcher = Watcher()
+  var machine = Machine(Plan(job.pieces, Windows(bed)), 7), watcher = Watcher()
   for event in events { watcher.watch(edit machine, event) }
 
   machine.set_vacuum(true)

@@ -2,7 +2,7 @@
 // before any outline.
 import ./geometry { Point, Segment }
 import ./piece { Mark, Piece }
-import ./windows { BedLength, is_in_window, split, stroke_count, window_of }
+import ./windows { split, stroke_count, Windows }
 
 pub type Work = drill(Point) | notch(Segment) | edge(Segment)
 
@@ -32,9 +32,8 @@ pub fn Work.path(self) -> Segment {
   }
 }
 
-pub spec fn is_on_bed(cut: Cut, bed: Int) -> Bool {
-  is_in_window(cut.path().from.x, cut.window, bed)
-    and is_in_window(cut.path().to.x, cut.window, bed)
+pub spec fn is_on_bed(cut: Cut, windows: Windows) -> Bool {
+  windows.holds(cut.window, cut.path().from.x) and windows.holds(cut.window, cut.path().to.x)
 }
 
 spec fn is_no_wider(cut: Cut, piece: Piece) -> Bool {
@@ -42,13 +41,13 @@ spec fn is_no_wider(cut: Cut, piece: Piece) -> Bool {
 }
 
 pub type Plan {
-  pub readonly bed: BedLength,
+  pub readonly windows: Windows,
   pub readonly pieces: ProofOnly<List<Frozen<Piece>>>,  // those that it was made for
   pub readonly cuts: List<Cut>,
   pub readonly freeing_cuts: List<Size>,  // for each piece, the position of its outline's last cut
 }
   // It has each hole, and each part of each notch and edge, exactly once. It has nothing else.
-  claim @pieces.size == @freeing_cuts.size and is_permutation(@cuts, cuts_for(@pieces, @bed))
+  claim @pieces.size == @freeing_cuts.size and is_permutation(@cuts, cuts_for(@pieces, @windows))
 
   // A piece is never freed before its marks are made: after each mark, some of its outline is left.
   claim every i, mark in @cuts {
@@ -70,34 +69,34 @@ pub type Plan {
 
   // The cloth only goes forward, and no cut is off the bed.
   claim every i in 1..@cuts.size { @cuts[i - 1].window <= @cuts[i].window }
-  claim every cut in @cuts { is_on_bed(cut, @bed) }
+  claim every cut in @cuts { is_on_bed(cut, @windows) }
   claim every cut in @cuts {
     cut.piece < @pieces.size and is_no_wider(cut, @pieces[cut.piece].value)
   }
 
 // All that the pieces ask for. windows.stet proves that `split` covers a segment.
-pub spec fn cuts_for(pieces: [Frozen<Piece>], bed: BedLength) -> [Cut] {
+pub spec fn cuts_for(pieces: [Frozen<Piece>], windows: Windows) -> [Cut] {
   piece = pieces.last() else return []
   index = pieces.size - 1
-  cuts_for(pieces[..index], bed)
-    + piece.marks.flat_map(mark => cuts_for_mark(mark, index, bed))
-    + piece.edges.flat_map(edge => cuts_for_edge(edge, index, bed))
+  cuts_for(pieces[..index], windows)
+    + piece.marks.flat_map(mark => cuts_for_mark(mark, index, windows))
+    + piece.edges.flat_map(edge => cuts_for_edge(edge, index, windows))
 }
 
-spec fn cuts_for_mark(mark: Mark, piece: Size, bed: BedLength) -> [Cut] {
+spec fn cuts_for_mark(mark: Mark, piece: Size, windows: Windows) -> [Cut] {
   match mark {
     :drill(point) => {
       whole = Segment { from: point, to: point }
-      [Cut { piece, window: window_of(point.x, bed), work: :drill(point), whole }]
+      [Cut { piece, window: windows.first_to_reach(point.x), work: :drill(point), whole }]
     }
-    :notch(slit) => split(slit, bed).map(part => {
+    :notch(slit) => split(slit, windows).map(part => {
       Cut { piece, window: part.window, work: :notch(part.path), whole: slit }
     })
   }
 }
 
-spec fn cuts_for_edge(edge: Segment, piece: Size, bed: BedLength) -> [Cut] {
-  split(edge, bed).map(part => {
+spec fn cuts_for_edge(edge: Segment, piece: Size, windows: Windows) -> [Cut] {
+  split(edge, windows).map(part => {
     Cut { piece, window: part.window, work: :edge(part.path), whole: edge }
   })
 }
@@ -122,8 +121,8 @@ spec fn are_marks_held(cuts: [Cut]) -> Bool {
   }
 }
 
-pub fn Plan.new(pieces: [Frozen<Piece>], bed: BedLength) -> Plan {
-  claim result.pieces == pieces and result.bed == bed
+pub fn Plan.new(pieces: [Frozen<Piece>], windows: Windows) -> Plan {
+  claim result.pieces == pieces and result.windows == windows
 
   var cuts = List<Cut>()
   for index, piece in pieces {
@@ -132,14 +131,14 @@ pub fn Plan.new(pieces: [Frozen<Piece>], bed: BedLength) -> Plan {
       any cut in cuts { cut.piece == earlier and not cut.is_mark() }
     }
 
-    invariant cuts == cuts_for(pieces[..index], bed)
+    invariant cuts == cuts_for(pieces[..index], windows)
 
-    cuts += cuts_of(piece.value, index, bed)
+    cuts += cuts_of(piece.value, index, windows)
   }
 
   cuts = in_order(cuts)
   freeing_cuts = last_outline_cuts(cuts, pieces.size)
-  Plan { bed, pieces: proof_only(pieces), cuts, freeing_cuts }
+  Plan { windows, pieces: proof_only(pieces), cuts, freeing_cuts }
 }
 
 fn last_outline_cuts(cuts: [Cut], piece_count: Size) -> List<Size> {
@@ -170,24 +169,26 @@ fn in_order(take cuts: List<Cut>) -> List<Cut> {
   sorted
 }
 
-fn cuts_of(piece: Piece, index: Size, bed: BedLength) -> List<Cut> {
+fn cuts_of(piece: Piece, index: Size, windows: Windows) -> List<Cut> {
   claim result
-    == piece.marks.flat_map(mark => cuts_for_mark(mark, index, bed))
-      + piece.edges.flat_map(edge => cuts_for_edge(edge, index, bed))
+    == piece.marks.flat_map(mark => cuts_for_mark(mark, index, windows))
+      + piece.edges.flat_map(edge => cuts_for_edge(edge, index, windows))
   claim are_marks_held(result)
   claim any cut in result { cut.piece == index and not cut.is_mark() }
   claim every cut in result {
-    cut.piece == index and is_on_bed(cut, bed) and is_no_wider(cut, piece)
+    cut.piece == index and is_on_bed(cut, windows) and is_no_wider(cut, piece)
   }
 
-  mark_cuts(piece, index, bed) + outline_cuts(piece, index, bed)
+  mark_cuts(piece, index, windows) + outline_cuts(piece, index, windows)
 }
 
-fn mark_cuts(piece: Piece, index: Size, bed: BedLength) -> List<Cut> {
-  claim result == piece.marks.flat_map(mark => cuts_for_mark(mark, index, bed))
+fn mark_cuts(piece: Piece, index: Size, windows: Windows) -> List<Cut> {
+  claim result == piece.marks.flat_map(mark => cuts_for_mark(mark, index, windows))
   claim every cut in result { is_no_wider(cut, piece) }
   claim every cut in result {
-    cut.piece == index and cut.window <= window_of(piece.bounds.right, bed) and is_on_bed(cut, bed)
+    cut.piece == index
+      and cut.window <= windows.first_to_reach(piece.bounds.right)
+      and is_on_bed(cut, windows)
   }
 
   var cuts = List<Cut>()
@@ -195,9 +196,14 @@ fn mark_cuts(piece: Piece, index: Size, bed: BedLength) -> List<Cut> {
     match mark {
       :drill(point) => {
         whole = Segment { from: point, to: point }
-        cuts.push(Cut { piece: index, window: window_of(point.x, bed), work: :drill(point), whole })
+        cuts.push(Cut {
+          piece: index,
+          window: windows.first_to_reach(point.x),
+          work: :drill(point),
+          whole,
+        })
       }
-      :notch(slit) => for stroke in split(slit, bed) {
+      :notch(slit) => for stroke in split(slit, windows) {
         cuts.push(Cut {
           piece: index,
           window: stroke.window,
@@ -211,22 +217,22 @@ fn mark_cuts(piece: Piece, index: Size, bed: BedLength) -> List<Cut> {
   cuts
 }
 
-fn outline_cuts(piece: Piece, index: Size, bed: BedLength) -> List<Cut> {
-  claim result == piece.edges.flat_map(edge => cuts_for_edge(edge, index, bed))
+fn outline_cuts(piece: Piece, index: Size, windows: Windows) -> List<Cut> {
+  claim result == piece.edges.flat_map(edge => cuts_for_edge(edge, index, windows))
   claim every cut in result { is_no_wider(cut, piece) }
   claim every cut in result {
-    cut.piece == index and not cut.is_mark() and is_on_bed(cut, bed)
+    cut.piece == index and not cut.is_mark() and is_on_bed(cut, windows)
   }
 
-  claim any cut in result { cut.window == window_of(piece.bounds.right, bed) }
+  claim any cut in result { cut.window == windows.first_to_reach(piece.bounds.right) }
 
   var cuts = List<Cut>()
   for at, edge in piece.edges {
     invariant if any earlier in piece.edges[..at] { earlier.from.x == piece.bounds.right } {
-      any cut in cuts { cut.window == window_of(piece.bounds.right, bed) }
+      any cut in cuts { cut.window == windows.first_to_reach(piece.bounds.right) }
     }
 
-    cuts += split(edge, bed).map(stroke => {
+    cuts += split(edge, windows).map(stroke => {
       Cut { piece: index, window: stroke.window, work: :edge(stroke.path), whole: edge }
     })
   }
@@ -235,7 +241,7 @@ fn outline_cuts(piece: Piece, index: Size, bed: BedLength) -> List<Cut> {
 }
 
 // How many cuts a piece adds to a plan.
-pub fn cut_count(piece: Piece, bed: BedLength) -> Int {
-  piece.edges.sum(edge => stroke_count(edge, bed))
-    + piece.marks.sum(mark => if mark is :notch(slit) { stroke_count(slit, bed) } else { 1 })
+pub fn cut_count(piece: Piece, windows: Windows) -> Int {
+  piece.edges.sum(edge => stroke_count(edge, windows))
+    + piece.marks.sum(mark => if mark is :notch(slit) { stroke_count(slit, windows) } else { 1 })
 }

@@ -2,26 +2,28 @@
 // a unit. So cuts that were sent clear of each other could still meet in the cloth.
 import ./geometry { Point, Segment }
 import ./piece { Mark, Piece }
-import ./windows { BedLength, split, stroke_count }
+import ./windows { split, stroke_count, Windows }
 
 // Whether the outline would pinch itself in two.
-pub fn pinches(piece: Piece, bed: BedLength) -> Bool { strays_into(piece.edges, piece.edges, bed) }
+pub fn pinches(piece: Piece, windows: Windows) -> Bool {
+  strays_into(piece.edges, piece.edges, windows)
+}
 
-pub fn joins_pieces(a: Piece, b: Piece, bed: BedLength) -> Bool {
-  a.bounds.touches(b.bounds) and brings_together(a.edges, b.edges, bed)
+pub fn joins_pieces(a: Piece, b: Piece, windows: Windows) -> Bool {
+  a.bounds.touches(b.bounds) and brings_together(a.edges, b.edges, windows)
 }
 
 // Whether the outline could stray over a new mark, or a new notch would meet another cut.
-pub fn spoils_mark(piece: Piece, mark: Mark, bed: BedLength) -> Bool {
+pub fn spoils_mark(piece: Piece, mark: Mark, windows: Windows) -> Bool {
   match mark {
-    :drill(point) => may_stray_over(piece.edges, point, bed)
+    :drill(point) => may_stray_over(piece.edges, point, windows)
     :notch(slit) => {
       near = piece.edges.filter(edge => starts_on(slit, edge))
       far = piece.edges.filter(edge => not starts_on(slit, edge))
       notches = piece.marks.filter_map(other => if other is :notch(path) { path } else { none })
-      may_stray_over(piece.edges, slit.to, bed)
-        or meets_again(slit, near, bed)
-        or brings_together([slit], far + notches, bed)
+      may_stray_over(piece.edges, slit.to, windows)
+        or meets_again(slit, near, windows)
+        or brings_together([slit], far + notches, windows)
     }
   }
 }
@@ -34,9 +36,9 @@ fn starts_on(slit: Segment, edge: Segment) -> Bool {
 
 // Whether a notch would meet the edges that it starts on anywhere but where it goes in. That would
 // cut a part of the piece off, or leave some of the notch until the piece had come loose.
-fn meets_again(slit: Segment, edges: [Segment], bed: BedLength) -> Bool {
-  outline = edges.flat_map(edge => split(edge, bed))
-  strokes = split(slit, bed)
+fn meets_again(slit: Segment, edges: [Segment], windows: Windows) -> Bool {
+  outline = edges.flat_map(edge => split(edge, windows))
+  strokes = split(slit, windows)
 
   // A start that's rounded to just outside goes in by crossing one stroke.
   first = strokes[0].path
@@ -57,9 +59,11 @@ fn runs_along(stroke: Segment, side: Segment) -> Bool {
 }
 
 // Whether the point is within half a unit, across the roll, of a segment that's split.
-fn may_stray_over(segments: [Segment], point: Point, bed: BedLength) -> Bool {
+fn may_stray_over(segments: [Segment], point: Point, windows: Windows) -> Bool {
   segments.any(segment => {
-    segment.bounds().has(point) and is_beside(point, segment, 1) and stroke_count(segment, bed) > 1
+    segment.bounds().has(point)
+      and is_beside(point, segment, 1)
+      and stroke_count(segment, windows) > 1
   })
 }
 
@@ -81,18 +85,18 @@ fn barely_miss(a: Segment, b: Segment) -> Bool {
     and not a.touches(b)
 }
 
-fn brings_together(ours: [Segment], theirs: [Segment], bed: BedLength) -> Bool {
-  strays_into(ours, theirs, bed) or strays_into(theirs, ours, bed)
+fn brings_together(ours: [Segment], theirs: [Segment], windows: Windows) -> Bool {
+  strays_into(ours, theirs, windows) or strays_into(theirs, ours, windows)
 }
 
 data Part { path: Segment, whole: Segment }
 
 // Whether a segment of ours that's split would meet one of theirs that it was clear of. A point
 // that's rounded is in both of its windows, so it's enough to compare the parts in each window.
-fn strays_into(ours: [Segment], theirs: [Segment], bed: BedLength) -> Bool {
+fn strays_into(ours: [Segment], theirs: [Segment], windows: Windows) -> Bool {
   straying = ours.filter(segment => {
     segment.dy() != 0
-      and stroke_count(segment, bed) > 1
+      and stroke_count(segment, windows) > 1
       and theirs.any(other => barely_miss(segment, other))
   })
 
@@ -100,12 +104,12 @@ fn strays_into(ours: [Segment], theirs: [Segment], bed: BedLength) -> Bool {
 
   var parts = Map<Size, List<Part>>()
   for whole in theirs.filter(other => straying.any(segment => barely_miss(segment, other))) {
-    for stroke in split(whole, bed) {
+    for stroke in split(whole, windows) {
       parts.get_or_insert(stroke.window, []).push(Part { path: stroke.path, whole })
     }
   }
 
-  straying.any(whole => split(whole, bed).any(stroke => {
+  straying.any(whole => split(whole, windows).any(stroke => {
     parts.get(stroke.window) is some(near)
       and near.any(part => part.path.touches(stroke.path) and not part.whole.touches(whole))
   }))

@@ -2,6 +2,7 @@ import ./helpers { at, parts_of, SmallBed, Spot }
 import ./job { Job }
 import ./plain_shapes { is_inside, outline_of, shared_places, Small }
 import ./refusal { Refusal }
+import ./windows { BedLength }
 
 // The shortest bed is 10,000 units long. At its end, an edge from 0,0 to 30000,5 rounds up to 2.
 fn job_with(outline: [Point], bed: BedLength = 10_000) -> Job {
@@ -95,7 +96,7 @@ test "a notch that would be rounded along both sides of a dart is refused" {
 test "a narrow corner just past a window's end is accepted, though its sides share a stroke" {
   job = job_with([at(0, 0), at(10_002, 400), at(0, 800)])
   tip = job.pieces[0].edges
-    .flat_map(edge => split(edge, job.bed))
+    .flat_map(edge => split(edge, job.windows()))
     .filter(stroke => stroke.window == 1)
   expect tip.map(stroke => stroke.path.in_mm()) == ["100,4 to 100.02,4", "100.02,4 to 100,4"]
 }
@@ -134,11 +135,11 @@ test "an outline is refused just if rounding would pinch it or join it to anothe
   bed: ShortBed,
 ) {
   a = Piece("a", outline_of(first)) catch _ { return }
-  expect pinches(a, bed) == only_meet_as_cut(a.edges, a.edges, bed)
+  expect pinches(a, Windows(bed)) == only_meet_as_cut(a.edges, a.edges, bed)
   for shift in 0..25 {
     moved = outline_of(second).map(point => at(point.x + shift % 5, point.y + shift / 5))
     b = Piece("b", moved) catch _ { return }
-    expect joins_pieces(a, b, bed) == only_meet_as_cut(a.edges, b.edges, bed)
+    expect joins_pieces(a, b, Windows(bed)) == only_meet_as_cut(a.edges, b.edges, bed)
   }
 }
 
@@ -183,12 +184,13 @@ test "a notch from a corner is refused just if rounding would spoil it" (
   as_cut = piece.edges.flat_map(edge => parts_of(edge, bed))
   for i in 0..13 * 9 {
     tip = at(i % 13, i / 13)
-    if may_stray_over(piece.edges, tip, bed) { continue }
+    if may_stray_over(piece.edges, tip, Windows(bed)) { continue }
     for corner in outline {
       var notched = copy piece
       notched.add_notch(corner, tip) catch _ { continue }
       slit = Segment { from: corner, to: tip }
-      expect spoils_mark(piece, :notch(slit), bed) == not leaves_piece_whole(slit, as_cut, bed)
+      expect spoils_mark(piece, :notch(slit), Windows(bed))
+        == not leaves_piece_whole(slit, as_cut, bed)
     }
   }
 }

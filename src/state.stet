@@ -11,7 +11,7 @@ import ./piece { Piece }
 import ./plan { Plan }
 import ./protocol { Request }
 import ./refusal { Refusal }
-import ./windows { BedLength }
+import ./windows { BedLength, Windows }
 
 pub shared port Shared = SharedState<State>
 
@@ -29,7 +29,9 @@ pub type State {
   updated: MonotonicTime,
   spare_time: Duration = 0s,  // the time that has gone toward the machine's next motion
 }
-  claim @job.width == @setup.width and @job.bed == @setup.bed and @machine.plan.bed == @setup.bed
+  claim @job.width == @setup.width
+    and @job.bed == @setup.bed
+    and @machine.plan.windows.bed == @setup.bed
 
   // What's being cut is the job that was sent.
   claim @machine.plan.cuts.is_empty() or @machine.plan.pieces == @job.pieces
@@ -46,7 +48,7 @@ pub fn State.new(setup: Setup, now: MonotonicTime) -> State {
   State {
     setup,
     job: Job(setup.width, setup.bed),
-    machine: Machine(Plan([], setup.bed), setup.blade_life),
+    machine: Machine(Plan([], Windows(setup.bed)), setup.blade_life),
     updated: now,
   }
 }
@@ -165,13 +167,13 @@ fn State.check_loading(self) {
 fn State.start(edit self) {
   @check_loading()
   if @job.pieces.is_empty() { fail Refusal(:empty, "there's nothing to cut") }
-  @machine.spread_roll(Plan(@job.pieces, @job.bed))
+  @machine.spread_roll(Plan(@job.pieces, @job.windows()))
 }
 
 // Drops the job, finished or not, and spreads a new roll.
 fn State.clear(edit self) {
   @machine.lift()  // It may be in the middle of a stroke.
-  @machine.spread_roll(Plan([], @setup.bed))
+  @machine.spread_roll(Plan([], Windows(@setup.bed)))
   @job = Job(@setup.width, @setup.bed)
 }
 
@@ -180,7 +182,7 @@ fn State.status(self) -> Text {
     "state={@activity().name}",
     "freed={@machine.freed_count()}/{@job.pieces.size}",
     "cuts={@machine.done}/{@job.cut_count}",
-    "window={@machine.window + 1}/{@job.window_count()}",
+    "window={@machine.window + 1}/{@job.window_count(@machine.plan.windows)}",
     "head={@machine.head.in_mm()}",
     "knife={if @machine.knife is :up { "up" } else { "down" }}",
     "lifts={@machine.lifts}",

@@ -29,7 +29,7 @@ pub fn Watcher.watch_step(edit self, edit machine: Machine, time: Duration) {
 
   expect before.has_vacuum and before.blade_left > 0
   for x in [before.head.x, machine.head.x] {
-    expect 0 <= x - machine.window * machine.plan.bed <= machine.plan.bed
+    expect 0 <= x - machine.plan.windows.start_of(machine.window) <= machine.plan.windows.bed
   }
 
   if has_drilled {

@@ -3,17 +3,26 @@ import ./geometry { Point, Segment, share, X }
 
 pub type BedLength = X where it >= 1
 
-// Windows are numbered from 0. The line between two windows is in both.
-pub spec fn is_in_window(x: Int, window: Int, bed: Int) -> Bool {
-  window * bed <= x <= (window + 1) * bed
+// Where the windows lie along the roll. They're numbered from 0.
+pub type Windows { pub readonly bed: BedLength }
+
+pub fn Windows.new(bed: BedLength) -> Windows { Windows { bed } }
+
+pub fn Windows.start_of(self, window: Size) -> Int { window * @bed }
+
+pub fn Windows.end_of(self, window: Size) -> Int { @start_of(window) + @bed }
+
+// A window holds both of its ends.
+pub spec fn Windows.holds(self, window: Size, x: Int) -> Bool {
+  @start_of(window) <= x <= @end_of(window)
 }
 
 // The earliest window that holds x. Taking the earliest keeps a mark on the line between two
 // windows from waiting for the later one, when its piece may be cut free in the earlier.
-pub fn window_of(x: X, bed: BedLength) -> Size {
-  claim is_in_window(x, result, bed)
+pub fn Windows.first_to_reach(self, x: X) -> Size {
+  claim @holds(result, x)
 
-  max(x - 1, 0) / bed
+  max(x - 1, 0) / @bed
 }
 
 // The part of a segment that's cut in one window.
@@ -39,24 +48,29 @@ spec fn is_near(point: Point, line: Segment) -> Bool {
   2 * off_line.abs() <= line.dx().abs()
 }
 
-pub spec fn fits(stroke: Stroke, bed: Int) -> Bool {
-  is_in_window(stroke.path.from.x, stroke.window, bed)
-    and is_in_window(stroke.path.to.x, stroke.window, bed)
+pub spec fn fits(stroke: Stroke, windows: Windows) -> Bool {
+  windows.holds(stroke.window, stroke.path.from.x)
+    and windows.holds(stroke.window, stroke.path.to.x)
 }
 
-pub fn split(segment: Segment, bed: BedLength) -> List<Stroke> {
+pub fn split(segment: Segment, windows: Windows) -> List<Stroke> {
   claim never panics
   claim terminates
   claim covers(result, segment)
-  claim result.size == stroke_count(segment, bed)
-  claim every stroke in result { fits(stroke, bed) }
+  claim result.size == stroke_count(segment, windows)
+  claim every stroke in result { fits(stroke, windows) }
   claim every stroke in result { stroke.path.bounds().high <= segment.bounds().high }
 
   // The last of it is cut in the window of its furthest point.
-  claim every stroke in result { stroke.window <= window_of(segment.bounds().right, bed) }
-  claim any stroke in result { stroke.window == window_of(segment.bounds().right, bed) }
+  claim every stroke in result {
+    stroke.window <= windows.first_to_reach(segment.bounds().right)
+  }
 
-  (first, last) = window_span(segment, bed)
+  claim any stroke in result {
+    stroke.window == windows.first_to_reach(segment.bounds().right)
+  }
+
+  (first, last) = window_span(segment, windows)
   is_forward = segment.dx() > 0
   var strokes = List<Stroke>(), from = segment.from
   var window = if is_forward { first } else { last }
@@ -65,14 +79,17 @@ pub fn split(segment: Segment, bed: BedLength) -> List<Stroke> {
     invariant first <= window <= last
     invariant strokes.size == if is_forward { window - first } else { last - window }
     invariant if is_forward {
-      window * bed <= from.x < segment.to.x and from.x < (window + 1) * bed
+      windows.start_of(window) <= from.x < segment.to.x and from.x < windows.end_of(window)
     } else if segment.dx() < 0 {
-      segment.to.x < from.x <= (window + 1) * bed and from.x > window * bed
+      segment.to.x < from.x <= windows.end_of(window) and from.x > windows.start_of(window)
     } else {
       first == last
     }
 
-    to = crossing(segment, if is_forward { (window + 1) * bed } else { window * bed })
+    to = crossing(
+      segment,
+      if is_forward { windows.end_of(window) } else { windows.end_of(window - 1) },
+    )
     strokes.push(Stroke { window, path: Segment { from, to } })
     from = to
     window += if is_forward { 1 } else { -1 }
@@ -83,15 +100,18 @@ pub fn split(segment: Segment, bed: BedLength) -> List<Stroke> {
 }
 
 // How many strokes `split` makes, without making them.
-pub fn stroke_count(segment: Segment, bed: BedLength) -> Size {
-  (first, last) = window_span(segment, bed)
+pub fn stroke_count(segment: Segment, windows: Windows) -> Size {
+  (first, last) = window_span(segment, windows)
   last - first + 1
 }
 
 // The first and the last window that a segment is cut in.
-fn window_span(segment: Segment, bed: BedLength) -> (Size, Size) {
-  last = window_of(segment.bounds().right, bed)
-  (min(segment.bounds().left / bed, last), last)
+fn window_span(segment: Segment, windows: Windows) -> (Size, Size) {
+  bounds = segment.bounds()
+
+  // A segment that leaves from a window's far end has nothing in that window.
+  first = windows.first_to_reach(min(bounds.left + 1, bounds.right))
+  (first, windows.first_to_reach(bounds.right))
 }
 
 fn crossing(segment: Segment, x: X) -> Point {
