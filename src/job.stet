@@ -1,7 +1,7 @@
 // The pieces that are laid out on the roll.
 import ./geometry { in_mm, Point, Y }
 import ./piece { are_apart, Mark, Piece }
-import ./plan { cut_count }
+import ./plan { cut_count, Plan }
 import ./refusal { Refusal }
 import ./rounding
 import ./windows { BedLength, Windows }
@@ -141,6 +141,11 @@ fn Job.mark_piece(edit self, name: Str, add_mark: fn(edit Piece) fails Refusal) 
 
   @cut_count = total
   @pieces[index] = Frozen.of(marked)
+}
+
+pub fn Job.plan(self) -> Plan {
+  if @pieces.is_empty() { fail Refusal(:empty, "there's nothing to cut") }
+  Plan(@pieces, @windows())
 }
 
 fn Job.count_with(self, more: Int) -> Int {

@@ -379,3 +379,39 @@ test "of callers who send the same hole at once, only one gets it" with scenario
     expect replies.sorted() == [taken, taken, "OK"]
   })
 }
+
+// ## Windows
+
+fn box(name: Str, left: Str, right: Str, y: Int = 0) -> Text {
+  "OUTLINE {name} {left},{y} {right},{y} {right},{y + 100} {left},{y + 100}"
+}
+
+// Sends the lines of a new job, which all have to be accepted.
+fn load(lines: [Text]) {
+  for line in ["CLEAR"] + lines { expect send("a", line) == "OK" }
+}
+
+test "WINDOWS lists the windows, and the pieces with cuts in more than one" with scenarios {
+  with_server(() => {
+    expect send("a", "WINDOWS") == "ERR empty there's nothing to cut"
+    load([box("z", "4000", "4500"), box("inside", "100", "2000"), box("a", "1900", "2000.01", 200)])
+    expect send("a", "WINDOWS") == "OK at=0,2000,4000 split=z,a"
+
+    // Only its tip is on the line, so it has no cut in the first window.
+    load(["OUTLINE a 2000,50 2500,0 2500,100"])
+    expect send("a", "WINDOWS") == "OK at=0,2000 split="
+  })
+}
+
+test "WINDOWS changes nothing, and says the same during and after cutting" with scenarios {
+  with_server(() => {
+    _ = send("a", belt)
+    loaded = send("a", "STATUS\nDRAWING")
+    answer = "OK at=0,2000 split=belt"
+    expect send("b", "WINDOWS") == answer
+    expect send("a", "STATUS\nDRAWING") == loaded
+    expect send("a", "START\nWINDOWS") == "OK\n{answer}"
+    wait(1m)
+    expect send("a", "WINDOWS\nSTATUS").starts_with("{answer}\nOK state=finished")
+  })
+}

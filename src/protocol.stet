@@ -8,6 +8,7 @@ pub type Request =
   | notch(name: Name, near: Point, tip: Point)
   | drill(name: Name, point: Point)
   | start
+  | windows
   | clear
   | vacuum(is_on: Bool)
   | blade
@@ -28,6 +29,7 @@ pub fn parse(line: [u8]) -> Request? {
     ["NOTCH", name, near, tip] => :notch(parse_name(name), parse_point(near), parse_point(tip))
     ["DRILL", name, point] => :drill(parse_name(name), parse_point(point))
     ["START"] => :start
+    ["WINDOWS"] => :windows
     ["CLEAR"] => :clear
     ["VACUUM", "ON"] => :vacuum(true)
     ["VACUUM", "OFF"] => :vacuum(false)
@@ -43,6 +45,7 @@ table usage(command: Str) -> Str? {
   "NOTCH"   => "NOTCH name x,y x,y"
   "DRILL"   => "DRILL name x,y"
   "START"   => "START"
+  "WINDOWS" => "WINDOWS"
   "CLEAR"   => "CLEAR"
   "VACUUM"  => "VACUUM ON or VACUUM OFF"
   "BLADE"   => "BLADE"

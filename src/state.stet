@@ -9,6 +9,7 @@ import ./job { Job }
 import ./machine { Machine }
 import ./piece { Piece }
 import ./plan { Plan }
+import ./preview { preview }
 import ./protocol { Request }
 import ./refusal { Refusal }
 import ./windows { BedLength, Windows }
@@ -99,6 +100,7 @@ pub fn State.handle(edit self, request: Request, now: MonotonicTime) -> Reply {
     :notch(name, near, tip) => @job.add_notch(name, near, tip)
     :drill(name, point) => @job.add_drill(name, point)
     :start => @start()
+    :windows => return :line("OK {preview(@job)}")
     :clear => @clear()
     :vacuum(is_on) => @machine.set_vacuum(is_on)
     :blade => @machine.change_blade(@setup.blade_life)
@@ -117,7 +119,7 @@ spec fn is_carried_out(request: Request, before: Job, after: Job) -> Bool {
     :notch(name, near, tip) => after.has_notched(before, name, near, tip)
     :drill(name, point) => after.has_drilled(before, name, point)
     :clear => after.pieces.is_empty()
-    :start | :vacuum(_) | :blade | :status | :drawing => after == before
+    :start | :windows | :vacuum(_) | :blade | :status | :drawing => after == before
   }
 }
 
@@ -128,7 +130,7 @@ spec fn is_in_job(request: Request, job: Job) -> Bool {
       :outline(name, _) => piece.name == name
       :notch(name, _, tip) => piece.name == name and piece.value.has_notch_to(tip)
       :drill(name, point) => piece.name == name and piece.marks.has(:drill(point))
-      :start | :clear | :vacuum(_) | :blade | :status | :drawing => false
+      :start | :windows | :clear | :vacuum(_) | :blade | :status | :drawing => false
     }
   }
 }
@@ -166,8 +168,7 @@ fn State.check_loading(self) {
 
 fn State.start(edit self) {
   @check_loading()
-  if @job.pieces.is_empty() { fail Refusal(:empty, "there's nothing to cut") }
-  @machine.spread_roll(Plan(@job.pieces, @job.windows()))
+  @machine.spread_roll(@job.plan())
 }
 
 // Drops the job, finished or not, and spreads a new roll.
