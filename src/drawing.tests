@@ -3,7 +3,7 @@ import ./plan { Plan }
 import ./watcher { Event, Watcher }
 
 fn about_to_cut(take job: Job) -> Snapshot {
-  Snapshot { machine: Machine(Plan(job.pieces, job.windows()), 1_000_000), job }
+  Snapshot { machine: Machine(Plan(job.pieces, job.windows(:plain)), 1_000_000), job }
 }
 
 fn path_data(svg: Str, class: Str) -> Text {

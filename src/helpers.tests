@@ -26,30 +26,37 @@ pub data Sketch {
   notches: [(Spot, Spot); 3],
 }
 
-// Keeps the pieces and the marks that the job accepts.
 pub fn job_of(sketches: [Sketch], bed: SmallBed) -> Job {
+  mixed_job_of(sketches.map(sketch => Squeezed { sketch, length: 12 }), bed)
+}
+
+// A sketch that's squeezed along the roll, so that it may fit the bed.
+pub data Squeezed { sketch: Sketch, length: Spot }
+
+// Keeps the pieces and the marks that the job accepts.
+pub fn mixed_job_of(sketches: [Squeezed], bed: SmallBed) -> Job {
   var job = Job(1_000_000, bed)
-  for row, sketch in sketches {
-    (x, y, name) = (sketch.shift, row * 13, "p{row}")
+  for row, squeezed in sketches {
+    (sketch, name) = (squeezed.sketch, "p{row}")
     [south, east, north, west] = sketch.corners
-    var outline: List<Point> = [
-      at(x + south, y),
-      at(x + 12, y + east),
-      at(x + north, y + 12),
-      at(x, y + west),
-    ]
+    var outline: List<Point> =
+      [(south, 0), (12, east), (north, 12), (0, west)].map(spot => squeezed.place(row, spot))
     if sketch.is_reversed { outline.reverse() }
     job.add_piece(Piece(name, outline)) catch _ { continue }
-    for (dx, dy) in sketch.drills {
-      job.add_drill(name, at(x + dx, y + dy)) catch _ {}
+    for spot in sketch.drills {
+      job.add_drill(name, squeezed.place(row, spot)) catch _ {}
     }
 
-    for i, (dx, dy) in sketch.notches {
-      job.add_notch(name, outline[i], at(x + dx, y + dy)) catch _ {}
+    for i, spot in sketch.notches {
+      job.add_notch(name, outline[i], squeezed.place(row, spot)) catch _ {}
     }
   }
 
   job
+}
+
+fn Squeezed.place(self, row: Int, spot: (Int, Int)) -> Point {
+  at(@sketch.shift + spot.0 * @length / 12, row * 13 + spot.1)
 }
 
 // ## A plain model of what has to be cut
@@ -62,13 +69,17 @@ pub fn expected_paths(piece: Piece, bed: Int) -> List<Segment> {
   })
 }
 
-// Walks along the segment a unit at a time, and breaks it at each multiple of the bed's length.
 pub fn parts_of(segment: Segment, bed: Int) -> List<Segment> {
+  broken_at(segment, x => x % bed == 0)
+}
+
+// Walks along the segment a unit at a time, and breaks it at each window's far end.
+pub fn broken_at(segment: Segment, is_end: fn(Int) -> Bool) -> List<Segment> {
   (run, rise) = (segment.to.x - segment.from.x, segment.to.y - segment.from.y)
   var parts = List<Segment>(), from = segment.from
   for gone in 1..run.abs() {
     x = segment.from.x + gone * run.sign()
-    if x % bed != 0 { continue }
+    if not is_end(x) { continue }
     to = at(
       x,
       segment.from.y + (rise.mul_div(gone, run.abs(), :half_even) else panic("it's small")),

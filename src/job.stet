@@ -4,7 +4,7 @@ import ./piece { are_apart, Mark, Piece }
 import ./plan { cut_count, Plan }
 import ./refusal { Refusal }
 import ./rounding
-import ./windows { BedLength, Windows }
+import ./windows { BedLength, Mode, Windows }
 
 const max_pieces = 2_000
 const max_cuts = 200_000
@@ -36,8 +36,12 @@ spec fn has_no_hole_twice(marks: [Mark]) -> Bool {
 
 pub fn Job.new(width: Y, bed: BedLength) -> Job { Job { width, bed } }
 
-// The windows that outlines and marks are judged for as they arrive.
-pub fn Job.windows(self) -> Windows { Windows(@bed) }
+pub fn Job.windows(self, mode: Mode) -> Windows {
+  match mode {
+    :plain => Windows(@bed)
+    :whole => Windows.around(@pieces.map(piece => piece.bounds), @bed)
+  }
+}
 
 pub fn Job.window_count(self, windows: Windows) -> Int {
   windows.first_to_reach(@pieces.map(piece => piece.bounds.right).max() else 0) + 1
@@ -61,7 +65,7 @@ pub fn Job.add_piece(edit self, take piece: Piece) {
   }
 
   if @pieces.size >= max_pieces { fail Refusal(:too_big, "a job may have {max_pieces} pieces") }
-  windows = @windows()
+  windows = @windows(:plain)
   total = @count_with(cut_count(piece, windows))
 
   // These checks split the piece's edges, so they come after the quota on cuts.
@@ -126,7 +130,7 @@ fn Job.mark_piece(edit self, name: Str, add_mark: fn(edit Piece) fails Refusal) 
     else fail Refusal(:missing, "there's no piece named {name}")
   var marked = copy @pieces[index].value
   add_mark(edit marked)
-  windows = @windows()
+  windows = @windows(:plain)
   if marked.marks.last() is some(mark)
       and rounding.spoils_mark(@pieces[index].value, mark, windows) {
     fail Refusal(:mark, "the mark is too close to a cut that's split between windows")
@@ -145,7 +149,7 @@ fn Job.mark_piece(edit self, name: Str, add_mark: fn(edit Piece) fails Refusal) 
 
 pub fn Job.plan(self) -> Plan {
   if @pieces.is_empty() { fail Refusal(:empty, "there's nothing to cut") }
-  Plan(@pieces, @windows())
+  Plan(@pieces, @windows(:plain))
 }
 
 fn Job.count_with(self, more: Int) -> Int {

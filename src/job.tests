@@ -100,8 +100,9 @@ test "a hole is accepted just if it would be as the job's first, and there's non
     }
   }
 
-  holes =
-    Plan(job.pieces, job.windows()).cuts.filter(cut => cut.work is :drill(_)).map(cut => cut.path())
+  holes = Plan(job.pieces, job.windows(:plain)).cuts
+    .filter(cut => cut.work is :drill(_))
+    .map(cut => cut.path())
   expect in_any_order(holes)
     == in_any_order(drilled.map(point => Segment { from: point, to: point }))
 }

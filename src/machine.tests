@@ -1,5 +1,8 @@
-import ./helpers { at, expected_paths, in_any_order, job_of, rectangle, Sketch, SmallBed }
+import ./helpers {
+  at, expected_paths, in_any_order, job_of, mixed_job_of, rectangle, Sketch, SmallBed, Squeezed,
+}
 import ./piece { Piece }
+import ./plain_whole { fits_bed, whole_cuts_of }
 import ./watcher { Event, Watcher }
 import ./windows { Windows }
 
@@ -93,4 +96,38 @@ test "however it's interrupted, a job is cut exactly once" (
   expected = expected_paths(piece.value, bed)
   expect in_any_order(watcher.paths) == in_any_order(expected)
   expect watcher.length == expected.sum(path => path.length())
+}
+
+// ## Pieces that are kept whole
+
+test "an advance takes time by its length, and leaves the head at the start of the bed" {
+  piece = rectangle("a", 75, 0, 150, 20)
+  var machine = Machine(Plan([Frozen.of(piece)], Windows.around([piece.bounds], 100)), 1_000)
+  expect machine.step(2_999us) is none
+  expect machine.step(1h) == 3ms
+  expect (machine.window, machine.head) == (1, at(75, 0))
+}
+
+test "however it's interrupted, the cloth is still from a short piece's first cut to its last" (
+  sketches: [Squeezed; 4],
+  bed: SmallBed,
+  events: List<Event>,
+) {
+  job = mixed_job_of(sketches, bed)
+  expected = whole_cuts_of(job)
+  var machine = Machine(Plan(job.pieces, job.windows(:whole)), 7), watcher = Watcher()
+  for event in events { watcher.watch(edit machine, event) }
+
+  machine.set_vacuum(true)
+  while machine.next_cut() is not none {
+    if machine.blade_left == 0 { machine.change_blade(5) }
+    watcher.watch_step(edit machine, 1h)
+  }
+
+  expect watcher.paths == expected.map(cut => cut.path)
+  for index, piece in job.pieces {
+    if not fits_bed(piece.value, bed) { continue }
+    own = watcher.moves.filter(move => expected[move.cut].piece == index)
+    expect own.size >= 3 and own.all(move => move.window == own[0].window)
+  }
 }

@@ -78,9 +78,23 @@ pub type Plan {
 pub spec fn cuts_for(pieces: [Frozen<Piece>], windows: Windows) -> [Cut] {
   piece = pieces.last() else return []
   index = pieces.size - 1
+  if windows.keeps_whole(piece.bounds) {
+    return cuts_for(pieces[..index], windows) + cuts_for_whole(piece.value, index, windows)
+  }
+
   cuts_for(pieces[..index], windows)
     + piece.marks.flat_map(mark => cuts_for_mark(mark, index, windows))
     + piece.edges.flat_map(edge => cuts_for_edge(edge, index, windows))
+}
+
+spec fn cuts_for_whole(piece: Piece, index: Size, windows: Windows) -> [Cut] {
+  window = windows.first_to_reach(piece.bounds.right)
+  piece.marks.map(mark => match mark {
+    :drill(point) => {
+      Cut { piece: index, window, work: :drill(point), whole: Segment { from: point, to: point } }
+    }
+    :notch(slit) => Cut { piece: index, window, work: :notch(slit), whole: slit }
+  }) + piece.edges.map(edge => Cut { piece: index, window, work: :edge(edge), whole: edge })
 }
 
 spec fn cuts_for_mark(mark: Mark, piece: Size, windows: Windows) -> [Cut] {
@@ -179,7 +193,24 @@ fn cuts_of(piece: Piece, index: Size, windows: Windows) -> List<Cut> {
     cut.piece == index and is_on_bed(cut, windows) and is_no_wider(cut, piece)
   }
 
+  if windows.keeps_whole(piece.bounds) { return whole_cuts(piece, index, windows) }
   mark_cuts(piece, index, windows) + outline_cuts(piece, index, windows)
+}
+
+// The piece waits for the first window that holds all of it.
+fn whole_cuts(piece: Piece, index: Size, windows: Windows) -> List<Cut> {
+  window = windows.first_to_reach(piece.bounds.right)
+  marks = piece.marks.map(mark => match mark {
+    :drill(point) => Work.drill(point)
+    :notch(slit) => Work.notch(slit)
+  })
+
+  (marks + piece.edges.map(edge => Work.edge(edge))).map(work => Cut {
+    piece: index,
+    window,
+    work,
+    whole: work.path(),
+  })
 }
 
 fn mark_cuts(piece: Piece, index: Size, windows: Windows) -> List<Cut> {
@@ -242,6 +273,7 @@ fn outline_cuts(piece: Piece, index: Size, windows: Windows) -> List<Cut> {
 
 // How many cuts a piece adds to a plan.
 pub fn cut_count(piece: Piece, windows: Windows) -> Int {
+  if windows.keeps_whole(piece.bounds) { return piece.edges.size + piece.marks.size }
   piece.edges.sum(edge => stroke_count(edge, windows))
     + piece.marks.sum(mark => if mark is :notch(slit) { stroke_count(slit, windows) } else { 1 })
 }

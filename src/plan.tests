@@ -1,6 +1,8 @@
 import ./helpers {
-  at, expected_paths, in_any_order, job_of, line, parts_of, rectangle, Sketch, SmallBed,
+  at, expected_paths, in_any_order, job_of, line, mixed_job_of, parts_of, rectangle, Sketch,
+  SmallBed, Squeezed,
 }
+import ./plain_whole { Made, whole_cuts_of, whole_starts }
 
 test "each window's marks come before its outlines" {
   var long = rectangle("long", 50, 0, 150, 20), short = rectangle("short", 10, 30, 40, 60)
@@ -37,7 +39,7 @@ test "a notch on the line where its piece ends is cut before the piece is freed"
 
 test "a plan has every edge and mark exactly once" (sketches: [Sketch; 3], bed: SmallBed) {
   job = job_of(sketches, bed)
-  plan = Plan(job.pieces, job.windows())
+  plan = Plan(job.pieces, job.windows(:plain))
   expect plan.cuts.size == job.cut_count
   expect (plan.cuts.last()?.window else 0) + 1 == job.window_count(plan.windows)
   for index, piece in job.pieces {
@@ -49,4 +51,20 @@ test "a plan has every edge and mark exactly once" (sketches: [Sketch; 3], bed: 
     expect in_any_order(outline) == in_any_order(piece.edges.flat_map(edge => parts_of(edge, bed)))
     expect own.all(cut => (cut.work is :drill(_)) == (cut.path().from == cut.path().to))
   }
+}
+
+test "a plan that keeps pieces whole has the model's windows and cuts, in order" (
+  sketches: [Squeezed; 6],
+  bed: SmallBed,
+) {
+  job = mixed_job_of(sketches, bed)
+  if job.pieces.is_empty() { return }
+  windows = job.windows(:whole)
+  expect List.filled_by(job.window_count(windows), i => windows.start_of(i)) == whole_starts(job)
+
+  plan = Plan(job.pieces, windows)
+  expect plan.cuts.size == job.pieces.sum(piece => cut_count(piece.value, windows))
+  expect plan.cuts.map(cut => {
+    Made { window: cut.window, piece: cut.piece, is_mark: cut.is_mark(), path: cut.path() }
+  }) == whole_cuts_of(job)
 }

@@ -96,7 +96,7 @@ test "a notch that would be rounded along both sides of a dart is refused" {
 test "a narrow corner just past a window's end is accepted, though its sides share a stroke" {
   job = job_with([at(0, 0), at(10_002, 400), at(0, 800)])
   tip = job.pieces[0].edges
-    .flat_map(edge => split(edge, job.windows()))
+    .flat_map(edge => split(edge, job.windows(:plain)))
     .filter(stroke => stroke.window == 1)
   expect tip.map(stroke => stroke.path.in_mm()) == ["100,4 to 100.02,4", "100.02,4 to 100,4"]
 }

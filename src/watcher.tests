@@ -5,7 +5,15 @@ import ./machine { Machine }
 pub type Event = wait(Short) | run(Short) | lose_vacuum | restore_vacuum | new_blade(Short)
 pub type Short = Int where 1 <= it <= 20
 
-pub data Watcher { paths: List<Segment> = [], unfinished: Segment? = none, length: Int = 0 }
+// A hole or some of a stroke, and the window that was on the bed as it was made.
+pub data Move { cut: Size, window: Size }
+
+pub data Watcher {
+  paths: List<Segment> = [],
+  unfinished: Segment? = none,
+  length: Int = 0,
+  moves: List<Move> = [],
+}
 
 pub fn Watcher.new() -> Watcher { Watcher {} }
 
@@ -32,6 +40,7 @@ pub fn Watcher.watch_step(edit self, edit machine: Machine, time: Duration) {
     expect 0 <= x - machine.plan.windows.start_of(machine.window) <= machine.plan.windows.bed
   }
 
+  @moves.push(Move { cut: before.done, window: machine.window })
   if has_drilled {
     return @paths.push(Segment { from: before.head, to: machine.head })
   }

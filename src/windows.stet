@@ -1,14 +1,44 @@
-// Divides the roll into windows, each as long as the bed, and splits segments between them.
-import ./geometry { Point, Segment, share, X }
+// Lays windows along the roll, each as long as the bed, and splits segments at their far ends.
+import ./geometry { Bounds, Point, Segment, share, X }
 
 pub type BedLength = X where it >= 1
 
-// Where the windows lie along the roll. They're numbered from 0.
-pub type Windows { pub readonly bed: BedLength }
+pub type Mode =
+  | plain  // The cloth always advances by a full bed.
+  | whole  // It stops short of that where a piece that fits the bed would be split.
 
-pub fn Windows.new(bed: BedLength) -> Windows { Windows { bed } }
+// Where the windows lie along the roll. They're numbered from 0, and may overlap.
+pub type Windows {
+  pub readonly bed: BedLength,
+  pub readonly mode: Mode,
+  starts: List<X>,  // those of the first windows, after which each is a full bed further on
+}
 
-pub fn Windows.start_of(self, window: Size) -> Int { window * @bed }
+// The windows of plain START, which don't depend on the pieces.
+pub fn Windows.new(bed: BedLength) -> Windows { Windows { bed, mode: :plain, starts: [0] } }
+
+// The windows of START WHOLE, for pieces with these bounds.
+pub fn Windows.around(pieces: [Bounds], bed: BedLength) -> Windows {
+  var starts: List<X> = [0]
+  loop {
+    end = starts[starts.size - 1] + bed
+    uncut = pieces.filter(piece => is_short(piece, bed) and piece.right > end)
+    left = uncut.map(piece => piece.left).min() else return Windows { bed, mode: :whole, starts }
+    starts.push(min(end, left))
+  }
+}
+
+fn is_short(piece: Bounds, bed: BedLength) -> Bool { piece.right - piece.left <= bed }
+
+// Whether a piece with these bounds is cut in one window, with nothing split.
+pub fn Windows.keeps_whole(self, piece: Bounds) -> Bool {
+  @mode is :whole and is_short(piece, @bed)
+}
+
+pub fn Windows.start_of(self, window: Size) -> Int {
+  last = @starts.size - 1
+  if window <= last { @starts[window] } else { @starts[last] + (window - last) * @bed }
+}
 
 pub fn Windows.end_of(self, window: Size) -> Int { @start_of(window) + @bed }
 
@@ -22,7 +52,10 @@ pub spec fn Windows.holds(self, window: Size, x: Int) -> Bool {
 pub fn Windows.first_to_reach(self, x: X) -> Size {
   claim @holds(result, x)
 
-  max(x - 1, 0) / @bed
+  last = @starts.size - 1
+  beyond = x - @end_of(last)
+  if beyond > 0 { return last + beyond.ceil_div(@bed) }
+  @starts.partition_point(start => start + @bed < x)
 }
 
 // The part of a segment that's cut in one window.

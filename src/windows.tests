@@ -31,3 +31,33 @@ test "a segment may run the length of the roll" {
   expect strokes.size == 10_000
   expect strokes[9_999] == stroke(9_999, line(99_990_000, 100, 100_000_000, 0))
 }
+
+// ## Windows that keep pieces whole
+
+fn around(spans: [(X, X)]) -> Windows {
+  Windows.around(spans.map(((left, right)) => Bounds { left, right, low: 0, high: 1 }), 100)
+}
+
+fn first_starts(spans: [(X, X)]) -> List<Int> { List.filled_by(4, i => around(spans).start_of(i)) }
+
+test "the cloth only advances as far as the first short piece that's uncut" {
+  expect first_starts([]) == [0, 100, 200, 300]
+  expect first_starts([(95, 180), (75, 105), (75, 110), (5, 100)]) == [0, 75, 95, 195]
+  expect first_starts([(1, 101)]) == [0, 1, 101, 201]
+  expect first_starts([(1, 102)]) == [0, 100, 200, 300]
+  expect first_starts([(250, 310)]) == [0, 100, 200, 250]
+}
+
+test "a segment is split at each window's far end, and not where one begins" {
+  expect split(line(250, 0, 0, 250), around([(75, 105)])) == [
+    stroke(2, line(250, 0, 175, 75)),
+    stroke(1, line(175, 75, 100, 150)),
+    stroke(0, line(100, 150, 0, 250)),
+  ]
+}
+
+test "the last window may go past the end of the roll" {
+  last = Bounds { left: 99_999_999, right: 100_000_000, low: 0, high: 1 }
+  windows = Windows.around([last], 33_333_333)
+  expect windows.end_of(windows.first_to_reach(last.right)) == 133_333_332
+}
