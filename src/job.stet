@@ -66,20 +66,9 @@ pub fn Job.add_piece(edit self, take piece: Piece) {
 
   if @pieces.size >= max_pieces { fail Refusal(:too_big, "a job may have {max_pieces} pieces") }
   windows = @windows(:plain)
-  total = @count_with(cut_count(piece, windows))
-
-  // These checks split the piece's edges, so they come after the quota on cuts.
-  if rounding.pinches(piece, windows) {
-    fail Refusal(:outline, "{piece.name} would meet itself once it's split between windows")
-  }
-
-  if @pieces.first_where(other => rounding.joins_pieces(other.value, piece, windows))
-      is some(other) {
-    fail Refusal(
-      :overlap,
-      "{piece.name} would touch {other.name} once they're split between windows",
-    )
-  }
+  total = @cut_count + cut_count(piece, windows)
+  check_cut_count(total)
+  check_split_outline(piece, @pieces, windows)
 
   @cut_count = total
   @pieces.push(Frozen.of(piece))
@@ -136,7 +125,8 @@ fn Job.mark_piece(edit self, name: Str, add_mark: fn(edit Piece) fails Refusal) 
     fail Refusal(:mark, "the mark is too close to a cut that's split between windows")
   }
 
-  total = @count_with(cut_count(marked, windows) - cut_count(@pieces[index].value, windows))
+  total = @cut_count + cut_count(marked, windows) - cut_count(@pieces[index].value, windows)
+  check_cut_count(total)
 
   // This comes after the quotas, so that any hole that doesn't fit is refused as too big.
   if marked.marks.last() is some(:drill(point)) and @pieces[index].marks.has(:drill(point)) {
@@ -147,15 +137,44 @@ fn Job.mark_piece(edit self, name: Str, add_mark: fn(edit Piece) fails Refusal) 
   @pieces[index] = Frozen.of(marked)
 }
 
-pub fn Job.plan(self) -> Plan {
+pub fn Job.plan(self, mode: Mode) -> Plan {
   if @pieces.is_empty() { fail Refusal(:empty, "there's nothing to cut") }
-  Plan(@pieces, @windows(:plain))
+  windows = @windows(mode)
+  if mode is :whole { @judge_again(windows) }
+  Plan(@pieces, windows)
 }
 
-fn Job.count_with(self, more: Int) -> Int {
-  if @cut_count + more > max_cuts {
+// Each line was judged for the plain windows as it arrived, but others split it at other points.
+fn Job.judge_again(self, windows: Windows) {
+  check_cut_count(@pieces.sum(piece => cut_count(piece.value, windows)))
+  for index, piece in @pieces {
+    check_split_outline(piece.value, @pieces[..index], windows)
+    if piece.marks.any(mark => rounding.spoils_mark(piece.value, mark, windows)) {
+      fail Refusal(
+        :mark,
+        "a mark in {piece.name} is too close to a cut that's split between windows",
+      )
+    }
+  }
+}
+
+fn check_cut_count(total: Int) {
+  if total > max_cuts {
     fail Refusal(:too_big, "a job may have {max_cuts} strokes and holes")
   }
+}
 
-  @cut_count + more
+// This splits the pieces' edges, so it has to come after the quota on cuts.
+fn check_split_outline(piece: Piece, others: [Frozen<Piece>], windows: Windows) {
+  if rounding.pinches(piece, windows) {
+    fail Refusal(:outline, "{piece.name} would meet itself once it's split between windows")
+  }
+
+  if others.first_where(other => rounding.joins_pieces(other.value, piece, windows))
+      is some(other) {
+    fail Refusal(
+      :overlap,
+      "{piece.name} would touch {other.name} once they're split between windows",
+    )
+  }
 }

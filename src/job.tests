@@ -73,6 +73,19 @@ test "a job may have 200,000 cuts, counting each part of a split segment" {
   expect (job.cut_count, job.pieces.size, job.pieces[0].marks.size) == (200_000, 1, 2)
 }
 
+test "the limit on cuts applies to a job as it would be cut with its short pieces whole" {
+  // The short piece loses two strokes, but it adds a window, and two strokes to each long piece.
+  var job = Job(1_000, 100)
+  job.add_piece(rectangle("long", 0, 0, 9_999_000, 10))
+  job.add_piece(rectangle("second", 0, 40, 300, 50))
+  job.add_piece(rectangle("short", 50, 20, 150, 30))
+  for x in 1..=2 { job.add_drill("long", at(x, 5)) }
+  expect job.plan(:whole).cuts.size == 200_000
+  job.add_drill("long", at(3, 5))
+  expect job.plan(:whole) fails Refusal { code: :too_big, .. }
+  expect job.plan(:plain).cuts.size == 199_999
+}
+
 // ## Holes that are sent again
 
 // Each point is tried on every piece, as the tip of a notch and then as a hole.

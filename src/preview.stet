@@ -4,7 +4,7 @@ import ./job { Job }
 import ./plan { Plan }
 
 pub fn preview(job: Job) -> Text {
-  plan = job.plan()
+  plan = job.plan(:plain)
   starts = List.filled_by(job.window_count(plan.windows), window => plan.windows.start_of(window))
   names = split_pieces(plan).map(index => job.pieces[index].name)
   "at={starts.map(in_mm).join(",")} split={names.join(",")}"

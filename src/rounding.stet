@@ -6,15 +6,22 @@ import ./windows { split, stroke_count, Windows }
 
 // Whether the outline would pinch itself in two.
 pub fn pinches(piece: Piece, windows: Windows) -> Bool {
-  strays_into(piece.edges, piece.edges, windows)
+  not windows.keeps_whole(piece.bounds) and strays_into(piece.edges, piece.edges, windows)
 }
 
 pub fn joins_pieces(a: Piece, b: Piece, windows: Windows) -> Bool {
-  a.bounds.touches(b.bounds) and brings_together(a.edges, b.edges, windows)
+  if not a.bounds.touches(b.bounds) { return false }
+  match (windows.keeps_whole(a.bounds), windows.keeps_whole(b.bounds)) {
+    (false, false) => brings_together(a.edges, b.edges, windows)
+    (false, true) => strays_onto_whole(a.edges, b, windows)
+    (true, false) => strays_onto_whole(b.edges, a, windows)
+    (true, true) => false
+  }
 }
 
-// Whether the outline could stray over a new mark, or a new notch would meet another cut.
+// Whether the outline could stray over a mark, or a notch would meet another cut.
 pub fn spoils_mark(piece: Piece, mark: Mark, windows: Windows) -> Bool {
+  if windows.keeps_whole(piece.bounds) { return false }
   match mark {
     :drill(point) => may_stray_over(piece.edges, point, windows)
     :notch(slit) => {
@@ -89,15 +96,32 @@ fn brings_together(ours: [Segment], theirs: [Segment], windows: Windows) -> Bool
   strays_into(ours, theirs, windows) or strays_into(theirs, ours, windows)
 }
 
+fn may_stray(segment: Segment, windows: Windows) -> Bool {
+  segment.dy() != 0 and stroke_count(segment, windows) > 1
+}
+
+// Whether a segment that's split would meet a piece that isn't. The piece may be cut in any window
+// that overlaps the segment's, so their parts can't be matched up by window.
+fn strays_onto_whole(segments: [Segment], piece: Piece, windows: Windows) -> Bool {
+  segments.any(segment => {
+    if not segment.bounds().touches(piece.bounds) or not may_stray(segment, windows) {
+      return false
+    }
+
+    near = piece.edges.filter(edge => barely_miss(segment, edge))
+    not near.is_empty() and split(segment, windows).any(stroke => {
+      stroke.path.bounds().touches(piece.bounds) and near.any(edge => edge.touches(stroke.path))
+    })
+  })
+}
+
 data Part { path: Segment, whole: Segment }
 
 // Whether a segment of ours that's split would meet one of theirs that it was clear of. A point
 // that's rounded is in both of its windows, so it's enough to compare the parts in each window.
 fn strays_into(ours: [Segment], theirs: [Segment], windows: Windows) -> Bool {
   straying = ours.filter(segment => {
-    segment.dy() != 0
-      and stroke_count(segment, windows) > 1
-      and theirs.any(other => barely_miss(segment, other))
+    may_stray(segment, windows) and theirs.any(other => barely_miss(segment, other))
   })
 
   if straying.is_empty() { return false }

@@ -1,6 +1,8 @@
-import ./helpers { at, parts_of, SmallBed, Spot }
+import ./geometry { X }
+import ./helpers { at, parts_of, rectangle, SmallBed, Spot }
 import ./job { Job }
 import ./plain_shapes { is_inside, outline_of, shared_places, Small }
+import ./plain_whole { whole_parts }
 import ./refusal { Refusal }
 import ./windows { BedLength }
 
@@ -121,8 +123,7 @@ fn is_far_from(point: Point, edge: Segment) -> Bool {
 
 // As it's cut, the notch meets the outline in one place at most. Each of its parts ends inside, so
 // wherever the cloth advances in the middle of it, there's still cloth to hold the piece.
-fn leaves_piece_whole(slit: Segment, outline: [Segment], bed: Int) -> Bool {
-  parts = parts_of(slit, bed)
+fn leaves_piece_whole(parts: [Segment], outline: [Segment]) -> Bool {
   places = parts.flat_map(part => outline.flat_map(stroke => shared_places(part, stroke).keys()))
   Set.of(places).size <= 1 and parts.all(part => is_inside(outline, part.to))
 }
@@ -164,7 +165,7 @@ test "as they're cut, marks are inside the outline, and notches are clear of oth
     match mark {
       :drill(point) => expect is_inside(as_cut, point)
       :notch(slit) => {
-        expect leaves_piece_whole(slit, as_cut, bed)
+        expect leaves_piece_whole(parts_of(slit, bed), as_cut)
         expect not only_meet_as_cut(
           [slit],
           piece.edges.filter(edge => is_far_from(slit.from, edge)),
@@ -190,7 +191,7 @@ test "a notch from a corner is refused just if rounding would spoil it" (
       notched.add_notch(corner, tip) catch _ { continue }
       slit = Segment { from: corner, to: tip }
       expect spoils_mark(piece, :notch(slit), Windows(bed))
-        == not leaves_piece_whole(slit, as_cut, bed)
+        == not leaves_piece_whole(parts_of(slit, bed), as_cut)
     }
   }
 }
@@ -206,6 +207,138 @@ test "a notch from anywhere along an outline leaves its piece whole" (
   for i in 0..13 * 9 {
     var job = copy plain
     job.add_notch("a", at(start.0, start.1), at(i % 13, i / 13)) catch _ { continue }
-    expect job.pieces[0].marks[0] is :notch(slit) and leaves_piece_whole(slit, as_cut, bed)
+    expect job.pieces[0].marks[0] is :notch(slit)
+      and leaves_piece_whole(parts_of(slit, bed), as_cut)
+  }
+}
+
+// ## Judging a job again, with its short pieces whole
+
+// The short piece moves the second window's far end from 20,000 to 15,000.
+fn add_short_piece(edit job: Job) { job.add_piece(rectangle("short", 5_000, 950, 12_000, 990)) }
+
+// This edge is only split by that far end, where it rounds up from 1.5 to 2.
+const shallow = [at(12_000, 0), at(18_000, 3)]
+
+test "a neck that only the other windows would close is refused" {
+  var job = job_with(shallow + [at(18_000, 900), at(15_000, 2), at(0, 900), at(0, 0)])
+  expect job.plan(:whole) succeeds
+  add_short_piece(edit job)
+  expect job.plan(:whole) fails Refusal(
+    :outline,
+    "a would meet itself once it's split between windows",
+  )
+  expect job.plan(:plain) succeeds
+}
+
+test "a neighbor that only the other windows would join is refused, in whichever window it's cut" {
+  long = Piece("a", [at(0, 0), at(0, 1), at(12_000, 1), at(18_000, 4), at(18_000, 0)])
+  (left, right) = each((14_000, 15_000), (14_000, 22_000), (15_000, 25_000), (1_000, 30_000))
+  neighbor = Piece("b", [at(15_000, 3), at(right, 900), at(left, 900)])
+  var job = Job(1_000, 10_000)
+  for piece in each([long, neighbor], [neighbor, long]) { job.add_piece(piece) }
+  add_short_piece(edit job)
+  expect job.plan(:whole) fails Refusal(
+    :overlap,
+    "{job.pieces[1].name} would touch {job.pieces[0].name} once they're split between windows",
+  )
+}
+
+test "a mark that only the other windows would spoil is refused" {
+  var job = job_with(shallow + [at(18_000, 900), at(0, 900), at(0, 0)])
+  if each(false, true) {
+    job.add_drill("a", at(15_000, 2))
+  } else {
+    job.add_notch("a", at(15_000, 900), at(15_000, 2))
+  }
+
+  expect job.plan(:whole) succeeds
+  add_short_piece(edit job)
+  expect job.plan(:whole) fails Refusal(
+    :mark,
+    "a mark in a is too close to a cut that's split between windows",
+  )
+}
+
+test "a short piece isn't refused for the far ends that it lies across" {
+  var job = job_with(shallow + [at(18_000, 900), at(15_000, 2), at(12_000, 900)])
+  job.add_drill("a", at(13_000, 1))
+  job.add_piece(Piece("b", [at(12_001, 900), at(15_000, 3), at(17_999, 900)]))
+  add_short_piece(edit job)
+  expect job.plan(:whole) succeeds
+}
+
+// Some of the edges of `a` and `b` would meet as they're cut, though they were sent clear.
+fn would_meet(job: Job, a: Piece, b: Piece) -> Bool {
+  a.edges.any(ours => b.edges.any(theirs => {
+    if plainly_meet(ours, theirs) { return false }
+    others = whole_parts(job, b, theirs)
+    whole_parts(job, a, ours).any(one => others.any(other => plainly_meet(one, other)))
+  }))
+}
+
+type MiddlingBed = Int where 4 <= it <= 7
+
+// A piece that's a bed long, and away from the others, makes a window begin where it does.
+fn add_spacer(edit job: Job, left: X) {
+  job.add_piece(rectangle("spacer", left, 50, left + job.bed, 51))
+}
+
+test "outlines are refused again just if they'd meet with the short ones whole" (
+  first: [(Small, Small); 8],
+  second: [(Small, Small); 4],
+  bed: MiddlingBed,
+  spacer: Small,
+) {
+  var alone = job_with(outline_of(first).map(point => at(3 * point.x, point.y)), bed) catch _ {
+    return
+  }
+
+  add_spacer(edit alone, spacer)
+  for shift in 0..60 {
+    var job = copy alone
+    moved = outline_of(second).map(point => at(2 * point.x + shift % 12, point.y + shift / 12))
+    job.add_piece(Piece("b", moved)) catch _ {}
+    pieces = job.pieces.map(piece => piece.value)
+    if pieces.any(a => pieces.any(b => would_meet(job, a, b))) {
+      expect job.plan(:whole) fails Refusal { code: :outline | :overlap, .. }
+    } else {
+      expect job.plan(:whole) succeeds
+    }
+  }
+}
+
+test "a mark that's accepted again leaves its piece whole, as it's then cut" (
+  corners: [(Small, Small); 8],
+  bed: MiddlingBed,
+  spacer: Small,
+  start: Small,
+) {
+  outline = outline_of(corners).map(point => at(3 * point.x, 2 * point.y))
+  var bare = job_with(outline, bed) catch _ { return }
+  add_spacer(edit bare, spacer)
+  _ = bare.plan(:whole) catch _ { return }
+  piece = bare.pieces[0].value
+  as_cut = piece.edges.flat_map(edge => whole_parts(bare, piece, edge))
+  for i in 0..13 * 9 * 2 {
+    point = at(i / 2 % 13, i / 2 / 13)
+    var job = copy bare
+    near = outline[(start + i / 2) % outline.size]
+    (if i % 2 == 0 { job.add_drill("a", point) } else { job.add_notch("a", near, point) }) catch _ {
+      continue
+    }
+
+    parts = if job.pieces[0].marks[0] is :notch(slit) { whole_parts(job, piece, slit) } else { [] }
+    is_safe = is_inside(as_cut, point) and leaves_piece_whole(parts, as_cut)
+    _ = job.plan(:whole) catch refusal {
+      expect refusal.code is :mark
+      expect not is_safe or piece.edges.any(edge => {
+        not is_far_from(point, edge) and whole_parts(job, piece, edge).size > 1
+      })
+
+      continue
+    }
+
+    expect is_safe
   }
 }

@@ -168,7 +168,7 @@ fn State.check_loading(self) {
 
 fn State.start(edit self) {
   @check_loading()
-  @machine.spread_roll(@job.plan())
+  @machine.spread_roll(@job.plan(:plain))
 }
 
 // Drops the job, finished or not, and spreads a new roll.
