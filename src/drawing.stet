@@ -18,7 +18,7 @@ fn Snapshot.window_count(self) -> Int { @job.window_count(@machine.plan.windows)
 
 // The most memory that `svg` needs.
 pub fn Snapshot.memory_to_draw(self) -> Int {
-  500 * @job.cut_count + 1_000 * (@job.pieces.size + @window_count())
+  500 * @job.total_cuts(@machine.plan.value) + 1_000 * (@job.pieces.size + @window_count())
 }
 
 pub fn Snapshot.svg(self) -> Text {

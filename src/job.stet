@@ -47,6 +47,11 @@ pub fn Job.window_count(self, windows: Windows) -> Int {
   windows.first_to_reach(@pieces.map(piece => piece.bounds.right).max() else 0) + 1
 }
 
+// Until a job is started, its plan is empty, and its cuts are counted as for plain START.
+pub fn Job.total_cuts(self, plan: Plan) -> Int {
+  if plan.cuts.is_empty() { @cut_count } else { plan.cuts.size }
+}
+
 pub fn Job.add_piece(edit self, take piece: Piece) {
   proved require piece.marks.is_empty()  // Marks have checks of their own, in `mark_piece`.
   claim @pieces == if succeeds { old @pieces + [Frozen.of(old piece)] } else { old @pieces }

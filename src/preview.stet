@@ -2,9 +2,10 @@
 import ./geometry { in_mm }
 import ./job { Job }
 import ./plan { Plan }
+import ./windows { Mode }
 
-pub fn preview(job: Job) -> Text {
-  plan = job.plan(:plain)
+pub fn preview(job: Job, mode: Mode) -> Text {
+  plan = job.plan(mode)
   starts = List.filled_by(job.window_count(plan.windows), window => plan.windows.start_of(window))
   names = split_pieces(plan).map(index => job.pieces[index].name)
   "at={starts.map(in_mm).join(",")} split={names.join(",")}"

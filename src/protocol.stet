@@ -2,13 +2,14 @@
 import ./geometry { Millimetres, Point, X, Y }
 import ./piece { Name }
 import ./refusal { Refusal }
+import ./windows { Mode }
 
 pub type Request =
   | outline(name: Name, points: List<Point>)
   | notch(name: Name, near: Point, tip: Point)
   | drill(name: Name, point: Point)
-  | start
-  | windows
+  | start(Mode)
+  | windows(Mode)
   | clear
   | vacuum(is_on: Bool)
   | blade
@@ -28,8 +29,10 @@ pub fn parse(line: [u8]) -> Request? {
     ["OUTLINE", name, ..] => :outline(parse_name(name), words[2..].map(parse_point))
     ["NOTCH", name, near, tip] => :notch(parse_name(name), parse_point(near), parse_point(tip))
     ["DRILL", name, point] => :drill(parse_name(name), parse_point(point))
-    ["START"] => :start
-    ["WINDOWS"] => :windows
+    ["START"] => :start(:plain)
+    ["START", "WHOLE"] => :start(:whole)
+    ["WINDOWS"] => :windows(:plain)
+    ["WINDOWS", "WHOLE"] => :windows(:whole)
     ["CLEAR"] => :clear
     ["VACUUM", "ON"] => :vacuum(true)
     ["VACUUM", "OFF"] => :vacuum(false)
@@ -44,8 +47,8 @@ table usage(command: Str) -> Str? {
   "OUTLINE" => "OUTLINE name x,y x,y x,y ..."
   "NOTCH"   => "NOTCH name x,y x,y"
   "DRILL"   => "DRILL name x,y"
-  "START"   => "START"
-  "WINDOWS" => "WINDOWS"
+  "START"   => "START or START WHOLE"
+  "WINDOWS" => "WINDOWS or WINDOWS WHOLE"
   "CLEAR"   => "CLEAR"
   "VACUUM"  => "VACUUM ON or VACUUM OFF"
   "BLADE"   => "BLADE"

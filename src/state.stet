@@ -12,7 +12,7 @@ import ./plan { Plan }
 import ./preview { preview }
 import ./protocol { Request }
 import ./refusal { Refusal }
-import ./windows { BedLength, Windows }
+import ./windows { BedLength, Mode, Windows }
 
 pub shared port Shared = SharedState<State>
 
@@ -71,11 +71,17 @@ pub fn State.handle(edit self, request: Request, now: MonotonicTime) -> Reply {
   // Even if the request is refused, the table has been run up to now.
   claim @updated == now
 
-  // Any job that has a piece can be started, once.
-  claim if request is :start {
-    succeeds == (old @machine.plan.cuts.is_empty() and not old @job.pieces.is_empty())
-      and (fails
-        or (not @machine.plan.cuts.is_empty() and @machine.done == 0 and @machine.reached == 0))
+  // Any job that has a piece can be started, once, though START WHOLE may still refuse it.
+  claim if request is :start(mode) {
+    is_ready = old @machine.plan.cuts.is_empty() and not old @job.pieces.is_empty()
+    if succeeds {
+      is_ready
+        and not @machine.plan.cuts.is_empty()
+        and @machine.done == 0
+        and @machine.reached == 0
+    } else {
+      not is_ready or mode is :whole
+    }
   }
 
   // Once a job is started, no request but CLEAR can change it, or take it back to an earlier point.
@@ -99,8 +105,8 @@ pub fn State.handle(edit self, request: Request, now: MonotonicTime) -> Reply {
     :outline(name, points) => @job.add_piece(Piece(name, points))
     :notch(name, near, tip) => @job.add_notch(name, near, tip)
     :drill(name, point) => @job.add_drill(name, point)
-    :start => @start()
-    :windows => return :line("OK {preview(@job)}")
+    :start(mode) => @start(mode)
+    :windows(mode) => return :line("OK {preview(@job, mode)}")
     :clear => @clear()
     :vacuum(is_on) => @machine.set_vacuum(is_on)
     :blade => @machine.change_blade(@setup.blade_life)
@@ -119,7 +125,7 @@ spec fn is_carried_out(request: Request, before: Job, after: Job) -> Bool {
     :notch(name, near, tip) => after.has_notched(before, name, near, tip)
     :drill(name, point) => after.has_drilled(before, name, point)
     :clear => after.pieces.is_empty()
-    :start | :windows | :vacuum(_) | :blade | :status | :drawing => after == before
+    :start(_) | :windows(_) | :vacuum(_) | :blade | :status | :drawing => after == before
   }
 }
 
@@ -130,7 +136,7 @@ spec fn is_in_job(request: Request, job: Job) -> Bool {
       :outline(name, _) => piece.name == name
       :notch(name, _, tip) => piece.name == name and piece.value.has_notch_to(tip)
       :drill(name, point) => piece.name == name and piece.marks.has(:drill(point))
-      :start | :windows | :clear | :vacuum(_) | :blade | :status | :drawing => false
+      :start(_) | :windows(_) | :clear | :vacuum(_) | :blade | :status | :drawing => false
     }
   }
 }
@@ -166,9 +172,9 @@ fn State.check_loading(self) {
   }
 }
 
-fn State.start(edit self) {
+fn State.start(edit self, mode: Mode) {
   @check_loading()
-  @machine.spread_roll(@job.plan(:plain))
+  @machine.spread_roll(@job.plan(mode))
 }
 
 // Drops the job, finished or not, and spreads a new roll.
@@ -182,7 +188,7 @@ fn State.status(self) -> Text {
   [
     "state={@activity().name}",
     "freed={@machine.freed_count()}/{@job.pieces.size}",
-    "cuts={@machine.done}/{@job.cut_count}",
+    "cuts={@machine.done}/{@job.total_cuts(@machine.plan.value)}",
     "window={@machine.window + 1}/{@job.window_count(@machine.plan.windows)}",
     "head={@machine.head.in_mm()}",
     "knife={if @machine.knife is :up { "up" } else { "down" }}",

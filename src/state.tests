@@ -74,7 +74,7 @@ test "polling doesn't change how far the table gets" (
 ) {
   var quiet = State(Setup { width: 100, bed, blade_life: 50, speed: 1 }, dawn)
   quiet.job = job_of(sketches, bed)
-  _ = quiet.handle(:start, dawn) catch _ { return }
+  _ = quiet.handle(:start(:plain), dawn) catch _ { return }
   var polled = copy quiet, now = dawn
   for pause in pauses {
     now += pause * 1us
