@@ -1,9 +1,13 @@
-import ./helpers { at, in_any_order, job_of, parts_of, rectangle, Sketch, SmallBed }
+import ./helpers {
+  at, in_any_order, job_of, mixed_job_of, parts_of, rectangle, Sketch, SmallBed, Squeezed,
+}
+import ./plain_whole { whole_parts, whole_starts }
 import ./plan { Plan }
 import ./watcher { Event, Watcher }
+import ./windows { Mode }
 
-fn about_to_cut(take job: Job) -> Snapshot {
-  Snapshot { machine: Machine(Plan(job.pieces, job.windows(:plain)), 1_000_000), job }
+fn about_to_cut(take job: Job, mode: Mode = :plain) -> Snapshot {
+  Snapshot { machine: Machine(Plan(job.pieces, job.windows(mode)), 1_000_000), job }
 }
 
 fn path_data(svg: Str, class: Str) -> Text {
@@ -61,7 +65,18 @@ test "a sharp corner that's just beside a window's end has a dot" {
 }
 
 test "the outlines and their dots follow the knife" (sketches: [Sketch; 2], bed: SmallBed) {
-  var table = about_to_cut(job_of(sketches, bed)), outlines = "", plunges = ""
+  expect_to_follow_knife(about_to_cut(job_of(sketches, bed)))
+}
+
+test "they follow it around pieces that are kept whole too" (
+  sketches: [Squeezed; 3],
+  bed: SmallBed,
+) {
+  expect_to_follow_knife(about_to_cut(mixed_job_of(sketches, bed), :whole))
+}
+
+fn expect_to_follow_knife(take ready: Snapshot) {
+  var table = ready, outlines = "", plunges = ""
   while table.machine.next_motion() is some(motion) {
     is_outline = table.machine.next_cut()?.work is some(:edge(_))
     _ = table.machine.step(1h)
@@ -111,7 +126,12 @@ fn expect_to_show(table: Snapshot, watcher: Watcher) {
 
   finished = outlines.filter(path => path != watcher.unfinished)
   shapes = table.job.pieces.map(piece => {
-    is_free = piece.edges.all(edge => parts_of(edge, table.job.bed).all(part => finished.has(part)))
+    parts = piece.edges.flat_map(edge => match table.machine.plan.windows.mode {
+      :plain => parts_of(edge, table.job.bed)
+      :whole => whole_parts(table.job, piece.value, edge)
+    })
+
+    is_free = parts.all(part => finished.has(part))
     corners = piece.edges.map(edge => edge.from.in_mm()).join(" ")
     "<polygon class=\"{if is_free { "freed" } else { "held" }}\" points=\"{corners}\"/>"
   })
@@ -124,7 +144,28 @@ test "at every stop, the drawing shows just what a watcher saw being cut" (
   bed: SmallBed,
   events: [Event; 12],
 ) {
-  var table = about_to_cut(job_of(sketches, bed)), watcher = Watcher()
+  expect_each_stop_to_show(about_to_cut(job_of(sketches, bed)), events)
+}
+
+test "it does so when short pieces are kept whole, and marks that job's own windows" (
+  sketches: [Squeezed; 3],
+  bed: SmallBed,
+  events: [Event; 12],
+) {
+  job = mixed_job_of(sketches, bed)
+  if job.pieces.is_empty() { return }
+  table = about_to_cut(job, :whole)
+  expect_each_stop_to_show(table, events)
+
+  ends = whole_starts(job).map(start => in_mm(start + bed))
+  svg = table.svg()
+  expect svg.lines().filter(line => line.starts_with("<line")).join("")
+    == ends.map(end => "<line class=\"window\" x1=\"{end}\" x2=\"{end}\" y2=\"10000\"/>").join("")
+  expect svg.contains("<rect class=\"cloth\" width=\"{ends[ends.size - 1]}\"")
+}
+
+fn expect_each_stop_to_show(take ready: Snapshot, events: [Event]) {
+  var table = ready, watcher = Watcher()
   for event in events {
     watcher.watch(edit table.machine, event)
     expect_to_show(table, watcher)

@@ -1,4 +1,4 @@
-import ./helpers { job_of, Sketch, SmallBed }
+import ./helpers { job_of, mixed_job_of, Sketch, SmallBed, Squeezed }
 import ./protocol
 
 type Pause = Int where 0 <= it <= 900_000  // microseconds
@@ -72,9 +72,17 @@ test "polling doesn't change how far the table gets" (
   bed: SmallBed,
   pauses: List<Pause>,
 ) {
-  var quiet = State(Setup { width: 100, bed, blade_life: 50, speed: 1 }, dawn)
-  quiet.job = job_of(sketches, bed)
-  _ = quiet.handle(:start(:plain), dawn) catch _ { return }
+  expect_polling_to_change_nothing(job_of(sketches, bed), :plain, pauses)
+}
+
+test "nor does it after START WHOLE" (sketches: [Squeezed; 3], bed: SmallBed, pauses: List<Pause>) {
+  expect_polling_to_change_nothing(mixed_job_of(sketches, bed), :whole, pauses)
+}
+
+fn expect_polling_to_change_nothing(take job: Job, mode: Mode, pauses: [Pause]) {
+  var quiet = State(Setup { width: 100, bed: job.bed, blade_life: 50, speed: 1 }, dawn)
+  quiet.job = job
+  _ = quiet.handle(:start(mode), dawn) catch _ { return }
   var polled = copy quiet, now = dawn
   for pause in pauses {
     now += pause * 1us

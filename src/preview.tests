@@ -1,0 +1,27 @@
+import ./helpers { mixed_job_of, SmallBed, Squeezed }
+import ./machine { Machine }
+import ./watcher { Watcher }
+
+test "the windows and the split pieces are those that a watcher then sees" (
+  sketches: [Squeezed; 5],
+  bed: SmallBed,
+  mode: Mode,
+) {
+  job = mixed_job_of(sketches, bed)
+  said = preview(job, mode) catch _ { return }
+
+  // An advance leaves the head at the start of the bed.
+  var machine = Machine(job.plan(mode), 1_000_000), watcher = Watcher(), starts: List<Text> = ["0"]
+  while machine.next_motion() is some(motion) {
+    watcher.watch_step(edit machine, 1h)
+    if motion is :advance { starts.push(in_mm(machine.head.x)) }
+  }
+
+  var names = List<Text>()
+  for index, piece in job.pieces {
+    own = watcher.moves.filter(move => machine.plan.cuts[move.cut].piece == index)
+    if own.any(move => move.window != own[0].window) { names.push(piece.name) }
+  }
+
+  expect said == "at={starts.join(",")} split={names.join(",")}"
+}
