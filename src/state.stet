@@ -9,7 +9,6 @@ import ./job { Job }
 import ./machine { Machine }
 import ./piece { Piece }
 import ./plan { Plan }
-import ./preview { preview }
 import ./protocol { Request }
 import ./refusal { Refusal }
 import ./windows { BedLength, Mode, Windows }
@@ -40,8 +39,8 @@ pub type State {
   // No cut goes off the side of the cloth.
   claim every cut in @machine.plan.cuts { cut.path().bounds().high <= @setup.width }
 
-// A drawing is made after the request has let go of the table.
-pub type Reply = line(Text) | drawing(Snapshot)
+// A drawing or a list of windows is made after the request has let go of the table.
+pub type Reply = line(Text) | drawing(Snapshot) | windows(job: Job, mode: Mode)
 
 type Activity = loading | cutting | no_vacuum | dull_blade | finished
 
@@ -106,7 +105,7 @@ pub fn State.handle(edit self, request: Request, now: MonotonicTime) -> Reply {
     :notch(name, near, tip) => @job.add_notch(name, near, tip)
     :drill(name, point) => @job.add_drill(name, point)
     :start(mode) => @start(mode)
-    :windows(mode) => return :line("OK {preview(@job, mode)}")
+    :windows(mode) => return :windows(@job, mode)
     :clear => @clear()
     :vacuum(is_on) => @machine.set_vacuum(is_on)
     :blade => @machine.change_blade(@setup.blade_life)

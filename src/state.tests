@@ -1,4 +1,5 @@
 import ./helpers { job_of, mixed_job_of, Sketch, SmallBed, Squeezed }
+import ./preview { preview }
 import ./protocol
 
 type Pause = Int where 0 <= it <= 900_000  // microseconds
@@ -18,6 +19,7 @@ fn say(edit state: State, since_dawn: Duration, line: Str) -> Text {
   match state.handle(request, dawn + since_dawn) {
     :line(text) => text
     :drawing(snapshot) => snapshot.svg()
+    :windows(job, mode) => preview(job, mode)
   }
 }
 

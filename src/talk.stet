@@ -2,8 +2,10 @@
 import cores
 import net
 import shared_state
+import tasks
 import server/listener
 import ./machine { Machine }
+import ./preview { preview }
 import ./protocol
 import ./state { Reply, Shared }
 
@@ -14,6 +16,8 @@ pub const options: listener.Options = listener.Options {
   request_read_timeout: 30s,
   shutdown_timeout: 4s,
   memory_per_connection: 2 * max_line_size,
+  // START WHOLE checks all of a job's outlines in one request, which can outlast the default limit.
+  limits: tasks.Limits { cpu: :per_slice(forever) },
 }
 
 pub fn handle_connection(edit connection: listener.Connection) {
@@ -39,6 +43,12 @@ pub fn handle_connection(edit connection: listener.Connection) {
 
     match reply else continue {
       :line(text) => connection.send("{text}\n")
+      :windows(job, mode) => {
+        // Judging a job again can take seconds, and other callers needn't wait for it.
+        text = cores.compute(() => ("OK {preview(job, mode)}") catch refusal { refusal.reply() })
+          else return
+        connection.send("{text}\n")
+      }
       :drawing(snapshot) => {
         connection.reserve_memory(snapshot.memory_to_draw())
 

@@ -103,7 +103,7 @@ def outline_request(number, points):
     return f"OUTLINE p{number} " + " ".join(f"{x:.2f},{y:.2f}" for x, y in points)
 
 
-def cut_largest(outlines, *options, marks=()):
+def cut_largest(outlines, *options, marks=(), mode=""):
     """Cuts a job of 200,000 cuts, and returns its outlines' strokes."""
     with server("--width", "10000", "--speed", "1000000", "--blade", "1000000000", *options) as caller:
         for number, points in enumerate(outlines):
@@ -111,8 +111,13 @@ def cut_largest(outlines, *options, marks=()):
         for line in marks:
             caller.do(line)
         assert caller.ask("DRILL p0 0.5,1").startswith("ERR too_big")
-        caller.do("START")
-        assert caller.finish()["cuts"] == "200000/200000"
+        windows = caller.ask(f"WINDOWS {mode}")
+        caller.do(f"START {mode}")
+        status = caller.finish()
+        assert status["cuts"] == "200000/200000"
+        count = len(windows.split()[1].split(","))
+        assert status["window"] == f"{count}/{count}"
+        assert caller.ask(f"WINDOWS {mode}") == windows
         with ThreadPoolExecutor(8) as pool:
             drawings = set(pool.map(lambda _: Caller().drawing(), range(8)))
         assert len(drawings) == 1
@@ -141,6 +146,30 @@ def most_pieces():
 def most_windows():
     ribbons = [[(0, y), (999_900, y + 7), (999_900, y + 9), (0, y + 2)] for y in range(0, 100, 10)]
     assert len(cut_largest(ribbons, "--bed", "100")) == 200_000
+
+
+def most_pieces_kept_whole():
+    assert len(cut_largest([saw(n * 500, 100) for n in range(2000)], mode="WHOLE")) == 200_000
+
+
+def most_overlapping_windows():
+    """Each short piece adds a window 0.01 mm further on, which splits every ribbon again."""
+    with server("--bed", "100", "--width", "10000", "--speed", "1000000") as caller:
+        for n in range(1950):
+            left = 1 + n / 100
+            caller.do(outline_request(n, [(left, 2 * n), (left + 100, 2 * n), (left + 100, 2 * n + 1)]))
+        for n in range(50):
+            y = 5000 + 10 * n
+            if n == 49:
+                before = caller.ask("WINDOWS WHOLE")
+            caller.do(outline_request(1950 + n, [(0, y), (300, y + 3), (300, y + 5), (0, y + 2)]))
+        starts = [0] + [1 + n / 100 for n in range(1950)] + [120.49, 220.49]
+        split = ",".join(f"p{1950 + n}" for n in range(49))
+        assert before == f"OK at={','.join(f'{x:g}' for x in starts)} split={split}", before[-400:]
+        for line in ["WINDOWS WHOLE", "START WHOLE"]:
+            assert caller.ask(line).startswith("ERR too_big")
+        caller.do("START")
+        assert caller.finish()["window"] == "3/3"
 
 
 def refusals_are_quick_after_a_large_job():
@@ -180,16 +209,21 @@ def a_full_server_says_so():
         assert first.status()["cuts"] == "0/3"
 
 
-for check in [
+CHECKS = [
     interruptions_leave_the_same_drawing,
     a_file_that_is_sent_again_is_refused,
     most_points,
     most_pieces,
     most_windows,
+    most_pieces_kept_whole,
+    most_overlapping_windows,
     refusals_are_quick_after_a_large_job,
     an_unfinished_line_is_reported_after_a_large_drawing,
     a_full_server_says_so,
-]:
-    began = time.monotonic()
-    check()
-    print(f"{check.__name__}: {time.monotonic() - began:.1f} s")
+]
+
+if __name__ == "__main__":
+    for check in CHECKS:
+        began = time.monotonic()
+        check()
+        print(f"{check.__name__}: {time.monotonic() - began:.1f} s")
