@@ -1,7 +1,7 @@
 // The pieces that are laid out on the roll.
 import ./geometry { in_mm, Point, Y }
 import ./piece { are_apart, Mark, Piece }
-import ./plan { cut_count, Plan }
+import ./plan { cut_count, mark_cut_count, Plan }
 import ./refusal { Refusal }
 import ./rounding
 import ./windows { BedLength, Mode, Windows }
@@ -124,17 +124,17 @@ fn Job.mark_piece(edit self, name: Str, add_mark: fn(edit Piece) fails Refusal) 
     else fail Refusal(:missing, "there's no piece named {name}")
   var marked = copy @pieces[index].value
   add_mark(edit marked)
+  mark = marked.marks.last() else panic("a mark has just been added")
   windows = @windows(:plain)
-  if marked.marks.last() is some(mark)
-      and rounding.spoils_mark(@pieces[index].value, mark, windows) {
+  if rounding.spoils_mark(@pieces[index].value, mark, windows) {
     fail Refusal(:mark, "the mark is too close to a cut that's split between windows")
   }
 
-  total = @cut_count + cut_count(marked, windows) - cut_count(@pieces[index].value, windows)
+  total = @cut_count + mark_cut_count(mark, windows)
   check_cut_count(total)
 
   // This comes after the quotas, so that any hole that doesn't fit is refused as too big.
-  if marked.marks.last() is some(:drill(point)) and @pieces[index].marks.has(:drill(point)) {
+  if mark is :drill(point) and @pieces[index].marks.has(:drill(point)) {
     fail Refusal(:mark, "{name} already has a hole at {point.in_mm()}")
   }
 

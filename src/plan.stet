@@ -275,5 +275,10 @@ fn outline_cuts(piece: Piece, index: Size, windows: Windows) -> List<Cut> {
 pub fn cut_count(piece: Piece, windows: Windows) -> Int {
   if windows.keeps_whole(piece.bounds) { return piece.edges.size + piece.marks.size }
   piece.edges.sum(edge => stroke_count(edge, windows))
-    + piece.marks.sum(mark => if mark is :notch(slit) { stroke_count(slit, windows) } else { 1 })
+    + piece.marks.sum(mark => mark_cut_count(mark, windows))
+}
+
+// How many cuts a mark adds to a piece that isn't kept whole.
+pub fn mark_cut_count(mark: Mark, windows: Windows) -> Int {
+  if mark is :notch(slit) { stroke_count(slit, windows) } else { 1 }
 }
