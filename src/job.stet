@@ -37,6 +37,9 @@ spec fn has_no_hole_twice(marks: [Mark]) -> Bool {
 pub fn Job.new(width: Y, bed: BedLength) -> Job { Job { width, bed } }
 
 pub fn Job.windows(self, mode: Mode) -> Windows {
+  claim result.bed == @bed and result.mode == mode
+  claim every piece in @pieces { result.waits_for(piece.bounds) }
+
   match mode {
     :plain => Windows(@bed)
     :whole => Windows.around(@pieces.map(piece => piece.bounds), @bed)
@@ -143,6 +146,12 @@ fn Job.mark_piece(edit self, name: Str, add_mark: fn(edit Piece) fails Refusal) 
 }
 
 pub fn Job.plan(self, mode: Mode) -> Plan {
+  claim if succeeds {
+    result.pieces == @pieces and result.windows == @windows(mode)
+  }
+
+  claim if mode is :plain { fails == @pieces.is_empty() } else { fails or not @pieces.is_empty() }
+
   if @pieces.is_empty() { fail Refusal(:empty, "there's nothing to cut") }
   windows = @windows(mode)
   if mode is :whole { @judge_again(windows) }

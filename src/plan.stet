@@ -78,12 +78,12 @@ pub type Plan {
 pub spec fn cuts_for(pieces: [Frozen<Piece>], windows: Windows) -> [Cut] {
   piece = pieces.last() else return []
   index = pieces.size - 1
-  if windows.keeps_whole(piece.bounds) {
-    return cuts_for(pieces[..index], windows) + cuts_for_whole(piece.value, index, windows)
-  }
+  cuts_for(pieces[..index], windows) + cuts_for_piece(piece.value, index, windows)
+}
 
-  cuts_for(pieces[..index], windows)
-    + piece.marks.flat_map(mark => cuts_for_mark(mark, index, windows))
+spec fn cuts_for_piece(piece: Piece, index: Size, windows: Windows) -> [Cut] {
+  if windows.keeps_whole(piece.bounds) { return cuts_for_whole(piece, index, windows) }
+  piece.marks.flat_map(mark => cuts_for_mark(mark, index, windows))
     + piece.edges.flat_map(edge => cuts_for_edge(edge, index, windows))
 }
 
@@ -136,6 +136,7 @@ spec fn are_marks_held(cuts: [Cut]) -> Bool {
 }
 
 pub fn Plan.new(pieces: [Frozen<Piece>], windows: Windows) -> Plan {
+  proved require every piece in pieces { windows.waits_for(piece.bounds) }
   claim result.pieces == pieces and result.windows == windows
 
   var cuts = List<Cut>()
@@ -184,9 +185,8 @@ fn in_order(take cuts: List<Cut>) -> List<Cut> {
 }
 
 fn cuts_of(piece: Piece, index: Size, windows: Windows) -> List<Cut> {
-  claim result
-    == piece.marks.flat_map(mark => cuts_for_mark(mark, index, windows))
-      + piece.edges.flat_map(edge => cuts_for_edge(edge, index, windows))
+  proved require windows.waits_for(piece.bounds)
+  claim result == cuts_for_piece(piece, index, windows)
   claim are_marks_held(result)
   claim any cut in result { cut.piece == index and not cut.is_mark() }
   claim every cut in result {
@@ -199,6 +199,16 @@ fn cuts_of(piece: Piece, index: Size, windows: Windows) -> List<Cut> {
 
 // The piece waits for the first window that holds all of it.
 fn whole_cuts(piece: Piece, index: Size, windows: Windows) -> List<Cut> {
+  proved require windows.keeps_whole(piece.bounds) and windows.waits_for(piece.bounds)
+  claim result == cuts_for_whole(piece, index, windows)
+  claim any cut in result { not cut.is_mark() }
+  claim every cut in result {
+    cut.piece == index
+      and cut.window == windows.first_to_reach(piece.bounds.right)
+      and is_on_bed(cut, windows)
+      and is_no_wider(cut, piece)
+  }
+
   window = windows.first_to_reach(piece.bounds.right)
   marks = piece.marks.map(mark => match mark {
     :drill(point) => Work.drill(point)

@@ -1,6 +1,8 @@
 // Lays windows along the roll, each as long as the bed, and splits segments at their far ends.
 import ./geometry { Bounds, Point, Segment, share, X }
 
+part proofs/windows
+
 pub type BedLength = X where it >= 1
 
 pub type Mode =
@@ -13,14 +15,76 @@ pub type Windows {
   pub readonly mode: Mode,
   starts: List<X>,  // those of the first windows, after which each is a full bed further on
 }
+  // The first begins at 0. The cloth only goes forward, and by no more than a bed at a time.
+  claim @starts.size >= 1 and @starts[0] == 0
+  claim every j, later in @starts {
+    every i in 0..j { @starts[i] < later }
+  }
+
+  claim every i in 1..@starts.size { @starts[i] <= @starts[i - 1] + @bed }
+
+pub spec fn Windows.near_end(self, window: Int) -> Int {
+  opaque
+  last = @starts.size - 1
+  if 0 <= window <= last { @starts[window] } else { @starts[last] + (window - last) * @bed }
+}
+
+pub spec fn Windows.far_end(self, window: Int) -> Int { @near_end(window) + @bed }
+
+// A window holds both of its ends.
+pub spec fn Windows.holds(self, window: Int, x: Int) -> Bool {
+  @near_end(window) <= x <= @far_end(window)
+}
 
 // The windows of plain START, which don't depend on the pieces.
-pub fn Windows.new(bed: BedLength) -> Windows { Windows { bed, mode: :plain, starts: [0] } }
+pub fn Windows.new(bed: BedLength) -> Windows {
+  claim result.bed == bed and result.mode is :plain
+  claim every window: Size { result.near_end(window) == window * bed }
+
+  Windows { bed, mode: :plain, starts: [0] }
+}
+
+// The next window begins at this one's far end, or at the least x of a short piece that goes past
+// it, whichever is less.
+pub spec fn is_next_start(next: Int, end: Int, pieces: [Bounds], bed: Int) -> Bool {
+  next <= end
+    and (every piece in pieces {
+      if is_waiting(piece, end, bed) { next <= piece.left }
+    })
+    and (next == end or any piece in pieces { is_waiting(piece, end, bed) and next == piece.left })
+}
+
+spec fn is_waiting(piece: Bounds, end: Int, bed: Int) -> Bool {
+  end < piece.right <= piece.left + bed
+}
+
+// If the piece is to be kept whole, the cloth doesn't go past its start before reaching its end.
+pub spec fn Windows.waits_for(self, piece: Bounds) -> Bool {
+  not @keeps_whole(piece) or every window: Size {
+    if @far_end(window) < piece.right { @near_end(window + 1) <= piece.left }
+  }
+}
 
 // The windows of START WHOLE, for pieces with these bounds.
 pub fn Windows.around(pieces: [Bounds], bed: BedLength) -> Windows {
+  claim result.bed == bed and result.mode is :whole and result.near_end(0) == 0
+  claim every window: Size {
+    is_next_start(result.near_end(window + 1), result.far_end(window), pieces, bed)
+  }
+
+  claim every piece in pieces { result.waits_for(piece) }
+
   var starts: List<X> = [0]
   loop {
+    invariant starts.size >= 1 and starts[0] == 0
+    invariant every j, later in starts {
+      every i in 0..j { starts[i] < later }
+    }
+
+    invariant every i in 1..starts.size {
+      is_next_start(starts[i], starts[i - 1] + bed, pieces, bed)
+    }
+
     end = starts[starts.size - 1] + bed
     uncut = pieces.filter(piece => is_short(piece, bed) and piece.right > end)
     left = uncut.map(piece => piece.left).min() else return Windows { bed, mode: :whole, starts }
@@ -36,21 +100,20 @@ pub fn Windows.keeps_whole(self, piece: Bounds) -> Bool {
 }
 
 pub fn Windows.start_of(self, window: Size) -> Int {
+  claim result == @near_end(window)
+
   last = @starts.size - 1
   if window <= last { @starts[window] } else { @starts[last] + (window - last) * @bed }
 }
 
 pub fn Windows.end_of(self, window: Size) -> Int { @start_of(window) + @bed }
 
-// A window holds both of its ends.
-pub spec fn Windows.holds(self, window: Size, x: Int) -> Bool {
-  @start_of(window) <= x <= @end_of(window)
-}
-
 // The earliest window that holds x. Taking the earliest keeps a mark on the line between two
 // windows from waiting for the later one, when its piece may be cut free in the earlier.
 pub fn Windows.first_to_reach(self, x: X) -> Size {
   claim @holds(result, x)
+  claim result == 0 or @far_end(result - 1) < x
+  claim every earlier in 0..result { @far_end(earlier) < x } by { ends_in_order(self) }
 
   last = @starts.size - 1
   beyond = x - @end_of(last)
@@ -103,6 +166,7 @@ pub fn split(segment: Segment, windows: Windows) -> List<Stroke> {
     stroke.window == windows.first_to_reach(segment.bounds().right)
   }
 
+  proof ends_in_order(windows)
   (first, last) = window_span(segment, windows)
   is_forward = segment.dx() > 0
   var strokes = List<Stroke>(), from = segment.from
@@ -112,13 +176,16 @@ pub fn split(segment: Segment, windows: Windows) -> List<Stroke> {
     invariant first <= window <= last
     invariant strokes.size == if is_forward { window - first } else { last - window }
     invariant if is_forward {
-      windows.start_of(window) <= from.x < segment.to.x and from.x < windows.end_of(window)
+      windows.near_end(window) <= from.x < segment.to.x and from.x < windows.far_end(window)
     } else if segment.dx() < 0 {
-      segment.to.x < from.x <= windows.end_of(window) and from.x > windows.start_of(window)
+      segment.to.x < from.x <= windows.far_end(window)
+        and (window == 0 or from.x > windows.far_end(window - 1))
     } else {
       first == last
     }
 
+    proof leaves_no_gap(windows, window)
+    proof if window > 0 { leaves_no_gap(windows, window - 1) }
     to = crossing(
       segment,
       if is_forward { windows.end_of(window) } else { windows.end_of(window - 1) },
