@@ -27,6 +27,7 @@ pub data Bounds { left: X, right: X, low: Y, high: Y }
 pub fn Bounds.around(points: [Point]) -> Bounds {
   require not points.is_empty()
   claim every point in points { result.has(point) }
+  claim any point in points { point.x == result.left }
   claim any point in points { point.x == result.right }
   claim any point in points { point.y == result.high }
 

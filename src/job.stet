@@ -4,7 +4,7 @@ import ./piece { are_apart, Mark, Piece }
 import ./plan { cut_count, mark_cut_count, Plan }
 import ./refusal { Refusal }
 import ./rounding
-import ./windows { BedLength, Mode, Windows }
+import ./windows { BedLength, is_next_start, Mode, Windows }
 
 const max_pieces = 2_000
 const max_cuts = 200_000
@@ -36,8 +36,16 @@ spec fn has_no_hole_twice(marks: [Mark]) -> Bool {
 
 pub fn Job.new(width: Y, bed: BedLength) -> Job { Job { width, bed } }
 
+spec fn Job.is_laid_out(self, windows: Windows, mode: Mode) -> Bool {
+  bounds = @pieces.map(piece => piece.bounds)
+  windows.bed == @bed and windows.mode == mode and windows.near_end(0) == 0 and every window: Size {
+    (next, end) = (windows.near_end(window + 1), windows.far_end(window))
+    if mode is :plain { next == end } else { is_next_start(next, end, bounds, @bed) }
+  }
+}
+
 pub fn Job.windows(self, mode: Mode) -> Windows {
-  claim result.bed == @bed and result.mode == mode
+  claim @is_laid_out(result, mode)
   claim every piece in @pieces { result.waits_for(piece.bounds) }
 
   match mode {
@@ -147,7 +155,7 @@ fn Job.mark_piece(edit self, name: Str, add_mark: fn(edit Piece) fails Refusal) 
 
 pub fn Job.plan(self, mode: Mode) -> Plan {
   claim if succeeds {
-    result.pieces == @pieces and result.windows == @windows(mode)
+    result.pieces == @pieces and @is_laid_out(result.windows, mode)
   }
 
   claim if mode is :plain { fails == @pieces.is_empty() } else { fails or not @pieces.is_empty() }

@@ -45,6 +45,10 @@ pub type Machine {
   // The cloth never goes past a cut that hasn't been made.
   claim if @next_cut() is some(cut) { @window <= cut.window }
 
+  // Nor does it go back from one that has been made, or move once a stroke has been begun.
+  claim @done == 0 or @plan.cuts[@done - 1].window <= @window
+  claim @reached == 0 or @window == @plan.cuts[@done].window
+
   // The knife is never in cloth that the vacuum isn't holding.
   claim @has_vacuum or @knife is :up
 
@@ -83,6 +87,20 @@ pub type Machine {
       @head == old @head or (old @knife is :up and @knife is :up)
     }
   }
+
+// After START WHOLE, the cloth never moves between the first and the last cut of a piece that fits
+// the bed: whenever one of its cuts has been begun and one isn't finished, their window is on it.
+pub proof fn cloth_is_still_for_a_short_piece(machine: Machine, begun: Size, unfinished: Size) {
+  require machine.plan.windows.mode is :whole
+  require begun < machine.done or (begun == machine.done and machine.reached > 0)
+  require machine.done <= unfinished < machine.plan.cuts.size
+  require machine.plan.cuts[begun].piece == machine.plan.cuts[unfinished].piece
+  require machine.plan.pieces[machine.plan.cuts[begun].piece].value.fits_bed(
+    machine.plan.windows.bed
+  )
+
+  claim machine.window == machine.plan.cuts[begun].window
+}
 
 // It has the same plan, and is at least as far through it.
 pub spec fn Machine.has_gone_on_from(self, before: Machine) -> Bool {

@@ -44,6 +44,17 @@ pub type Piece {
   claim any edge in @edges { edge.from.y == @bounds.high }
   claim every edge in @edges { @bounds.has(edge.from) and @bounds.has(edge.to) }
 
+  // They begin where the outline does, so they fit the bed if the piece does.
+  claim any edge in @edges { edge.from.x == @bounds.left }
+
+// No two of its corners are more than a bed apart along the roll.
+pub spec fn Piece.fits_bed(self, bed: Int) -> Bool {
+  opaque
+  every one in @edges {
+    every other in @edges { one.from.x - other.from.x <= bed }
+  }
+}
+
 // The piece has no marks yet, and its edges go through the points in order, and back to the first.
 pub spec fn Piece.is_made_from(self, name: Name, points: [Point]) -> Bool {
   @name == name and @edges == loop_through(points) and @marks.is_empty()

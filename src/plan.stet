@@ -68,11 +68,27 @@ pub type Plan {
   }
 
   // The cloth only goes forward, and no cut is off the bed.
-  claim every i in 1..@cuts.size { @cuts[i - 1].window <= @cuts[i].window }
+  claim every j, later in @cuts {
+    every i in 0..j { @cuts[i].window <= later.window }
+  }
+
   claim every cut in @cuts { is_on_bed(cut, @windows) }
   claim every cut in @cuts {
     cut.piece < @pieces.size and is_no_wider(cut, @pieces[cut.piece].value)
   }
+
+  claim every cut in @cuts {
+    cut.piece < @pieces.size and is_whole_if_short(cut, @pieces[cut.piece].value, @windows)
+  }
+
+// After START WHOLE, no cut of a piece that fits the bed is split, and they're all in one window.
+spec fn is_whole_if_short(cut: Cut, piece: Piece, windows: Windows) -> Bool {
+  if windows.mode is :whole and piece.fits_bed(windows.bed) {
+    cut.path() == cut.whole and cut.window == windows.first_to_reach(piece.bounds.right)
+  } else {
+    true
+  }
+}
 
 // All that the pieces ask for. windows.stet proves that `split` covers a segment.
 pub spec fn cuts_for(pieces: [Frozen<Piece>], windows: Windows) -> [Cut] {
@@ -193,6 +209,8 @@ fn cuts_of(piece: Piece, index: Size, windows: Windows) -> List<Cut> {
     cut.piece == index and is_on_bed(cut, windows) and is_no_wider(cut, piece)
   }
 
+  claim every cut in result { is_whole_if_short(cut, piece, windows) }
+
   if windows.keeps_whole(piece.bounds) { return whole_cuts(piece, index, windows) }
   mark_cuts(piece, index, windows) + outline_cuts(piece, index, windows)
 }
@@ -204,6 +222,7 @@ fn whole_cuts(piece: Piece, index: Size, windows: Windows) -> List<Cut> {
   claim any cut in result { not cut.is_mark() }
   claim every cut in result {
     cut.piece == index
+      and cut.path() == cut.whole
       and cut.window == windows.first_to_reach(piece.bounds.right)
       and is_on_bed(cut, windows)
       and is_no_wider(cut, piece)

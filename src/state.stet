@@ -36,6 +36,9 @@ pub type State {
   // What's being cut is the job that was sent.
   claim @machine.plan.cuts.is_empty() or @machine.plan.pieces == @job.pieces
 
+  // Nothing of START WHOLE outlasts its job.
+  claim if @machine.plan.cuts.is_empty() { @machine.plan.windows == Windows(@setup.bed) }
+
   // No cut goes off the side of the cloth.
   claim every cut in @machine.plan.cuts { cut.path().bounds().high <= @setup.width }
 
@@ -82,6 +85,13 @@ pub fn State.handle(edit self, request: Request, now: MonotonicTime) -> Reply {
       not is_ready or mode is :whole
     }
   }
+
+  // START cuts the very plan that WINDOWS describes, and is refused just when there's none.
+  claim if request is :start(mode) and old @machine.plan.cuts.is_empty() {
+    if @job.plan(mode) returns plan { succeeds and @machine.plan.value == plan } else { fails }
+  }
+
+  claim if request is :windows(mode) { succeeds and result == :windows(@job, mode) }
 
   // Once a job is started, no request but CLEAR can change it, or take it back to an earlier point.
   claim if not old @machine.plan.cuts.is_empty() and request is not :clear {

@@ -157,6 +157,15 @@ pub fn split(segment: Segment, windows: Windows) -> List<Stroke> {
   claim every stroke in result { fits(stroke, windows) }
   claim every stroke in result { stroke.path.bounds().high <= segment.bounds().high }
 
+  // It's only split at far ends, and each part is cut in the first window that reaches all of it.
+  claim every i in 1..result.size {
+    result[i].path.from.x == windows.far_end(min(result[i - 1].window, result[i].window))
+  }
+
+  claim every stroke in result {
+    stroke.window == 0 or windows.far_end(stroke.window - 1) < stroke.path.bounds().right
+  }
+
   // The last of it is cut in the window of its furthest point.
   claim every stroke in result {
     stroke.window <= windows.first_to_reach(segment.bounds().right)
