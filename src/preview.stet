@@ -35,7 +35,6 @@ fn split_pieces(plan: Plan) -> List<Size> {
 
   var has_earlier_cut = List.filled(plan.freeing_cuts.size, false)
   for at, cut in plan.cuts {
-    invariant has_earlier_cut.size == plan.freeing_cuts.size
     invariant every piece, position in plan.freeing_cuts {
       has_earlier_cut[piece] == any seen in plan.cuts[..at] {
         seen.piece == piece and seen.window != plan.cuts[position].window

@@ -76,11 +76,6 @@ pub fn Windows.around(pieces: [Bounds], bed: BedLength) -> Windows {
 
   var starts: List<X> = [0]
   loop {
-    invariant starts.size >= 1 and starts[0] == 0
-    invariant every j, later in starts {
-      every i in 0..j { starts[i] < later }
-    }
-
     invariant every i in 1..starts.size {
       is_next_start(starts[i], starts[i - 1] + bed, pieces, bed)
     }
@@ -113,7 +108,7 @@ pub fn Windows.end_of(self, window: Size) -> Int { @start_of(window) + @bed }
 pub fn Windows.first_to_reach(self, x: X) -> Size {
   claim @holds(result, x)
   claim result == 0 or @far_end(result - 1) < x
-  claim every earlier in 0..result { @far_end(earlier) < x } by { ends_in_order(self) }
+  claim every earlier in 0..result { @far_end(earlier) < x }
 
   last = @starts.size - 1
   beyond = x - @end_of(last)

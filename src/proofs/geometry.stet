@@ -62,8 +62,8 @@ proof fn meeting_is_found(a: Segment, b: Segment) {
   prove every at: Meeting {
     if meet_at(a, b, at) { seem_to_meet(a, b) }
   } by {
-    meeting_is_in_bounds(a, b, at)
-    meeting_straddles(a, b, at)  // Each has an end on either side of the other.
+    meeting_is_in_bounds(a, b, at)  // Their bounds touch.
+    meeting_straddles(a, b, at)     // Each has an end on either side of the other.
     meeting_straddles(b, a, Meeting { first: at.second, second: at.first, whole: at.whole })
   }
 }
@@ -121,11 +121,11 @@ proof fn found_is_meeting(a: Segment, b: Segment) {
       in_line_is_in_bounds(a, b.from)
       in_line_is_in_bounds(a, b.to)
       in_line_is_in_bounds(b, a.from)
-      in_line_is_in_bounds(b, a.to)
+      in_line_is_in_bounds(b, a.to)  // That covers all four ends.
       end_is_meeting(a, b, b.from)
       end_is_meeting(a, b, b.to)
       end_is_meeting(b, a, a.from)
-      end_is_meeting(b, a, a.to)
+      end_is_meeting(b, a, a.to)  // Whichever end it is, they meet there.
     }
   }
 }
@@ -141,7 +141,7 @@ proof fn overlap_doubles_back(edge: Segment, next: Segment, at: Meeting) {
   prove edge.dx() * back + next.dx() * at.second == 0
   prove edge.dy() * back + next.dy() * at.second == 0  // So the two go opposite ways.
   prove back > 0 and at.second > 0
-  prove edge.dot(next) * back == -next.squared_length() * at.second
+  prove edge.dot(next) * back == -next.squared_length() * at.second  // So the dot is negative.
   prove next.squared_length() > 0
 }
 
