@@ -614,3 +614,9 @@ test "of callers who start a job both ways at once, the winner's windows are cut
     expect window_ends() == ["2000", end]
   })
 }
+
+test "a caller who hangs up after WINDOWS WHOLE still gets its reply, in order" with scenarios {
+  with_server(() => {
+    expect send_and_hang_up("{square}WINDOWS WHOLE\nCLEAR\n") == "OK\nOK at=0 split=\nOK\n"
+  })
+}
