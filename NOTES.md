@@ -23,7 +23,7 @@ None.
 - Pieces that touch are refused, since a shared edge would be cut twice, or a neighbor's cuts could free a piece.
 - There's no least gap between cuts. Where rounding lays the two sides of a needle-thin corner on one stroke, the knife goes over it twice, and each side still counts as cut once. A notch's start is rounded too, and may touch a neighbor that's under 0.01 mm from its piece.
 - There's no least radius. A corner is sharp when one edge turns from the last by more than 30 degrees, so a corner that's rounded off by tiny edges is cut without lifting.
-- There's no limit on the time to check an outline, and other callers wait meanwhile.
+- There's no limit on the time to check an outline, or to judge a job again for `START WHOLE`, and other callers wait meanwhile. They don't wait for `WINDOWS`.
 - A lost vacuum leaves the cloth where it was.
 - The roll is a kilometre long. A job may have 2,000 pieces and 200,000 cuts, a piece 2,000 points and 500 marks, and a line 65,536 bytes.
 - A name is up to 64 letters, digits, `-`, `_` and `.`. Commands are in capitals.
@@ -39,7 +39,7 @@ None.
 - After plain `START`, windows begin at multiples of the bed's length. A cut along the line between two belongs to the earlier.
 - A piece is short if its greatest x minus its least x is at most the bed's length. After `START WHOLE`, the first window begins at 0, and the next at this one's far end or at the least x of a short piece that's still uncut, whichever is less. The last window is the last that has a cut, and empty ones before it count.
 - After `START WHOLE`, a short piece is cut with all its marks in the first window that holds all of it, ends included. A long piece is split at each window's far end, and each part or hole is made in the first window that reaches all of it.
-- Lines are judged as they arrive for plain `START`, even if the job will be started with `WHOLE`. `START WHOLE` and `WINDOWS WHOLE` judge the job again as it would be cut, for rounding and for the limit on cuts. A job that they refuse can still be started with plain `START`.
+- Lines are judged as they arrive for plain `START`, even if the job will be started with `WHOLE`. `START WHOLE` and `WINDOWS WHOLE` judge the job again as it would be cut, for rounding and for the limit on cuts. The explanation names the piece, but not which of its marks. A job that they refuse can still be started with plain `START`.
 - The status and the drawing have plain `START`'s windows and cuts until a job is started, and then its own. A window's number is drawn midway between its far end and the one before.
 - In each window, every piece's marks come before any outline. Otherwise cuts are made in the order that they were sent, piece by piece.
 - The table cuts at 500 mm a second, travels at 1,000 and advances the cloth at 250. A lift or a plunge takes 0.1 s, a hole 0.3 s, and a change of blade no time. An advance takes time by its length.

@@ -37,6 +37,8 @@ End the last line of a file too. If you close your sending side partway through 
 | `NOTCH name x,y x,y` | Adds a slit, from a point on the piece's outline to one inside it. |
 | `DRILL name x,y` | Adds a hole inside the piece, unless it already has one at that very point. |
 | `START` | Begins cutting. The job can't be changed after this. |
+| `START WHOLE` | Begins cutting, and cuts each piece whole if it fits the bed, as below. |
+| `WINDOWS`, `WINDOWS WHOLE` | Says where the windows of `START` or `START WHOLE` begin, and which pieces it splits. |
 | `STATUS` | Reports progress, as below. |
 | `VACUUM OFF`, `VACUUM ON` | Loses the vacuum, which lifts the knife and stops the table, or restores it. |
 | `BLADE` | Lifts the knife and fits a new blade. |
@@ -49,15 +51,29 @@ The state is `loading`, `cutting`, `no_vacuum`, `dull_blade` or `finished`. A st
 
 In the drawing, outlines are dashed until they're cut, and then solid. Freed pieces are green, and notches and holes appear in red as they're made. An orange dot shows where the knife goes into an outline: at its start, after a sharp corner, or at a window's edge.
 
+### Keeping pieces whole
+`START` always advances the cloth by a full bed, so it splits any piece that lies across a window's end. `START WHOLE` advances only as far as the first piece that fits the bed and is still uncut, and cuts each such piece in the first window that holds all of it. So its windows may overlap. A piece that's longer than the bed is cut as far as each window reaches.
+
+You can ask about either before, during or after cutting, and it changes nothing. For the example gown:
+
+    WINDOWS
+    OK at=0,2000,4000 split=back,front,sash,cape
+    WINDOWS WHOLE
+    OK at=0,700,2700,4700 split=back,sash
+
+`at` lists where each window begins, and `split` the pieces that have cuts in more than one. The status and the drawing have plain `START`'s windows and cuts until the job is started, and then its own.
+
+Other windows split long pieces at other points, so `START WHOLE` and `WINDOWS WHOLE` judge the job again. They reply `ERR outline`, `ERR overlap` or `ERR mark`, and name the piece, if rounding would then make cuts meet or leave a mark too near a split edge, and `ERR too_big` if there would be over 200,000 cuts. Plain `START` still works after that.
+
 ## Limits that you may meet
 - There's no least gap between cuts, so rounding to 0.01 mm can lay the two sides of a needle-thin corner on one stroke, and each side still counts as cut once.
 - There's no least radius: a corner is sharp when one edge turns from the last by more than 30 degrees, so one that's rounded off by tiny edges is cut without lifting.
-- There's no limit on the time to check an outline, so intricate pieces that nest closely can keep every caller waiting for seconds a piece.
+- There's no limit on the time to check an outline, so intricate pieces that nest closely can keep every caller waiting for seconds a piece. `START WHOLE` checks them all again in one go, which took two minutes for the worst job that was tried. `WINDOWS WHOLE` takes as long, but other callers don't wait for it.
 
 ## What's proved
 Only a line that has been read up to its newline is run. Telling the caller of an unfinished one is only tested.
 
-The other proofs begin at a request that has been parsed, and end at the table's state and the lines that go into the drawing. Apart from splitting a segment and finding a point along one, they don't rule out a panic, which would end that one connection and change nothing.
+The other proofs begin at a request that has been parsed, and end at the table's state, the lines that go into the drawing, and the lists that go into a reply to `WINDOWS`. They hold after `START` and `START WHOLE` alike. Apart from splitting a segment and finding a point along one, they don't rule out a panic, which would end that one connection and change nothing.
 
 **The job**
 - The job holds just the outlines and marks that were accepted since the last `CLEAR`, and a refused request leaves it as it was. A piece's edges go through its points in order, and back to the first. Once it's started, only `CLEAR` can change it.
@@ -71,6 +87,13 @@ The other proofs begin at a request that has been parsed, and end at the table's
 - When a segment is split between windows, its parts run from one end to the other and never go back. Each begins at the very point where the last one ends, which is within 0.005 mm of the segment.
 - A piece is never freed before its marks are made: its last cut is on its outline. In each window, all the marks come before any piece's outline. That rounding can't let it come loose sooner is only tested.
 - A piece counts as freed just when none of its cuts is left, and a job is only `finished` when all its pieces are.
+
+**The windows**
+- The first begins at 0. After `START`, each of the others begins at the last one's far end. After `START WHOLE`, it begins there or at the least x of a piece that fits the bed and goes past that end, whichever is less.
+- After `START WHOLE`, no cut of a piece that fits the bed is split, and the cloth never moves between its first cut and its last.
+- A segment is only split at windows' far ends, and each part is cut in the first window that reaches all of it.
+- The plan that `START` or `START WHOLE` cuts depends only on the job, and `WINDOWS` is handed that same job whenever it's asked. The lists that are read from a plan have where each window begins, up to the last that has a cut, and just the pieces with cuts in more than one, in the order sent. That `WINDOWS` reads the right plan, and writes its lists as a reply, is only tested.
+- A job that isn't started has plain `START`'s windows, whatever was cut before it.
 
 **The table**
 - It makes the cuts in the plan's order, and goes on from just where it stopped, so it skips nothing and cuts nothing again. Given the vacuum, a sharp blade and time, each motion brings it closer to finishing. Handing it that time is only tested.
@@ -86,9 +109,13 @@ Except for the last, these are compared with plain models on generated shapes or
 - Which points are inside an outline, and so that no piece lies inside another, or has a hole in another.
 - That a notch meets its outline at one point at most, and that fair notches, holes and neighbors are accepted.
 - Refusing cuts that would only meet once they're split between windows and rounded, and notches that would then meet their outline twice. NOTES.md has two cases that aren't refused.
+- Which jobs `START WHOLE` refuses for rounding, and that it accepts the rest. Its limit on cuts is tried on examples.
+- The order of cuts within a window after `START WHOLE`, and that the text of a reply to `WINDOWS` is what a watcher then sees.
 - The drawing's text, green pieces and orange dots. The SVG is read back at each stop, and compared with what a watcher saw the knife do.
 - The totals of cuts and windows in the status, and that polling doesn't change how far the table gets.
 - The reply to an unfinished line, for files that are cut short at any byte by a hang-up, silence or a shutdown.
 - The protocol, the quotas, the timing, the status's text, and callers who act at the same time.
+
+slow/intricate.py starts a job that takes a long time to judge again. The gate doesn't run it.
 
 Nothing tests how the drawing looks in a browser.
