@@ -1,7 +1,7 @@
 # Notes
 
 ## Open questions
-None.
+- **What should `AFTER` do on the edge that frees its piece?** The ticket has the notch cut straight after its edge, but by then the piece would be loose, which rule 4 forbids. Rule 4 is kept: the notch is accepted, and whatever part of it would follow that stroke is cut with the window's other marks, as if it had no `AFTER`. The caller isn't told. To have that edge cut first, begin the outline at another point, so that an edge with no such notch is cut last.
 
 ## Rules that must always hold
 1. Every segment of my outline is cut exactly once, however often the table is stopped.
@@ -17,6 +17,8 @@ None.
 11. After `START WHOLE`, the cloth never moves between the first and the last cut of a piece that fits the bed.
 12. The windows and the split pieces are just those that `WINDOWS`, or `WINDOWS WHOLE`, gave.
 13. Every rule that must hold after `START` holds after `START WHOLE` too.
+14. `AFTER` changes only the order of cuts. The same strokes and holes are made, each in the same window, so `WINDOWS` gives the same answer with it or without it.
+15. A notch is accepted with `AFTER` just when it would be accepted without it.
 
 ## Other rules
 - All callers share one table, and any of them may stop or clear another's job.
@@ -41,7 +43,10 @@ None.
 - After `START WHOLE`, a short piece is cut with all its marks in the first window that holds all of it, ends included. A long piece is split at each window's far end, and each part or hole is made in the first window that reaches all of it.
 - Lines are judged as they arrive for plain `START`, even if the job will be started with `WHOLE`. `START WHOLE` and `WINDOWS WHOLE` judge the job again as it would be cut, for rounding and for the limit on cuts. The explanation names the piece, but not which of its marks. A job that they refuse can still be started with plain `START`.
 - The status and the drawing have plain `START`'s windows and cuts until a job is started, and then its own. A window's number is drawn midway between its far end and the one before.
-- In each window, every piece's marks come before any outline. Otherwise cuts are made in the order that they were sent, piece by piece.
+- In each window, every piece's marks come before any outline, except for notches that follow their edges. Otherwise cuts are made in the order that they were sent, piece by piece.
+- Each part of an `AFTER` notch is cut straight after its edge's part in the same window, and several on one edge in the order sent. It's cut with the window's other marks if there's no such part, or if the piece would be loose by then.
+- A piece is loose once the cuts around it are closed. That's at its last stroke, unless rounding brings both sides of a needle-thin corner to one point at a window's end. Then the strokes beyond that point don't hold it, though it only counts as freed once they're cut.
+- A notch's edge is the one that its start is on, once that has been moved to the outline and rounded. At a corner, it's the one that leaves the corner. If rounding leaves the start just off the outline, it's the edge that it was moved to.
 - The table cuts at 500 mm a second, travels at 1,000 and advances the cloth at 250. A lift or a plunge takes 0.1 s, a hole 0.3 s, and a change of blade no time. An advance takes time by its length.
 - Only the knife's strokes wear the blade, but a dull blade stops the drill and the conveyor too.
 - The blade's wear and a lost vacuum carry over to the next job. A job that's started without the vacuum waits for it.
