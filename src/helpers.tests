@@ -64,7 +64,7 @@ fn Squeezed.place(self, row: Int, spot: (Int, Int)) -> Point {
 // Every stroke and hole of a piece, in no particular order. A hole begins and ends at one point.
 pub fn expected_paths(piece: Piece, bed: Int) -> List<Segment> {
   piece.edges.flat_map(edge => parts_of(edge, bed)) + piece.marks.flat_map(mark => match mark {
-    :notch(slit) => parts_of(slit, bed)
+    :notch(slit, _) => parts_of(slit, bed)
     :drill(point) => [Segment { from: point, to: point }]
   })
 }

@@ -1,6 +1,6 @@
 // The pieces that are laid out on the roll.
 import ./geometry { in_mm, Point, Y }
-import ./piece { are_apart, Mark, Piece }
+import ./piece { are_apart, Mark, Piece, Timing }
 import ./plan { cut_count, mark_cut_count, Plan }
 import ./refusal { Refusal }
 import ./rounding
@@ -111,8 +111,15 @@ pub spec fn Job.has_drilled(self, before: Job, name: Str, point: Point) -> Bool 
   @has_marked(before, name, (piece, was) => piece.marks == was.marks + [:drill(point)])
 }
 
-pub spec fn Job.has_notched(self, before: Job, name: Str, near: Point, tip: Point) -> Bool {
-  @has_marked(before, name, (piece, was) => piece.is_notched(was, near, tip))
+pub spec fn Job.has_notched(
+  self,
+  before: Job,
+  name: Str,
+  near: Point,
+  tip: Point,
+  timing: Timing,
+) -> Bool {
+  @has_marked(before, name, (piece, was) => piece.is_notched(was, near, tip, timing))
 }
 
 pub fn Job.add_drill(edit self, name: Str, point: Point) {
@@ -121,13 +128,13 @@ pub fn Job.add_drill(edit self, name: Str, point: Point) {
   @mark_piece(name, piece => piece.add_drill(point))
 }
 
-pub fn Job.add_notch(edit self, name: Str, near: Point, tip: Point) {
-  claim if succeeds { @has_notched(old self, name, near, tip) }
+pub fn Job.add_notch(edit self, name: Str, near: Point, tip: Point, timing: Timing = :with_marks) {
+  claim if succeeds { @has_notched(old self, name, near, tip, timing) }
   claim if any piece in old @pieces { piece.name == name and piece.value.has_notch_to(tip) } {
     fails
   }
 
-  @mark_piece(name, piece => piece.add_notch(near, tip))
+  @mark_piece(name, piece => piece.add_notch(near, tip, timing))
 }
 
 fn Job.mark_piece(edit self, name: Str, add_mark: fn(edit Piece) fails Refusal) {

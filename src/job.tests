@@ -1,5 +1,5 @@
 import ./geometry { Segment }
-import ./helpers { at, in_any_order, job_of, rectangle, Sketch, SmallBed }
+import ./helpers { at, in_any_order, job_of, rectangle, Sketch, SmallBed, Spot }
 import ./plan { Plan }
 import ./plain_shapes { is_inside, outline_of, shared_places, Small }
 
@@ -127,4 +127,37 @@ test "a hole that's sent again to a full piece or a full job is refused as too b
   for x in 1..=count { job.add_drill("a", at(x, 5)) }
   expect job.add_drill("a", at(1, 5)) fails Refusal { code: :too_big, .. }
   expect job.add_drill("a", at(1, 10)) fails Refusal { code: :mark, .. }
+}
+
+// ## Notches that follow their edges
+
+fn reply_to_notch(edit job: Job, near: Point, tip: Point, timing: Timing) -> Text {
+  job.add_notch("a", near, tip, timing) catch refusal { return refusal.reply() }
+  "OK"
+}
+
+test "a notch gets the same reply with AFTER, whichever of the earlier ones had it" (
+  corners: [(Small, Small); 8],
+  bed: SmallBed,
+  notches: [(Spot, Spot, Spot, Spot, Timing); 30],
+) {
+  var plain = Job(1_000, bed)
+  outline = outline_of(corners).map(point => at(3 * point.x, 3 * point.y))
+  plain.add_piece(Piece("a", outline)) catch _ { return }
+  var mixed = copy plain
+  for (x, y, tip_x, tip_y, timing) in notches {
+    (near, tip) = (at(x, y), at(tip_x, tip_y))
+    expect reply_to_notch(edit mixed, near, tip, timing)
+      == reply_to_notch(edit plain, near, tip, :with_marks)
+    expect mixed.cut_count == plain.cut_count
+  }
+}
+
+test "a notch with AFTER counts toward the limits on marks and on cuts" {
+  var job = Job(1_000, 100)
+  (length, count) = each((1_000, 500), (9_999_800, 2))
+  job.add_piece(rectangle("a", 0, 0, length, 10))
+  for x in 1..=count { job.add_notch("a", at(x, 0), at(x, 5), :after_edge) }
+  expect reply_to_notch(edit job, at(900, 0), at(900, 5), each(Timing.all))
+    .starts_with("ERR too_big")
 }

@@ -14,8 +14,11 @@ const name_characters =
 
 pub type Name = Text where 1 <= it.size <= 64 and it.bytes.all(c => name_characters.has(c))
 
-// A notch is a slit, which starts on the outline.
-pub type Mark = drill(Point) | notch(Segment)
+// A notch is a slit, which starts on the outline. If it was sent with AFTER, it names its edge.
+pub type Mark = drill(Point) | notch(slit: Segment, after: Segment?)
+
+// When a caller wants a notch to be cut.
+pub type Timing = with_marks | after_edge
 
 pub type Piece {
   pub readonly name: Name,
@@ -63,14 +66,15 @@ pub spec fn Piece.is_made_from(self, name: Name, points: [Point]) -> Bool {
 spec fn is_well_placed(mark: Mark, edges: [Segment]) -> Bool {
   match mark {
     :drill(point) => encloses(edges, point)
-    :notch(slit) => slit.from != slit.to and encloses(edges, slit.to) and enters_once(slit, edges)
+    :notch(slit, _) =>
+      slit.from != slit.to and encloses(edges, slit.to) and enters_once(slit, edges)
   }
 }
 
 spec fn is_within(mark: Mark, bounds: Bounds) -> Bool {
   match mark {
     :drill(point) => bounds.has(point)
-    :notch(slit) => bounds.has(slit.from) and bounds.has(slit.to)
+    :notch(slit, _) => bounds.has(slit.from) and bounds.has(slit.to)
   }
 }
 
@@ -84,26 +88,27 @@ spec fn enters_once(slit: Segment, edges: [Segment]) -> Bool {
 }
 
 spec fn do_notches_meet(a: Mark, b: Mark) -> Bool {
-  a is :notch(one) and b is :notch(other) and meet(one, other)
+  a is :notch(one, _) and b is :notch(other, _) and meet(one, other)
 }
 
 // The piece has one more mark, which is a notch from within a millimetre of `near` to `tip`.
-pub spec fn Piece.is_notched(self, before: Piece, near: Point, tip: Point) -> Bool {
-  @marks.last() is some(:notch(slit))
-    and @marks == before.marks + [:notch(slit)]
+pub spec fn Piece.is_notched(self, before: Piece, near: Point, tip: Point, timing: Timing) -> Bool {
+  @marks.last() is some(:notch(slit, after))
+    and @marks == before.marks + [:notch(slit, after)]
     and slit.to == tip
     and Segment { from: slit.from, to: near }.squared_length() <= millimetre * millimetre
+    and (after is none) == (timing is :with_marks)
 }
 
 pub spec fn Piece.has_notch_to(self, tip: Point) -> Bool {
-  any mark in @marks { mark is :notch(slit) and slit.to == tip }
+  any mark in @marks { mark is :notch(slit, _) and slit.to == tip }
 }
 
 // How far along the roll a mark goes.
 pub fn Mark.reach(self) -> X {
   match self {
     :drill(point) => point.x
-    :notch(slit) => slit.bounds().right
+    :notch(slit, _) => slit.bounds().right
   }
 }
 
@@ -171,8 +176,8 @@ pub fn Piece.add_drill(edit self, point: Point) {
 
 // The slit starts at the outline's nearest point, since a point that's written to two decimals is
 // seldom exactly on a slanted edge.
-pub fn Piece.add_notch(edit self, near: Point, tip: Point) {
-  claim if succeeds { @is_notched(old self, near, tip) } else { @marks == old @marks }
+pub fn Piece.add_notch(edit self, near: Point, tip: Point, timing: Timing = :with_marks) {
+  claim if succeeds { @is_notched(old self, near, tip, timing) } else { @marks == old @marks }
   claim if (old self).has_notch_to(tip) { fails }
 
   home = @edges.min_by(edge => squared_distance(edge, near)) else panic("a piece has edges")
@@ -193,14 +198,20 @@ pub fn Piece.add_notch(edit self, near: Point, tip: Point) {
   }
 
   prove every mark in @marks {
-    if mark is :notch(other) { meet(other, slit) == other.touches(slit) }
+    if mark is :notch(other, _) { meet(other, slit) == other.touches(slit) }
   }
 
-  if @marks.any(mark => mark is :notch(other) and other.touches(slit)) {
+  if @marks.any(mark => mark is :notch(other, _) and other.touches(slit)) {
     fail Refusal(:mark, "the notch meets another")
   }
 
-  @marks.push(:notch(slit))
+  after = if timing is :after_edge { @edge_at(slit.from) else home } else { none }
+  @marks.push(:notch(slit, after))
+}
+
+// The edge that the point is exactly on. A corner is on the edge that leaves it.
+fn Piece.edge_at(self, point: Point) -> Segment? {
+  @edges.first_where(edge => edge.has(point) and edge.to != point)
 }
 
 fn squared_distance(edge: Segment, point: Point) -> Int {

@@ -56,9 +56,9 @@ test "a notch starts at the nearest point of the outline, if that's within a mil
   piece.add_notch(at(3_100, 1_000), at(2_500, 1_000))
   piece.add_notch(at(3_050, 0), at(2_700, 300))
   expect piece.marks == [
-    :notch(line(1_050, 1_050, 1_500, 600)),
-    :notch(line(3_000, 1_000, 2_500, 1_000)),
-    :notch(line(3_000, 0, 2_700, 300)),
+    :notch(line(1_050, 1_050, 1_500, 600), none),
+    :notch(line(3_000, 1_000, 2_500, 1_000), none),
+    :notch(line(3_000, 0, 2_700, 300), none),
   ]
   expect piece.add_notch(at(3_101, 2_000), at(2_500, 2_000)) fails Refusal(
     :mark,
@@ -69,7 +69,8 @@ test "a notch starts at the nearest point of the outline, if that's within a mil
 test "a notch on a slanted edge is accepted, whichever side its start is rounded to" {
   var piece = Piece("a", [at(0, 0), at(3_000, 1_000), at(0, 1_000)])
   for start in [at(1_000, 333), at(2_000, 667)] { piece.add_notch(start, at(start.x, 900)) }
-  expect piece.marks == [:notch(line(1_000, 333, 1_000, 900)), :notch(line(2_000, 667, 2_000, 900))]
+  expect piece.marks
+    == [:notch(line(1_000, 333, 1_000, 900), none), :notch(line(2_000, 667, 2_000, 900), none)]
 }
 
 test "a notch can't free a part of its piece" {
@@ -108,6 +109,39 @@ test "a notch can't run along the outline, even where a dart's two sides round t
     "the notch cuts through a",
   )
   piece.add_notch(at(1_500, 1_000), at(1_500, 500))
+}
+
+// ## A notch's edge
+
+fn edge_of_notch(take piece: Piece, near: Point, tip: Point) -> Segment? {
+  var notched = piece
+  notched.add_notch(near, tip, :after_edge)
+  if notched.marks[0] is :notch(_, after) { after } else { none }
+}
+
+test "a notch's edge is the one that it starts on, or that leaves the corner that it starts at" {
+  piece = rectangle("a", 100, 100, 3_000, 3_000)
+  (near, edge) = each(
+    (at(500, 150), 0),
+    (at(2_999, 100), 0),
+    (at(3_000, 100), 1),
+    (at(3_050, 50), 1),  // The outline's nearest point is the corner.
+    (at(100, 101), 3),
+    (at(100, 100), 0),
+  )
+  expect edge_of_notch(piece, near, at(900, 900)) == piece.edges[edge]
+}
+
+test "a start that's rounded off a slanted edge, to either side, still has that edge" {
+  piece = Piece("a", [at(0, 1_000), at(0, 0), at(3_000, 1_000)])
+  start = each(at(1_000, 333), at(2_000, 667))
+  expect edge_of_notch(piece, start, at(start.x, 900)) == piece.edges[1]
+}
+
+test "where a dart's two sides round to one point, a notch's edge is the one that's there" {
+  dart: List<Point> = [at(1_510, 3_000), at(1_500, 1_000), at(1_500, 3_000)]
+  piece = Piece("a", [at(0, 0), at(3_000, 0), at(3_000, 3_000)] + dart + [at(0, 3_000)])
+  expect edge_of_notch(piece, at(1_500, 1_090), at(900, 1_090)) == line(1_500, 1_000, 1_500, 3_000)
 }
 
 // ## Generated shapes
@@ -152,13 +186,13 @@ test "a notch is accepted just if it ends inside, and meets the outline once" (
       notched.add_notch(near, tip) catch Refusal { code: :mark, .. } {}
 
       // A second meeting would free a part of the piece, or cut some of the outline again.
-      if notched.marks.first() is some(:notch(slit)) {
+      if notched.marks.first() is some(:notch(slit, _)) {
         expect slit.to == tip and places_on(piece.edges, slit).size <= 1
       }
 
       asked = Segment { from: near, to: tip }
       if piece.edges.any(edge => edge.from == near) and places_on(piece.edges, asked).size == 1 {
-        expect notched.marks == [:notch(asked)]
+        expect notched.marks == [:notch(asked, none)]
       }
     }
   }

@@ -58,7 +58,7 @@ pub fn whole_cuts_of(job: Job) -> List<Made> {
   for is_mark in [true, false] {
     for index, piece in job.pieces {
       marks = piece.marks.map(mark => match mark {
-        :notch(slit) => slit
+        :notch(slit, _) => slit
         :drill(point) => Segment { from: point, to: point }
       })
 

@@ -109,7 +109,7 @@ spec fn cuts_for_whole(piece: Piece, index: Size, windows: Windows) -> [Cut] {
     :drill(point) => {
       Cut { piece: index, window, work: :drill(point), whole: Segment { from: point, to: point } }
     }
-    :notch(slit) => Cut { piece: index, window, work: :notch(slit), whole: slit }
+    :notch(slit, _) => Cut { piece: index, window, work: :notch(slit), whole: slit }
   }) + piece.edges.map(edge => Cut { piece: index, window, work: :edge(edge), whole: edge })
 }
 
@@ -119,7 +119,7 @@ spec fn cuts_for_mark(mark: Mark, piece: Size, windows: Windows) -> [Cut] {
       whole = Segment { from: point, to: point }
       [Cut { piece, window: windows.first_to_reach(point.x), work: :drill(point), whole }]
     }
-    :notch(slit) => split(slit, windows).map(part => {
+    :notch(slit, _) => split(slit, windows).map(part => {
       Cut { piece, window: part.window, work: :notch(part.path), whole: slit }
     })
   }
@@ -231,7 +231,7 @@ fn whole_cuts(piece: Piece, index: Size, windows: Windows) -> List<Cut> {
   window = windows.first_to_reach(piece.bounds.right)
   marks = piece.marks.map(mark => match mark {
     :drill(point) => Work.drill(point)
-    :notch(slit) => Work.notch(slit)
+    :notch(slit, _) => Work.notch(slit)
   })
 
   (marks + piece.edges.map(edge => Work.edge(edge))).map(work => Cut {
@@ -263,7 +263,7 @@ fn mark_cuts(piece: Piece, index: Size, windows: Windows) -> List<Cut> {
           whole,
         })
       }
-      :notch(slit) => for stroke in split(slit, windows) {
+      :notch(slit, _) => for stroke in split(slit, windows) {
         cuts.push(Cut {
           piece: index,
           window: stroke.window,
@@ -309,5 +309,5 @@ pub fn cut_count(piece: Piece, windows: Windows) -> Int {
 
 // How many cuts a mark adds to a piece that isn't kept whole.
 pub fn mark_cut_count(mark: Mark, windows: Windows) -> Int {
-  if mark is :notch(slit) { stroke_count(slit, windows) } else { 1 }
+  if mark is :notch(slit, _) { stroke_count(slit, windows) } else { 1 }
 }

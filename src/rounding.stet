@@ -24,10 +24,10 @@ pub fn spoils_mark(piece: Piece, mark: Mark, windows: Windows) -> Bool {
   if windows.keeps_whole(piece.bounds) { return false }
   match mark {
     :drill(point) => may_stray_over(piece.edges, point, windows)
-    :notch(slit) => {
+    :notch(slit, _) => {
       near = piece.edges.filter(edge => starts_on(slit, edge))
       far = piece.edges.filter(edge => not starts_on(slit, edge))
-      notches = piece.marks.filter_map(other => if other is :notch(path) { path } else { none })
+      notches = piece.marks.filter_map(other => if other is :notch(path, _) { path } else { none })
       may_stray_over(piece.edges, slit.to, windows)
         or meets_again(slit, near, windows)
         or brings_together([slit], far + notches, windows)

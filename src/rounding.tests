@@ -159,12 +159,12 @@ test "as they're cut, marks are inside the outline, and notches are clear of oth
 
   piece = job.pieces[0]
   as_cut = piece.edges.flat_map(edge => parts_of(edge, bed))
-  notches = piece.marks.filter_map(mark => if mark is :notch(slit) { slit } else { none })
+  notches = piece.marks.filter_map(mark => if mark is :notch(slit, _) { slit } else { none })
   expect not only_meet_as_cut(notches, notches, bed)
   for mark in piece.marks {
     match mark {
       :drill(point) => expect is_inside(as_cut, point)
-      :notch(slit) => {
+      :notch(slit, _) => {
         expect leaves_piece_whole(parts_of(slit, bed), as_cut)
         expect not only_meet_as_cut(
           [slit],
@@ -190,7 +190,7 @@ test "a notch from a corner is refused just if rounding would spoil it" (
       var notched = copy piece
       notched.add_notch(corner, tip) catch _ { continue }
       slit = Segment { from: corner, to: tip }
-      expect spoils_mark(piece, :notch(slit), Windows(bed))
+      expect spoils_mark(piece, :notch(slit, none), Windows(bed))
         == not leaves_piece_whole(parts_of(slit, bed), as_cut)
     }
   }
@@ -207,7 +207,7 @@ test "a notch from anywhere along an outline leaves its piece whole" (
   for i in 0..13 * 9 {
     var job = copy plain
     job.add_notch("a", at(start.0, start.1), at(i % 13, i / 13)) catch _ { continue }
-    expect job.pieces[0].marks[0] is :notch(slit)
+    expect job.pieces[0].marks[0] is :notch(slit, _)
       and leaves_piece_whole(parts_of(slit, bed), as_cut)
   }
 }
@@ -328,7 +328,12 @@ test "a mark that's accepted again leaves its piece whole, as it's then cut" (
       continue
     }
 
-    parts = if job.pieces[0].marks[0] is :notch(slit) { whole_parts(job, piece, slit) } else { [] }
+    parts = if job.pieces[0].marks[0] is :notch(slit, _) {
+      whole_parts(job, piece, slit)
+    } else {
+      []
+    }
+
     is_safe = is_inside(as_cut, point) and leaves_piece_whole(parts, as_cut)
     _ = job.plan(:whole) catch refusal {
       expect refusal.code is :mark

@@ -131,7 +131,7 @@ spec fn is_carried_out(request: Request, before: Job, after: Job) -> Bool {
     :outline(name, points) => after.pieces.last() is some(piece)
       and piece.value.is_made_from(name, points)
       and after.pieces == before.pieces + [piece]
-    :notch(name, near, tip) => after.has_notched(before, name, near, tip)
+    :notch(name, near, tip) => after.has_notched(before, name, near, tip, :with_marks)
     :drill(name, point) => after.has_drilled(before, name, point)
     :clear => after.pieces.is_empty()
     :start(_) | :windows(_) | :vacuum(_) | :blade | :status | :drawing => after == before
