@@ -1,7 +1,7 @@
 // Ways for tests to write shapes. The numbers are the table's own, hundredths of a millimetre.
 import ./geometry { Point, Segment, X, Y }
 import ./job { Job }
-import ./piece { Name, Piece }
+import ./piece { Name, Piece, Timing }
 
 pub fn at(x: X, y: Y) -> Point { Point { x, y } }
 
@@ -24,7 +24,11 @@ pub data Sketch {
   is_reversed: Bool,
   drills: [(Spot, Spot); 3],
   notches: [(Spot, Spot); 3],
+  timed_notches: [TimedNotch; 5],
 }
+
+// It may start anywhere, since so small a piece is all within a millimetre of its outline.
+pub data TimedNotch { near: (Spot, Spot), tip: (Spot, Spot), timing: Timing }
 
 pub fn job_of(sketches: [Sketch], bed: SmallBed) -> Job {
   mixed_job_of(sketches.map(sketch => Squeezed { sketch, length: 12 }), bed)
@@ -50,9 +54,20 @@ pub fn mixed_job_of(sketches: [Squeezed], bed: SmallBed) -> Job {
     for i, spot in sketch.notches {
       job.add_notch(name, outline[i], squeezed.place(row, spot)) catch _ {}
     }
+
+    for notch in sketch.timed_notches {
+      (near, tip) = (squeezed.place(row, notch.near), squeezed.place(row, notch.tip))
+      job.add_notch(name, near, tip, notch.timing) catch _ {}
+    }
   }
 
   job
+}
+
+pub fn without_after(squeezed: Squeezed) -> Squeezed {
+  var plain = copy squeezed
+  for edit notch in plain.sketch.timed_notches { notch.timing = :with_marks }
+  plain
 }
 
 fn Squeezed.place(self, row: Int, spot: (Int, Int)) -> Point {

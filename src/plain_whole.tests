@@ -3,9 +3,21 @@ import ./geometry { Segment }
 import ./helpers { broken_at }
 import ./job { Job }
 import ./piece { Piece }
+import ./plain_after { with_notches_moved }
+import ./plan { Cut }
 
 // A hole begins and ends at one point.
-pub data Made { window: Int, piece: Int, is_mark: Bool, path: Segment }
+pub data Made { window: Int, piece: Int, is_mark: Bool, path: Segment, whole: Segment }
+
+pub fn Made.of(cut: Cut) -> Made {
+  Made {
+    window: cut.window,
+    piece: cut.piece,
+    is_mark: cut.is_mark(),
+    path: cut.path(),
+    whole: cut.whole,
+  }
+}
 
 pub fn fits_bed(piece: Piece, bed: Int) -> Bool { greatest_x(piece) - least_x(piece) <= bed }
 
@@ -63,17 +75,25 @@ pub fn whole_cuts_of(job: Job) -> List<Made> {
       })
 
       segments = if is_mark { marks } else { copy piece.edges }
-      for path in segments.flat_map(segment => whole_parts(job, piece.value, segment)) {
+      parts =
+        segments.flat_map(whole => whole_parts(job, piece.value, whole).map(path => (path, whole)))
+      for (path, whole) in parts {
         window = starts.find_where(start => if fits_bed(piece.value, job.bed) {
           lies_in(piece.value, start, job.bed)
         } else {
           max(path.from.x, path.to.x) <= start + job.bed
         })
 
-        made.push(Made { window: window else panic("it's never cut"), piece: index, is_mark, path })
+        made.push(Made {
+          window: window else panic("it's never cut"),
+          piece: index,
+          is_mark,
+          path,
+          whole,
+        })
       }
     }
   }
 
-  made.sorted_by(cut => cut.window)
+  with_notches_moved(job, made.sorted_by(cut => cut.window))
 }

@@ -1,5 +1,6 @@
 // The order in which a job's cuts are made: window by window, and in each window all the marks
-// before any outline.
+// before any outline, except for notches that follow their edges.
+import ./after { put_off_notches }
 import ./geometry { Point, Segment }
 import ./piece { Mark, Piece }
 import ./windows { split, stroke_count, Windows }
@@ -59,11 +60,13 @@ pub type Plan {
   // A piece's freeing cut is on its outline, and nothing of that piece comes after it.
   claim every piece, position in @freeing_cuts { is_last_of(@cuts, piece, position) }
 
-  // Nor can a neighbor's outline loosen the cloth too soon: a mark only follows an outline's cut if
-  // it's in a later window.
+  // A mark only follows an outline's cut if it's in a later window, or is a notch that was sent
+  // with AFTER and comes straight after its edge.
   claim every j, mark in @cuts {
     every i in 0..j {
-      if mark.is_mark() and not @cuts[i].is_mark() { @cuts[i].window < mark.window }
+      if mark.is_mark() and not @cuts[i].is_mark() {
+        @cuts[i].window < mark.window or follows_its_edge(@cuts, j, @pieces)
+      }
     }
   }
 
@@ -136,6 +139,24 @@ spec fn holds(cut: Cut, mark: Cut) -> Bool {
   not cut.is_mark() and cut.piece == mark.piece and cut.window >= mark.window
 }
 
+// The last outline cut before this one is in the same window, and on the edge that it's to follow.
+spec fn follows_its_edge(cuts: [Cut], position: Int, pieces: [Frozen<Piece>]) -> Bool {
+  require 0 <= position < cuts.size
+
+  any i in 0..position {
+    is_to_follow(cuts[position], cuts[i], pieces)
+      and every between in i + 1..position { cuts[between].is_mark() }
+  }
+}
+
+pub spec fn is_to_follow(notch: Cut, edge: Cut, pieces: [Frozen<Piece>]) -> Bool {
+  not edge.is_mark()
+    and edge.window == notch.window
+    and edge.piece == notch.piece
+    and notch.piece < pieces.size
+    and pieces[notch.piece].marks.has(:notch(notch.whole, edge.whole))
+}
+
 spec fn is_last_of(cuts: [Cut], piece: Int, position: Int) -> Bool {
   0 <= position < cuts.size
     and cuts[position].piece == piece
@@ -167,7 +188,7 @@ pub fn Plan.new(pieces: [Frozen<Piece>], windows: Windows) -> Plan {
     cuts += cuts_of(piece.value, index, windows)
   }
 
-  cuts = in_order(cuts)
+  cuts = put_off_notches(in_order(cuts), pieces)
   freeing_cuts = last_outline_cuts(cuts, pieces.size)
   Plan { windows, pieces: proof_only(pieces), cuts, freeing_cuts }
 }

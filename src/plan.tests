@@ -64,7 +64,5 @@ test "a plan that keeps pieces whole has the model's windows and cuts, in order"
 
   plan = Plan(job.pieces, windows)
   expect plan.cuts.size == job.pieces.sum(piece => cut_count(piece.value, windows))
-  expect plan.cuts.map(cut => {
-    Made { window: cut.window, piece: cut.piece, is_mark: cut.is_mark(), path: cut.path() }
-  }) == whole_cuts_of(job)
+  expect plan.cuts.map(cut => Made.of(cut)) == whole_cuts_of(job)
 }
