@@ -3,15 +3,22 @@
 import ./geometry { Segment }
 import ./piece { Piece }
 import ./plan { Cut }
+import ./rounding { needle_tips }
+import ./windows { Windows }
 
 // An edge or a notch of a piece.
 data Line { piece: Size, whole: Segment }
 
 // The cuts are given in order, with each window's marks first.
-pub fn put_off_notches(take cuts: List<Cut>, pieces: [Frozen<Piece>]) -> List<Cut> {
+pub fn put_off_notches(
+  take cuts: List<Cut>,
+  pieces: [Frozen<Piece>],
+  windows: Windows,
+) -> List<Cut> {
   edges = edges_to_follow(pieces)
   if edges.is_empty() { return cuts }
-  parts = parts_to_follow(cuts)
+  tips = Set.of(pieces.flat_map(piece => needle_tips(piece.value, windows)))
+  parts = parts_to_follow(cuts, tips)
 
   // The odd turns are those between two cuts. The sort is stable, so notches that share one stay in
   // the order sent.
@@ -41,8 +48,9 @@ fn edges_to_follow(pieces: [Frozen<Piece>]) -> Map<Line, Line> {
   edges
 }
 
-// The position of each edge's part in each window, if a later cut still holds its piece.
-fn parts_to_follow(cuts: [Cut]) -> Map<(Line, Size), Size> {
+// The position of each edge's part in each window, if a later cut still holds its piece. The tip
+// of a needle holds nothing.
+fn parts_to_follow(cuts: [Cut], tips: Set<Segment>) -> Map<(Line, Size), Size> {
   var parts = Map<(Line, Size), Size>(), held = Set<Size>()
   for at, cut in reverse cuts {
     if cut.is_mark() { continue }
@@ -50,7 +58,7 @@ fn parts_to_follow(cuts: [Cut]) -> Map<(Line, Size), Size> {
       parts[(Line { piece: cut.piece, whole: cut.whole }, cut.window)] = at
     }
 
-    held.add(cut.piece)
+    if not tips.has(cut.path()) { held.add(cut.piece) }
   }
 
   parts

@@ -1,5 +1,7 @@
 import ./helpers { at, line, mixed_job_of, rectangle, SmallBed, Squeezed, without_after }
-import ./plain_after { with_notches_moved }
+import ./job { Job }
+import ./plain_after { is_loose_after, with_notches_moved }
+import ./plain_shapes { outline_of, shared_places, Small }
 import ./plain_whole { Made }
 import ./plan { Plan, Work }
 import ./preview { preview }
@@ -48,6 +50,22 @@ test "a notch doesn't follow the stroke that frees its piece, though it follows 
   ]
 }
 
+// The corner's sides both round to 10000,400, so the piece is loose before the second window.
+test "a notch doesn't follow a stroke that closes the outline short of a needle-thin corner" {
+  var piece = Piece("a", [at(0, 0), at(10_002, 400), at(0, 800)])
+  piece.add_notch(at(0, 400), at(500, 400), :after_edge)
+  piece.add_notch(at(5_001, 600), at(5_001, 500), :after_edge)
+  expect work_on(piece, 10_000) == [
+    :notch(line(0, 400, 500, 400)),
+    :edge(line(0, 0, 10_000, 400)),
+    :edge(line(10_000, 400, 0, 800)),
+    :notch(line(5_001, 600, 5_001, 500)),
+    :edge(line(0, 800, 0, 0)),
+    :edge(line(10_000, 400, 10_002, 400)),
+    :edge(line(10_002, 400, 10_000, 400)),
+  ]
+}
+
 // ## Generated jobs
 
 fn made(plan: Plan) -> List<Made> { plan.cuts.map(cut => Made.of(cut)) }
@@ -64,4 +82,37 @@ test "AFTER moves notches as the model does, and changes nothing else" (
 
   before = plain.plan(mode) catch _ { return }
   expect made(job.plan(mode)) == with_notches_moved(job, made(before))
+}
+
+// The model takes it that strokes only meet at their ends, or are one stroke that's cut twice.
+fn meet_only_at_ends(a: Segment, b: Segment) -> Bool {
+  shared_places(a, b).size == [a.from, a.to].count(end => end == b.from or end == b.to)
+}
+
+// Outlines that are long and low have many needle-thin corners and darts.
+test "whatever its shape, and wherever its outline begins, no piece is loose before its marks" (
+  corners: [(Small, Small); 9],
+  bed: SmallBed,
+  first: Small,
+) {
+  outline = outline_of(corners).map(point => at(5 * point.x, 2 * point.y))
+  var job = Job(1_000, bed), plain = Job(1_000, bed)
+  turned = List.filled_by(outline.size, i => outline[(first + i) % outline.size])
+  job.add_piece(Piece("a", turned)) catch _ { return }
+  plain.add_piece(Piece("a", turned))
+  for i in 0..21 * 9 {
+    point = at(i % 21, i / 21)
+    job.add_notch("a", point, point, :after_edge) catch _ { continue }
+    plain.add_notch("a", point, point)
+  }
+
+  cuts = made(job.plan(:plain))
+  expect cuts == with_notches_moved(job, made(plain.plan(:plain)))
+  for position, cut in cuts {
+    if cut.is_mark { expect not is_loose_after(cuts[..position], cut) }
+  }
+
+  strokes = cuts.filter(cut => not cut.is_mark).map(cut => cut.path)
+  expect job.pieces[0].marks.is_empty()
+    or strokes.all(a => strokes.all(b => meet_only_at_ends(a, b)))
 }

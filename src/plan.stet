@@ -188,7 +188,7 @@ pub fn Plan.new(pieces: [Frozen<Piece>], windows: Windows) -> Plan {
     cuts += cuts_of(piece.value, index, windows)
   }
 
-  cuts = put_off_notches(in_order(cuts), pieces)
+  cuts = put_off_notches(in_order(cuts), pieces, windows)
   freeing_cuts = last_outline_cuts(cuts, pieces.size)
   Plan { windows, pieces: proof_only(pieces), cuts, freeing_cuts }
 }
