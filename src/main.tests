@@ -620,3 +620,56 @@ test "a caller who hangs up after WINDOWS WHOLE still gets its reply, in order" 
     expect send_and_hang_up("{square}WINDOWS WHOLE\nCLEAR\n") == "OK\nOK at=0 split=\nOK\n"
   })
 }
+
+// ## Notches that follow their edges
+
+test "a blade that goes dull on an edge leaves its AFTER notch uncut" with scenarios {
+  with_options(["--blade", "1"], () => {
+    outline = "OUTLINE a 0,100 1200,100 1200,400 0,400"
+    load([outline, "NOTCH a 300,100 300,110 AFTER"])
+    expect finish("START")
+      .starts_with("OK state=dull_blade freed=0/1 cuts=0/5 window=1/1 head=1000,100 ")
+    expect drawn_path("notches") == ""
+    expect finish("BLADE")
+      .starts_with("OK state=dull_blade freed=0/1 cuts=3/5 window=1/1 head=710,400 ")
+    expect drawn_path("notches") == "M300,100L300,110"
+
+    load(["BLADE", outline, "NOTCH a 300,100 300,110"])
+    expect finish("START")
+      .starts_with("OK state=dull_blade freed=0/1 cuts=1/5 window=1/1 head=990,100 ")
+  })
+}
+
+test "a notch with AFTER is refused as any notch is, and no other word may follow a mark"
+    with scenarios {
+  with_server(() => {
+    load(["OUTLINE a 0,100 600,100 600,400 0,400", "NOTCH a 300,100 300,110 AFTER"])
+    usage = "ERR syntax write NOTCH name x,y x,y or NOTCH name x,y x,y AFTER"
+    for (line, reply) in [
+      ("NOTCH a 300,100 300,110 AFTER", "ERR mark the notch meets another"),
+      ("NOTCH a 300,100 300,110", "ERR mark the notch meets another"),
+      ("NOTCH a 400,100 400,90 AFTER", "ERR mark 400,90 isn't inside a"),
+      ("NOTCH z 400,100 400,110 AFTER", "ERR missing there's no piece named z"),
+      ("NOTCH a 400,100 400,110 after", usage[..]),
+      ("NOTCH a 400,100 400,110 AFTER AFTER", usage[..]),
+      ("DRILL a 100,200 AFTER", "ERR syntax write DRILL name x,y"),
+    ] {
+      expect send("a", line) == reply
+    }
+
+    expect send("a", "STATUS").contains("cuts=0/5")
+    expect send("a", "START\nNOTCH a 400,100 400,110 AFTER").starts_with("OK\nERR started ")
+  })
+}
+
+test "of callers who send one notch with AFTER and without at once, the winner's is cut"
+    with scenarios {
+  with_server(() => {
+    load(["OUTLINE a 0,100 500,100 1000,150 1000,400 0,400"])
+    lines = ["NOTCH a 200,100 200,110 AFTER", "NOTCH a 200,100 200,110"]
+    replies = simulate(only: [], () => tasks.map_index(2, i => send("caller-{i}", lines[i])))
+    expect replies.sorted() == ["ERR mark the notch meets another", "OK"]
+    expect finish("START").contains("cuts=6/6")
+    expect drawn_path("plunges").contains("M500,100h0") == (replies[0] == "OK")
+  })
+}

@@ -1,12 +1,12 @@
 // Parses a line into a request. README.md lists the commands.
 import ./geometry { Millimetres, Point, X, Y }
-import ./piece { Name }
+import ./piece { Name, Timing }
 import ./refusal { Refusal }
 import ./windows { Mode }
 
 pub type Request =
   | outline(name: Name, points: List<Point>)
-  | notch(name: Name, near: Point, tip: Point)
+  | notch(name: Name, near: Point, tip: Point, timing: Timing)
   | drill(name: Name, point: Point)
   | start(Mode)
   | windows(Mode)
@@ -27,7 +27,8 @@ pub fn parse(line: [u8]) -> Request? {
   words = text.words().list()
   match words[..] {
     ["OUTLINE", name, ..] => :outline(parse_name(name), words[2..].map(parse_point))
-    ["NOTCH", name, near, tip] => :notch(parse_name(name), parse_point(near), parse_point(tip))
+    ["NOTCH", name, near, tip] => parse_notch(name, near, tip, :with_marks)
+    ["NOTCH", name, near, tip, "AFTER"] => parse_notch(name, near, tip, :after_edge)
     ["DRILL", name, point] => :drill(parse_name(name), parse_point(point))
     ["START"] => :start(:plain)
     ["START", "WHOLE"] => :start(:whole)
@@ -45,7 +46,7 @@ pub fn parse(line: [u8]) -> Request? {
 
 table usage(command: Str) -> Str? {
   "OUTLINE" => "OUTLINE name x,y x,y x,y ..."
-  "NOTCH"   => "NOTCH name x,y x,y"
+  "NOTCH"   => "NOTCH name x,y x,y or NOTCH name x,y x,y AFTER"
   "DRILL"   => "DRILL name x,y"
   "START"   => "START or START WHOLE"
   "WINDOWS" => "WINDOWS or WINDOWS WHOLE"
@@ -58,6 +59,10 @@ table usage(command: Str) -> Str? {
 }
 
 fn unknown_command() -> Refusal { Refusal(:unknown, "that isn't a command") }
+
+fn parse_notch(name: Str, near: Str, tip: Str, timing: Timing) -> Request {
+  :notch(parse_name(name), parse_point(near), parse_point(tip), timing)
+}
 
 fn parse_name(word: Str) -> Name {
   Name.of(word) else fail Refusal(:syntax, "a name is up to 64 letters, digits and - _ .")

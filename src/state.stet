@@ -112,7 +112,7 @@ pub fn State.handle(edit self, request: Request, now: MonotonicTime) -> Reply {
   if request is :outline(..) | :notch(..) | :drill(..) { @check_loading() }
   match request {
     :outline(name, points) => @job.add_piece(Piece(name, points))
-    :notch(name, near, tip) => @job.add_notch(name, near, tip)
+    :notch(name, near, tip, timing) => @job.add_notch(name, near, tip, timing)
     :drill(name, point) => @job.add_drill(name, point)
     :start(mode) => @start(mode)
     :windows(mode) => return :windows(@job, mode)
@@ -131,7 +131,7 @@ spec fn is_carried_out(request: Request, before: Job, after: Job) -> Bool {
     :outline(name, points) => after.pieces.last() is some(piece)
       and piece.value.is_made_from(name, points)
       and after.pieces == before.pieces + [piece]
-    :notch(name, near, tip) => after.has_notched(before, name, near, tip, :with_marks)
+    :notch(name, near, tip, timing) => after.has_notched(before, name, near, tip, timing)
     :drill(name, point) => after.has_drilled(before, name, point)
     :clear => after.pieces.is_empty()
     :start(_) | :windows(_) | :vacuum(_) | :blade | :status | :drawing => after == before
@@ -143,7 +143,7 @@ spec fn is_in_job(request: Request, job: Job) -> Bool {
   any piece in job.pieces {
     match request {
       :outline(name, _) => piece.name == name
-      :notch(name, _, tip) => piece.name == name and piece.value.has_notch_to(tip)
+      :notch(name, _, tip, _) => piece.name == name and piece.value.has_notch_to(tip)
       :drill(name, point) => piece.name == name and piece.marks.has(:drill(point))
       :start(_) | :windows(_) | :clear | :vacuum(_) | :blade | :status | :drawing => false
     }

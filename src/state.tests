@@ -95,3 +95,100 @@ fn expect_polling_to_change_nothing(take job: Job, mode: Mode, pauses: [Pause]) 
     expect say(edit polled, now - dawn, line) == say(edit quiet, now - dawn, line)
   }
 }
+
+// ## Notches that follow their edges
+
+// What a caller could see of a job that has been cut.
+data Run { cuts: List<Text>, status: Text, drawing: Text }
+
+fn loaded_with(lines: [Str]) -> State {
+  var state = State(Setup { width: 160_000, bed: 200_000, blade_life: 50_000_000, speed: 1 }, dawn)
+  for line in lines { expect say(edit state, 0s, line) == "OK" }
+  state
+}
+
+// Each cut is written after its window's number.
+fn run(lines: [Str]) -> Run {
+  var state = loaded_with(lines), cuts = List<Text>()
+  while state.machine.next_cut() is some(cut) {
+    _ = state.machine.step(1h)
+    if state.machine.done > cuts.size {
+      cuts.push("{state.machine.window + 1}: {cut.path().in_mm()}")
+    }
+  }
+
+  Run { cuts, status: say(edit state, 1h, "STATUS"), drawing: say(edit state, 1h, "DRAWING") }
+}
+
+test "notches with AFTER follow their edge in the order sent, and other marks still come first" {
+  seen = run([
+    "OUTLINE a 0,100 600,100 600,400 0,400",
+    "NOTCH a 400,100 400,110 AFTER",
+    "NOTCH a 300,400 300,390",
+    "NOTCH a 200,100 200,110 AFTER",
+    "OUTLINE b 700,100 900,100 900,400",
+    "DRILL b 850,200",
+    "START",
+  ])
+  expect seen.cuts == [
+    "1: 300,400 to 300,390",
+    "1: 850,200 to 850,200",
+    "1: 0,100 to 600,100",
+    "1: 400,100 to 400,110",
+    "1: 200,100 to 200,110",
+    "1: 600,100 to 600,400",
+    "1: 600,400 to 0,400",
+    "1: 0,400 to 0,100",
+    "1: 700,100 to 900,100",
+    "1: 900,100 to 900,400",
+    "1: 900,400 to 700,100",
+  ]
+  expect seen.status.contains(
+    "finished freed=2/2 cuts=11/11 window=1/1 head=700,100 knife=up lifts=10 "
+  )
+}
+
+test "there's a dot where the knife goes back into the outline, though that corner isn't sharp" {
+  outline = "OUTLINE a 0,100 500,100 1000,150 1000,400 0,400"
+  along = run([outline, "NOTCH a 200,100 200,110 AFTER", "START"])
+  expect along.status.contains("cuts=6/6") and along.status.contains("lifts=6 ")
+  expect along.drawing.contains("M500,100h0")
+
+  corner = run([outline, "NOTCH a 500,100 500,110 AFTER", "START"])
+  expect corner.cuts[1..3] == ["1: 500,100 to 1000,150", "1: 500,100 to 500,110"]
+  expect corner.status.contains("lifts=5 ") and not corner.drawing.contains("M500,100h0")
+}
+
+test "a notch with AFTER is split with its edge, or kept whole with it" {
+  (outline, notch) =
+    ("OUTLINE a 1500,100 2500,100 2500,400 1500,400", "NOTCH a 1990,100 2010,120 AFTER")
+  var state = loaded_with([outline, notch])
+  expect say(edit state, 0s, "WINDOWS") == "at=0,2000 split=a"
+  expect say(edit state, 0s, "WINDOWS WHOLE") == "at=0,1500 split="
+
+  split = run([outline, notch, "START"])
+  expect split.cuts[..2] == ["1: 1500,100 to 2000,100", "1: 1990,100 to 2000,110"]
+  expect split.cuts[4..6] == ["2: 2000,100 to 2500,100", "2: 2000,110 to 2010,120"]
+  expect split.status.contains("cuts=8/8") and split.status.contains("lifts=8 ")
+
+  whole = run([outline, notch, "START WHOLE"])
+  expect whole.cuts[1] == "2: 1990,100 to 2010,120"
+  expect whole.status.contains("cuts=5/5") and whole.status.contains("lifts=5 ")
+}
+
+test "a part of a notch comes first in a window that has none of its edge" {
+  seen = run([
+    "OUTLINE a 2005,100 2005,400 1500,400 1500,100",
+    "NOTCH a 2005,200 1995,200 AFTER",
+    "START",
+  ])
+  expect seen.cuts[0] == "1: 2000,200 to 1995,200"
+  expect seen.cuts[4..6] == ["2: 2005,100 to 2005,400", "2: 2005,200 to 2000,200"]
+  expect seen.status.contains("cuts=8/8 window=2/2 head=2005,100 knife=up lifts=8 ")
+}
+
+test "a notch with AFTER on the edge that frees its piece is cut as a plain one" {
+  (outline, start) = ("OUTLINE a 0,100 600,100 600,400 0,400", each("START", "START WHOLE"))
+  expect run([outline, "NOTCH a 0,200 10,200 AFTER", start])
+    == run([outline, "NOTCH a 0,200 10,200", start])
+}
