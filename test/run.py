@@ -152,6 +152,22 @@ def most_pieces_kept_whole():
     assert len(cut_largest([saw(n * 500, 100) for n in range(2000)], mode="WHOLE")) == 200_000
 
 
+def most_notches_after_their_edges():
+    outlines = [[(n * 500, 0), (n * 500 + 499, 0), (n * 500 + 499, 9), (n * 500, 9)] for n in range(400)]
+    marks = [f"NOTCH p{n} {n * 500 + x},0 {n * 500 + x},5 AFTER" for n in range(400) for x in range(1, 497)]
+    assert len(cut_largest(outlines, marks=marks, mode="WHOLE")) == 1_600
+
+
+def most_windows_for_notches_after_their_edges():
+    ribbons, marks = [], []
+    for n, y in enumerate(range(0, 5000, 1000)):
+        ribbons.append([(0, y), (999_900, y), (999_900, y + 900), (0, y + 900)])
+        marks.append(f"NOTCH p{n} 50,{y} 999850,{y + 400} AFTER")
+        marks.append(f"NOTCH p{n} 999850,{y + 900} 50,{y + 500} AFTER")
+        marks += [f"NOTCH p{n} 0,{y + up} 5,{y + up} AFTER" for up in (100, 200)]
+    assert len(cut_largest(ribbons, "--bed", "100", marks=marks)) == 100_000
+
+
 def most_overlapping_windows():
     """Each short piece adds a window 0.01 mm further on, which splits every ribbon again."""
     with server("--bed", "100", "--width", "10000", "--speed", "1000000") as caller:
@@ -216,6 +232,8 @@ CHECKS = [
     most_pieces,
     most_windows,
     most_pieces_kept_whole,
+    most_notches_after_their_edges,
+    most_windows_for_notches_after_their_edges,
     most_overlapping_windows,
     refusals_are_quick_after_a_large_job,
     an_unfinished_line_is_reported_after_a_large_drawing,
