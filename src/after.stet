@@ -6,36 +6,103 @@ import ./plan { Cut }
 import ./rounding { needle_tips }
 import ./windows { Windows }
 
+part proofs/after
+
 // An edge or a notch of a piece.
 data Line { piece: Size, whole: Segment }
 
-// The cuts are given in order, with each window's marks first.
+fn Line.of(cut: Cut) -> Line { Line { piece: cut.piece, whole: cut.whole } }
+
+// The cuts go window by window, and in each window all the marks come before any outline.
+pub spec fn has_marks_first(cuts: [Cut]) -> Bool {
+  every j, later in cuts {
+    every i in 0..j {
+      cuts[i].window <= later.window
+        and (cuts[i].window < later.window or cuts[i].is_mark() or not later.is_mark())
+    }
+  }
+}
+
+// Some of the outline of this cut's piece comes after it.
+pub spec fn is_held_after(cuts: [Cut], position: Int) -> Bool {
+  require 0 <= position < cuts.size
+
+  any j, cut in cuts {
+    j > position and not cut.is_mark() and cut.piece == cuts[position].piece
+  }
+}
+
+// The last outline cut before this one is in the same window, and on the edge that it's to follow.
+pub spec fn follows_its_edge(cuts: [Cut], position: Int, pieces: [Frozen<Piece>]) -> Bool {
+  require 0 <= position < cuts.size
+
+  any i in 0..position {
+    is_to_follow(cuts[position], cuts[i], pieces)
+      and every between in i + 1..position { cuts[between].is_mark() }
+  }
+}
+
+spec fn is_to_follow(notch: Cut, edge: Cut, pieces: [Frozen<Piece>]) -> Bool {
+  notch.is_mark()
+    and not edge.is_mark()
+    and edge.window == notch.window
+    and edge.piece == notch.piece
+    and notch.piece < pieces.size
+    and pieces[notch.piece].marks.has(:notch(notch.whole, edge.whole))
+}
+
 pub fn put_off_notches(
   take cuts: List<Cut>,
   pieces: [Frozen<Piece>],
   windows: Windows,
 ) -> List<Cut> {
+  proved require has_marks_first(cuts)
+  proved require every i, cut in cuts { not cut.is_mark() or is_held_after(cuts, i) }
+  claim is_permutation(result, old cuts)
+  claim every i, cut in result { not cut.is_mark() or is_held_after(result, i) }
+  claim every j, later in result {
+    every i in 0..j { result[i].window <= later.window }
+  }
+
+  claim every j, mark in result {
+    every i in 0..j {
+      if mark.is_mark() and not result[i].is_mark() {
+        result[i].window < mark.window or follows_its_edge(result, j, pieces)
+      }
+    }
+  }
+
   edges = edges_to_follow(pieces)
   if edges.is_empty() { return cuts }
   tips = Set.of(pieces.flat_map(piece => needle_tips(piece.value, windows)))
   parts = parts_to_follow(cuts, tips)
 
-  // The odd turns are those between two cuts. The sort is stable, so notches that share one stay in
-  // the order sent.
+  // The odd turns are those between two cuts.
   turns = List.filled_by(cuts.size, at => {
-    cut = cuts[at]
-    edge = edges.get(Line { piece: cut.piece, whole: cut.whole }) else return 2 * at
-    part = parts.get((edge, cut.window)) else return 2 * at
+    if not cuts[at].is_mark() { return 2 * at }
+    edge = edges.get(Line.of(cuts[at])) else return 2 * at
+    part = parts.get((edge, cuts[at].window)) else return 2 * at
     2 * part + 1
   })
 
-  var order = List.filled_by(cuts.size, at => at)
-  order.sort_by_int(at => turns[at])
-  order.map(at => cuts[at])
+  prove are_fair(turns, cuts, pieces)
+  order = in_turn(turns)
+  moved = order.map(at => cuts[at])
+  proof keeps_every_cut(cuts, order, moved)
+  proof keeps_windows_in_order(cuts, pieces, turns, order, moved)
+  proof keeps_marks_held(cuts, pieces, turns, order, moved)
+  proof only_moves_behind_edges(cuts, pieces, turns, order, moved)
+  moved
 }
 
 // The edge of each notch that was sent with AFTER.
 fn edges_to_follow(pieces: [Frozen<Piece>]) -> Map<Line, Line> {
+  claim every notch, edge in result {
+    edge.piece == notch.piece
+      and notch.piece < pieces.size
+      and pieces[notch.piece].marks.has(:notch(notch.whole, edge.whole))
+  }
+
   var edges = Map<Line, Line>()
   for index, piece in pieces {
     for mark in piece.marks {
@@ -51,15 +118,34 @@ fn edges_to_follow(pieces: [Frozen<Piece>]) -> Map<Line, Line> {
 // The position of each edge's part in each window, if a later cut still holds its piece. The tip
 // of a needle holds nothing.
 fn parts_to_follow(cuts: [Cut], tips: Set<Segment>) -> Map<(Line, Size), Size> {
+  claim every key, at in result {
+    at < cuts.size
+      and not cuts[at].is_mark()
+      and key == (Line.of(cuts[at]), cuts[at].window)
+      and is_held_after(cuts, at)
+  }
+
   var parts = Map<(Line, Size), Size>(), held = Set<Size>()
   for at, cut in reverse cuts {
-    if cut.is_mark() { continue }
-    if held.has(cut.piece) {
-      parts[(Line { piece: cut.piece, whole: cut.whole }, cut.window)] = at
+    invariant every piece in held {
+      any j, later in cuts { j >= at and not later.is_mark() and later.piece == piece }
     }
 
+    if cut.is_mark() { continue }
+    if held.has(cut.piece) { parts[(Line.of(cut), cut.window)] = at }
     if not tips.has(cut.path()) { held.add(cut.piece) }
   }
 
   parts
+}
+
+// Each position, by its turn. The sort is stable, so notches that share one stay in the order sent.
+fn in_turn(turns: [Int]) -> List<Size> {
+  claim is_permutation(result, range_list(0, turns.size))
+  claim is_in_turn(result, turns)
+
+  var order = List<Size>.filled_by(turns.size, at => at)
+  prove order == range_list(0, turns.size)
+  order.sort_by_int(at => turns[at])
+  order
 }

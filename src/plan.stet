@@ -1,6 +1,6 @@
 // The order in which a job's cuts are made: window by window, and in each window all the marks
 // before any outline, except for notches that follow their edges.
-import ./after { put_off_notches }
+import ./after { follows_its_edge, has_marks_first, is_held_after, put_off_notches }
 import ./geometry { Point, Segment }
 import ./piece { Mark, Piece }
 import ./windows { split, stroke_count, Windows }
@@ -139,24 +139,6 @@ spec fn holds(cut: Cut, mark: Cut) -> Bool {
   not cut.is_mark() and cut.piece == mark.piece and cut.window >= mark.window
 }
 
-// The last outline cut before this one is in the same window, and on the edge that it's to follow.
-spec fn follows_its_edge(cuts: [Cut], position: Int, pieces: [Frozen<Piece>]) -> Bool {
-  require 0 <= position < cuts.size
-
-  any i in 0..position {
-    is_to_follow(cuts[position], cuts[i], pieces)
-      and every between in i + 1..position { cuts[between].is_mark() }
-  }
-}
-
-pub spec fn is_to_follow(notch: Cut, edge: Cut, pieces: [Frozen<Piece>]) -> Bool {
-  not edge.is_mark()
-    and edge.window == notch.window
-    and edge.piece == notch.piece
-    and notch.piece < pieces.size
-    and pieces[notch.piece].marks.has(:notch(notch.whole, edge.whole))
-}
-
 spec fn is_last_of(cuts: [Cut], piece: Int, position: Int) -> Bool {
   0 <= position < cuts.size
     and cuts[position].piece == piece
@@ -188,7 +170,10 @@ pub fn Plan.new(pieces: [Frozen<Piece>], windows: Windows) -> Plan {
     cuts += cuts_of(piece.value, index, windows)
   }
 
-  cuts = put_off_notches(in_order(cuts), pieces, windows)
+  cuts = in_order(cuts)
+  prove has_marks_first(cuts)
+  prove every i, cut in cuts { not cut.is_mark() or is_held_after(cuts, i) }
+  cuts = put_off_notches(cuts, pieces, windows)
   freeing_cuts = last_outline_cuts(cuts, pieces.size)
   Plan { windows, pieces: proof_only(pieces), cuts, freeing_cuts }
 }
