@@ -1,10 +1,12 @@
 // The pieces that are laid out on the roll.
 import ./geometry { in_mm, Point, Y }
 import ./piece { are_apart, Mark, Piece, Timing }
-import ./plan { cut_count, mark_cut_count, Plan }
+import ./plan { cut_count, cuts_ignore_after, mark_cut_count, Plan }
 import ./refusal { Refusal }
 import ./rounding
 import ./windows { BedLength, is_next_start, Mode, Windows }
+
+part proofs/job
 
 const max_pieces = 2_000
 const max_cuts = 200_000

@@ -104,6 +104,18 @@ pub spec fn Piece.has_notch_to(self, tip: Point) -> Bool {
   any mark in @marks { mark is :notch(slit, _) and slit.to == tip }
 }
 
+// They have the same outline and marks, though different notches may have been sent with AFTER.
+pub spec fn Piece.is_like(self, other: Piece) -> Bool {
+  @edges == other.edges
+    and @bounds == other.bounds
+    and @marks.size == other.marks.size
+    and every i, mark in @marks { without_after(mark) == without_after(other.marks[i]) }
+}
+
+spec fn without_after(mark: Mark) -> Mark {
+  if mark is :notch(slit, _) { :notch(slit, none) } else { mark }
+}
+
 // How far along the roll a mark goes.
 pub fn Mark.reach(self) -> X {
   match self {

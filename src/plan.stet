@@ -5,6 +5,8 @@ import ./geometry { Point, Segment }
 import ./piece { Mark, Piece }
 import ./windows { split, stroke_count, Windows }
 
+part proofs/plan
+
 pub type Work = drill(Point) | notch(Segment) | edge(Segment)
 
 // A hole or a straight stroke, in one window.
