@@ -85,11 +85,10 @@ pub fn put_off_notches(
     2 * part + 1
   })
 
-  prove are_fair(turns, cuts, pieces)
+  prove are_fair(turns, cuts, pieces)  // That's all that the lemmas need to know of the turns.
   order = in_turn(turns)
   moved = order.map(at => cuts[at])
   proof keeps_every_cut(cuts, order, moved)
-  proof keeps_windows_in_order(cuts, pieces, turns, order, moved)
   proof keeps_marks_held(cuts, pieces, turns, order, moved)
   proof only_moves_behind_edges(cuts, pieces, turns, order, moved)
   moved

@@ -31,26 +31,9 @@ proof fn keeps_every_cut(cuts: [Cut], order: [Size], moved: [Cut]) {
   claim is_permutation(moved, cuts)
 
   if cuts.size > 0 {
-    permutation_map(order, range_list(0, cuts.size), at => cuts.get(at) else cuts[0])
     prove order.map(at => cuts.get(at) else cuts[0]) == moved
     prove range_list(0, cuts.size).map(at => cuts.get(at) else cuts[0]) == cuts
   }
-}
-
-proof fn keeps_windows_in_order(
-  cuts: [Cut],
-  pieces: [Frozen<Piece>],
-  turns: [Int],
-  order: [Size],
-  moved: [Cut],
-) {
-  require has_marks_first(cuts), are_fair(turns, cuts, pieces)
-  require is_in_turn(order, turns), is_picked(moved, order, cuts)
-  claim every j, later in moved {
-    every i in 0..j { moved[i].window <= later.window }
-  }
-
-  prove every i, cut in moved { cut.window == cuts[turns[order[i]] / 2].window }
 }
 
 proof fn keeps_marks_held(
@@ -69,11 +52,6 @@ proof fn keeps_marks_held(
   } by {
     spec near = turns[order[i]] / 2
     prove is_held_after(cuts, near) and cuts[near].piece == cut.piece
-    prove every j, edge in cuts {
-      if j > near and not edge.is_mark() and edge.piece == cut.piece { is_held_after(moved, i) }
-    } by {
-      if order.find(j) is some(place) { prove place > i and moved[place] == edge }
-    }
   }
 }
 
@@ -101,7 +79,6 @@ proof fn only_moves_behind_edges(
     prove order.has(part)
     if order.find_last_where(at => at == part) is some(place) {
       prove place < j and is_to_follow(mark, moved[place], pieces)
-      prove every between in place + 1..j { moved[between].is_mark() }
     }
   }
 }

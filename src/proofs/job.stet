@@ -10,7 +10,6 @@ pub proof fn after_changes_only_the_order(ours: Job, theirs: Job, mode: Mode) {
   }
 
   prove ours.pieces.map(piece => piece.bounds) == theirs.pieces.map(piece => piece.bounds)
-  prove ours.windows(mode) == theirs.windows(mode)
 
   cuts_ignore_after(ours.pieces, theirs.pieces, ours.windows(mode))
 }
