@@ -197,3 +197,26 @@ test "a notch is accepted just if it ends inside, and meets the outline once" (
     }
   }
 }
+
+test "a notch's edge is the one that its start is on, or is within a unit of" (
+  corners: [(Small, Small); 12],
+) {
+  piece = Piece("a", outline_of(corners)) catch _ { return }
+  for tip in grid().filter(point => is_inside(piece.edges, point)) {
+    for near in grid() {
+      var notched = copy piece
+      notched.add_notch(near, tip, :after_edge) catch Refusal { code: :mark, .. } { continue }
+      :notch(slit, some(edge)) = notched.marks[0] else panic("it has no edge")
+      start = Segment { from: slit.from, to: slit.from }
+      match piece.edges.filter(side => not shared_places(side, start).is_empty())[..] {
+        [] => {
+          aside = edge.cross(Segment { from: edge.from, to: slit.from })
+          expect edge.bounds().has(slit.from) and aside * aside < edge.squared_length()
+          expect piece.edges.has(edge)
+        }
+        [only] => expect edge == only
+        else => expect edge.from == slit.from and piece.edges.has(edge)
+      }
+    }
+  }
+}
