@@ -35,6 +35,7 @@ End the last line of a file too. If you close your sending side partway through 
 |-|-|
 | `OUTLINE name x,y x,y x,y ...` | Adds a piece. Its outline is closed for you, and can't cross itself or touch another piece. |
 | `NOTCH name x,y x,y` | Adds a slit, from a point on the piece's outline to one inside it. |
+| `NOTCH name x,y x,y AFTER` | Adds the same slit, but cuts it after its edge, as below. |
 | `DRILL name x,y` | Adds a hole inside the piece, unless it already has one at that very point. |
 | `START` | Begins cutting. The job can't be changed after this. |
 | `START WHOLE` | Begins cutting, and cuts each piece whole if it fits the bed, as below. |
@@ -49,7 +50,14 @@ End the last line of a file too. If you close your sending side partway through 
 
 The state is `loading`, `cutting`, `no_vacuum`, `dull_blade` or `finished`. A stopped table goes on by itself, from the same point, once it has the vacuum and a sharp blade. `freed` counts pieces, `cuts` counts straight strokes and holes, and `blade` is the life that's left.
 
-In the drawing, outlines are dashed until they're cut, and then solid. Freed pieces are green, and notches and holes appear in red as they're made. An orange dot shows where the knife goes into an outline: at its start, after a sharp corner, or at a window's edge.
+In the drawing, outlines are dashed until they're cut, and then solid. Freed pieces are green, and notches and holes appear in red as they're made. An orange dot shows where the knife goes into an outline: at its start, after a sharp corner or an `AFTER` notch, or at a window's edge.
+
+### Cutting a notch after its edge
+Each window begins with its notches and holes. In fine cloth a slit can gape, and the knife then catches its lip on the way past. End a `NOTCH` with `AFTER`, and it's cut straight after its edge instead, before the outline goes on. Its edge is the one that it starts on, or the one that leaves the point that it starts at. Several on one edge are cut in the order sent.
+
+`AFTER` changes only the order of cuts, after `START` and `START WHOLE` alike. The notch is judged as any other is. If it or its edge is split between windows, each part follows the edge's part in the same window, or is cut with that window's other marks if the edge has no part there.
+
+**A notch is never cut in a piece that has come loose.** So one that would follow the stroke that frees its piece is cut with the window's other marks, as if it had no `AFTER`, and the reply is still `OK`. For a piece that's cut in one window, that stroke is the last edge, back to the first point. Begin the outline at another point if that edge has such a notch.
 
 ### Keeping pieces whole
 `START` always advances the cloth by a full bed, so it splits any piece that lies across a window's end. `START WHOLE` advances only as far as the first piece that fits the bed and is still uncut, and cuts each such piece in the first window that holds all of it. So its windows may overlap. A piece that's longer than the bed is cut as far as each window reaches.
@@ -79,13 +87,16 @@ The other proofs begin at a request that has been parsed, and end at the table's
 - The job holds just the outlines and marks that were accepted since the last `CLEAR`, and a refused request leaves it as it was. A piece's edges go through its points in order, and back to the first. Once it's started, only `CLEAR` can change it.
 - An outline, a notch or a hole that was accepted is refused if it's sent again before `CLEAR`, and no piece has two holes at one point. That fair holes are accepted is only tested.
 - As they were sent, no outline crosses, touches or goes back over itself, and no two pieces' outlines have a point in common.
+- A job accepts a notch with `AFTER` just when it would accept it without. That the reply is the same, and that it doesn't matter which earlier notches had `AFTER`, is only tested.
 - No notch meets another of its piece, or meets two of its edges, unless it starts on both. That it starts on the outline is only tested.
 - Holes and the tips of notches are in places that are judged to be inside their piece, and no piece begins in a place that's judged to be inside another. That judgment is only tested.
 
 **The plan**
 - The plan that's being cut has each hole, and each part of each edge and notch of the job, exactly once, and nothing else.
 - When a segment is split between windows, its parts run from one end to the other and never go back. Each begins at the very point where the last one ends, which is within 0.005 mm of the segment.
-- A piece is never freed before its marks are made: its last cut is on its outline. In each window, all the marks come before any piece's outline. That rounding can't let it come loose sooner is only tested.
+- A piece is never freed before its marks are made: its last cut is on its outline. That rounding can't let it come loose sooner is only tested.
+- In each window, all the marks come before any piece's outline, except for `AFTER` notches. If one of those comes later, the last outline cut before it is its edge's part in that window. Finding its edge, and that it's put there whenever it can be, are only tested.
+- Two jobs whose pieces differ only in which notches have `AFTER` have the same windows, and the same strokes and holes in each.
 - A piece counts as freed just when none of its cuts is left, and a job is only `finished` when all its pieces are.
 
 **The windows**
@@ -98,7 +109,7 @@ The other proofs begin at a request that has been parsed, and end at the table's
 **The table**
 - It makes the cuts in the plan's order, and goes on from just where it stopped, so it skips nothing and cuts nothing again. Given the vacuum, a sharp blade and time, each motion brings it closer to finishing. Handing it that time is only tested.
 - The cloth never advances with the knife down, and the knife is up before `START` or `CLEAR` spreads a new roll.
-- The knife is lifted wherever one edge turns from the last by more than 30 degrees, however they're split. In the cloth it never turns by more than that, and is never dragged between cuts. Partway along a stroke, it's within 0.005 mm each way of where the length that it has cut would put it.
+- The knife is lifted wherever one edge turns from the last by more than 30 degrees, however they're split. Where an `AFTER` notch is cut between the two, that's only tested. In the cloth it never turns by more than that, and is never dragged between cuts. Partway along a stroke, it's within 0.005 mm each way of where the length that it has cut would put it.
 - Nothing is cut off the bed or the side of the cloth, without the vacuum, or with a dull blade. The vacuum is as a caller last set it, and a blade wears by the length that it cuts until `BLADE` changes it.
 
 **The drawing**
@@ -110,7 +121,8 @@ Except for the last, these are compared with plain models on generated shapes or
 - That a notch meets its outline at one point at most, and that fair notches, holes and neighbors are accepted.
 - Refusing cuts that would only meet once they're split between windows and rounded, and notches that would then meet their outline twice. NOTES.md has two cases that aren't refused.
 - Which jobs `START WHOLE` refuses for rounding, and that it accepts the rest. Its limit on cuts is tried on examples.
-- The order of cuts within a window after `START WHOLE`, and that the text of a reply to `WINDOWS` is what a watcher then sees.
+- The order of cuts within a window after `START WHOLE` or with `AFTER`, and that the text of a reply to `WINDOWS` is what a watcher then sees.
+- That a file gets the same cuts and the same reply to `WINDOWS` with `AFTER` or without it.
 - The drawing's text, green pieces and orange dots. The SVG is read back at each stop, and compared with what a watcher saw the knife do.
 - The totals of cuts and windows in the status, and that polling doesn't change how far the table gets.
 - The reply to an unfinished line, for files that are cut short at any byte by a hang-up, silence or a shutdown.
