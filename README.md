@@ -59,6 +59,8 @@ Each window begins with its notches and holes. In fine cloth a slit can gape, an
 
 **A notch is never cut in a piece that has come loose.** So one that would follow the stroke that frees its piece is cut with the window's other marks, as if it had no `AFTER`, and the reply is still `OK`. For a piece that's cut in one window, that stroke is the last edge, back to the first point. Begin the outline at another point if that edge has such a notch.
 
+The table misses one case: if a piece's last stroke lies along the cloth's side or the start of the roll, the piece comes loose sooner, and an `AFTER` notch may be cut in it (see REVIEWS.md).
+
 ### Keeping pieces whole
 `START` always advances the cloth by a full bed, so it splits any piece that lies across a window's end. `START WHOLE` advances only as far as the first piece that fits the bed and is still uncut, and cuts each such piece in the first window that holds all of it. So its windows may overlap. A piece that's longer than the bed is cut as far as each window reaches.
 
@@ -81,39 +83,40 @@ Other windows split long pieces at other points, so `START WHOLE` and `WINDOWS W
 ## What's proved
 Only a line that has been read up to its newline is run. Telling the caller of an unfinished one is only tested.
 
-The other proofs begin at a request that has been parsed, and end at the table's state, the lines that go into the drawing, and the lists that go into a reply to `WINDOWS`. They hold after `START` and `START WHOLE` alike. Apart from splitting a segment and finding a point along one, they don't rule out a panic, which would end that one connection and change nothing.
+The other proofs cover what the table does with a request. Reading the options and the requests, and writing the replies and the SVG, are only tested. The proofs hold after `START` and `START WHOLE` alike. Most don't rule out a panic, which would end that one connection and change nothing.
 
 **The job**
 - The job holds just the outlines and marks that were accepted since the last `CLEAR`, and a refused request leaves it as it was. A piece's edges go through its points in order, and back to the first. Once it's started, only `CLEAR` can change it.
 - An outline, a notch or a hole that was accepted is refused if it's sent again before `CLEAR`, and no piece has two holes at one point. That fair holes are accepted is only tested.
 - As they were sent, no outline crosses, touches or goes back over itself, and no two pieces' outlines have a point in common.
 - A job accepts a notch with `AFTER` just when it would accept it without. That the reply is the same, and that it doesn't matter which earlier notches had `AFTER`, is only tested.
-- No notch meets another of its piece, or meets two of its edges, unless it starts on both. That it starts on the outline is only tested.
-- Holes and the tips of notches are in places that are judged to be inside their piece, and no piece begins in a place that's judged to be inside another. That judgment is only tested.
+- No two notches of a piece meet. A notch meets two of its piece's edges only if it starts on both, at a corner. That it starts on the outline is only tested.
+- Holes and the tips of notches are inside their piece, and no piece's first point is inside another. Working out what's inside an outline is only tested.
 
 **The plan**
 - The plan that's being cut has each hole, and each part of each edge and notch of the job, exactly once, and nothing else.
 - When a segment is split between windows, its parts run from one end to the other and never go back. Each begins at the very point where the last one ends, which is within 0.005 mm of the segment.
-- A piece is never freed before its marks are made: its last cut is on its outline. That rounding can't let it come loose sooner is only tested.
-- In each window, all the marks come before any piece's outline, except for `AFTER` notches. If one of those comes later, the last outline cut before it is its edge's part in that window. Finding its edge, and that it's put there whenever it can be, are only tested.
-- Two jobs whose pieces differ only in which notches have `AFTER` have the same windows, and the same strokes and holes in each.
+- A piece is never freed before its marks are made. What's proved is that its last cut is on its outline, and not that it's held until then. That rounding doesn't loosen it before its marks is only tested. At the cloth's own edge, it can come loose before an `AFTER` notch, as above.
+- In each window, all the marks come before any piece's outline, except for `AFTER` notches. One of those either comes with the marks, or follows its edge's part with no other outline cut between. Finding its edge, and that it follows it whenever it can, are only tested. So is the rest of the order within a window, such as going around an outline edge by edge.
+- Two jobs whose pieces differ only in which notches have `AFTER` have the same windows, and the same strokes and holes in each. That `START WHOLE` accepts both or neither is only tested.
 - A piece counts as freed just when none of its cuts is left, and a job is only `finished` when all its pieces are.
 
 **The windows**
 - The first begins at 0. After `START`, each of the others begins at the last one's far end. After `START WHOLE`, it begins there or at the least x of a piece that fits the bed and goes past that end, whichever is less.
 - After `START WHOLE`, no cut of a piece that fits the bed is split, and the cloth never moves between its first cut and its last.
-- A segment is only split at windows' far ends, and each part is cut in the first window that reaches all of it.
-- The plan that `START` or `START WHOLE` cuts depends only on the job, and `WINDOWS` is handed that same job whenever it's asked. The lists that are read from a plan have where each window begins, up to the last that has a cut, and just the pieces with cuts in more than one, in the order sent. That `WINDOWS` reads the right plan, and writes its lists as a reply, is only tested.
+- A segment is only split at windows' far ends. Unless its piece is kept whole, each part is cut in the first window that reaches all of that part.
+- The same job always gets the same plan from `START`, and the same from `START WHOLE`.
+- `WINDOWS` lists where each window of a plan begins, up to the last that has a cut, and just the pieces with cuts in more than one, in the order sent. It's given the current job, but that it reads the plan that would be cut is only tested.
 - A job that isn't started has plain `START`'s windows, whatever was cut before it.
 
 **The table**
 - It makes the cuts in the plan's order, and goes on from just where it stopped, so it skips nothing and cuts nothing again. Given the vacuum, a sharp blade and time, each motion brings it closer to finishing. Handing it that time is only tested.
 - The cloth never advances with the knife down, and the knife is up before `START` or `CLEAR` spreads a new roll.
 - The knife is lifted wherever one edge turns from the last by more than 30 degrees, however they're split. Where an `AFTER` notch is cut between the two, that's only tested. In the cloth it never turns by more than that, and is never dragged between cuts. Partway along a stroke, it's within 0.005 mm each way of where the length that it has cut would put it.
-- Nothing is cut off the bed or the side of the cloth, without the vacuum, or with a dull blade. The vacuum is as a caller last set it, and a blade wears by the length that it cuts until `BLADE` changes it.
+- Nothing is cut off the bed or the side of the cloth, without the vacuum, or with a dull blade. The vacuum is as a caller last set it, a blade wears by the length that it cuts, and only `BLADE` can renew it. That the new blade has its full life is only tested.
 
 **The drawing**
-- Its outlines, notches and holes are given just the strokes and holes that have been made, each once, and the stroke in hand as far as the knife has gone. Writing those lines as SVG is only tested.
+- It shows as cut just the strokes and holes that have been made, each once, and the stroke in hand as far as the knife has gone.
 
 ## What's only tested
 Except for the last, these are compared with plain models on generated shapes or jobs, as well as tried on examples.
@@ -121,7 +124,8 @@ Except for the last, these are compared with plain models on generated shapes or
 - That a notch meets its outline at one point at most, and that fair notches, holes and neighbors are accepted.
 - Refusing cuts that would only meet once they're split between windows and rounded, and notches that would then meet their outline twice. NOTES.md has two cases that aren't refused.
 - Which jobs `START WHOLE` refuses for rounding, and that it accepts the rest. Its limit on cuts is tried on examples.
-- The order of cuts within a window after `START WHOLE` or with `AFTER`, and that the text of a reply to `WINDOWS` is what a watcher then sees.
+- The order of cuts within a window after `START WHOLE`, and where `AFTER` moves a notch. The rest of plain `START`'s order is tried on examples.
+- That the text of a reply to `WINDOWS` is what a watcher then sees.
 - That a file gets the same cuts and the same reply to `WINDOWS` with `AFTER` or without it.
 - The drawing's text, green pieces and orange dots. The SVG is read back at each stop, and compared with what a watcher saw the knife do.
 - The totals of cuts and windows in the status, and that polling doesn't change how far the table gets.
