@@ -192,3 +192,59 @@ test "a notch with AFTER on the edge that frees its piece is cut as a plain one"
   expect run([outline, "NOTCH a 0,200 10,200 AFTER", start])
     == run([outline, "NOTCH a 0,200 10,200", start])
 }
+
+// ## Pieces at the cloth's edge
+
+test "a notch comes first if its edge would part the piece from the roll's corner" {
+  seen = run([
+    "OUTLINE a 0,0 600,0 600,400 0,400",
+    "NOTCH a 300,400 300,390 AFTER",
+    "NOTCH a 600,200 590,200 AFTER",
+    each("START", "START WHOLE"),
+  ])
+  expect seen.cuts == [
+    "1: 300,400 to 300,390",
+    "1: 0,0 to 600,0",
+    "1: 600,0 to 600,400",
+    "1: 600,200 to 590,200",
+    "1: 600,400 to 0,400",
+    "1: 0,400 to 0,0",
+  ]
+  expect seen.status.contains("finished freed=1/1 cuts=6/6 ")
+}
+
+test "neither side of the cloth holds a piece, nor does a scrap, but a millimetre of cloth does" {
+  (outline, start, tip, position) = each(
+    ("100,0 100,300 600,300 600,0", "600,150", "590,150", 0),
+    ("100,1600 100,1300 600,1300 600,1600", "600,1450", "590,1450", 0),
+    ("100,0 600,0 600,400 0,400 0,100", "300,400", "300,390", 0),
+    ("100,1 100,300 600,300 600,1", "600,150", "590,150", 3),
+  )
+  seen = run(["OUTLINE a {outline}", "NOTCH a {start} {tip} AFTER", "START"])
+  expect seen.cuts[position] == "1: {start} to {tip}"
+}
+
+test "a piece at the cloth's side is held until its last window" {
+  job = [
+    "OUTLINE a 2500,0 2500,300 1500,300 1500,0",
+    "NOTCH a 2200,300 2200,290 AFTER",
+    "NOTCH a 1800,300 1800,290 AFTER",
+  ]
+  split = run(job + ["START"]).cuts
+  expect split.size == 8
+  expect split[..2] == ["1: 2000,300 to 1500,300", "1: 1800,300 to 1800,290"]
+  expect split[3..5] == ["1: 1500,0 to 2000,0", "2: 2200,300 to 2200,290"]
+
+  whole = run(job + ["START WHOLE"]).cuts
+  expect whole.size == 6
+  expect whole[2..4] == ["2: 2200,300 to 2200,290", "2: 1800,300 to 1800,290"]
+}
+
+test "a notch comes first if another piece's cuts would part its piece's bay from the roll" {
+  u = "OUTLINE u 100,0 200,0 200,300 500,300 500,0 600,0 600,400 100,400"
+  (b, notch) = ("OUTLINE b 250,50 450,50 450,250 250,250", "NOTCH b 350,50 350,60 AFTER")
+  seen = run([u, b, notch, "START"])
+  expect seen.cuts.size == 13 and seen.cuts[0] == "1: 350,50 to 350,60"
+  expect seen == run([u, b, "NOTCH b 350,50 350,60", "START"])
+  expect run([b, u, notch, "START"]).cuts[1] == "1: 350,50 to 350,60"
+}
