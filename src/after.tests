@@ -1,6 +1,7 @@
+import ./geometry { Point }
 import ./helpers { at, line, mixed_job_of, rectangle, SmallBed, Squeezed, without_after }
 import ./job { Job }
-import ./plain_after { is_loose_after, with_notches_moved }
+import ./plain_after { is_loose_after, squares_on_roll, with_notches_moved }
 import ./plain_shapes { outline_of, shared_places, Small }
 import ./plain_whole { Made }
 import ./plan { Plan, Work }
@@ -109,10 +110,109 @@ test "whatever its shape, and wherever its outline begins, no piece is loose bef
   cuts = made(job.plan(:plain))
   expect cuts == with_notches_moved(job, made(plain.plan(:plain)))
   for position, cut in cuts {
-    if cut.is_mark { expect not is_loose_after(cuts[..position], cut) }
+    if cut.is_mark { expect not is_loose_after(cuts[..position], cut, job.width) }
   }
 
   strokes = cuts.filter(cut => not cut.is_mark).map(cut => cut.path)
   expect job.pieces[0].marks.is_empty()
     or strokes.all(a => strokes.all(b => meet_only_at_ends(a, b)))
+}
+
+// ## Layouts that reach the cloth's edges
+
+type AnyBed = Int where 1 <= it <= 30
+
+// Large pieces have their corners on a grid of 6 units, which is as wide as the cloth.
+const cloth_width = 24
+
+// A piece, which may be moved off the start of the roll, and begins at any of its corners.
+data Large { corners: [(Small, Small); 9], is_moved: Bool, first: Small }
+
+fn Large.placed(self, outline: [Point]) -> List<Point> {
+  List.filled_by(outline.size, i => {
+    corner = outline[(@first + i) % outline.size]
+    at(6 * corner.x + if @is_moved { 6 } else { 0 }, 6 * corner.y)
+  })
+}
+
+// Goes along the roll and then across it to each corner, unless the outline would meet itself.
+fn stepped_outline(corners: [(Small, Small)]) -> List<Point> {
+  var kept = List<Point>(), outline = List<Point>()
+  for (x, y) in corners {
+    longer = kept + [at(x, y)]
+    steps = List.filled_by(2 * longer.size, i => {
+      at(longer[(i + 1) / 2 % longer.size].x, longer[i / 2].y)
+    })
+
+    if longer.size > 1 {
+      _ = Piece("a", steps) catch _ { continue }
+    }
+
+    (kept, outline) = (longer, steps)
+  }
+
+  outline
+}
+
+// Keeps the outlines that fit, and then lays a small square wherever there's room, so that every
+// bay has one. Each edge gets an AFTER notch at its middle, and each square gets a hole.
+fn layout_of(outlines: [List<Point>], bed: AnyBed, squares_first: Small) -> Job {
+  squares = List.filled_by(20, i => {
+    (x, y) = (6 * (i / 4) + 2, 6 * (i % 4) + 2)
+    rectangle("square", x, y, x + 2, y + 2).edges.map(edge => edge.from)
+  })
+
+  var job = Job(cloth_width, bed)
+  for number, outline in squares[..squares_first] + outlines + squares[squares_first..] {
+    name = "p{number}"
+    piece = Piece(name, outline) catch _ { continue }
+    job.add_piece(piece) catch _ { continue }
+    job.add_drill(name, at(piece.bounds.left + 1, piece.bounds.low + 1)) catch _ {}
+    for middle in piece.edges.map(edge => edge.point_at(1, 2)) {
+      for (right, up) in [(1, 0), (-1, 0), (0, 1), (0, -1)] {
+        tip = at(max(middle.x + right, 0), max(middle.y + up, 0))
+        job.add_notch(name, middle, tip, :after_edge) catch _ {}
+      }
+    }
+  }
+
+  job
+}
+
+test "wherever pieces lie, each mark is made in cloth that's still joined to the roll" (
+  pieces: [Large; 3],
+  bed: AnyBed,
+  squares_first: Small,
+  mode: Mode,
+) {
+  outlines = pieces.map(large => large.placed(stepped_outline(large.corners)))
+  cuts = made(layout_of(outlines, bed, squares_first).plan(mode))
+  for position, cut in cuts {
+    if not cut.is_mark { continue }
+    expect squares_on_roll(cuts[..position], 31, cloth_width).has(cut.whole.to)
+  }
+}
+
+test "wherever pieces lie, a notch follows its edge just if the model has its piece held" (
+  pieces: [Large; 2],
+  bed: AnyBed,
+  squares_first: Small,
+  mode: Mode,
+) {
+  outlines = pieces.map(large => large.placed(outline_of(large.corners)))
+  job = layout_of(outlines, bed, squares_first)
+  cuts = made(job.plan(mode) catch _ { return })
+  expect cuts == with_notches_moved(job, in_order_sent(job, cuts))
+}
+
+// The cuts as they'd be made with no AFTER.
+fn in_order_sent(job: Job, cuts: [Made]) -> List<Made> {
+  cuts.sorted_by(cut => {
+    mark = job.pieces[cut.piece].marks.find_where(mark => match mark {
+      :drill(point) => cut.whole == Segment { from: point, to: point }
+      :notch(slit, _) => cut.whole == slit
+    })
+
+    (cut.window, not cut.is_mark, cut.piece, mark else 0)
+  })
 }
