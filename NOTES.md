@@ -1,7 +1,7 @@
 # Notes
 
 ## Open questions
-- **What should `AFTER` do on the edge that frees its piece?** The ticket has the notch cut straight after its edge, but by then the piece would be loose, which rule 4 forbids. Rule 4 is kept: the notch is accepted, and whatever part of it would follow that stroke is cut with the window's other marks, as if it had no `AFTER`. The caller isn't told. To have that edge cut first, begin the outline at another point, so that an edge with no such notch is cut last.
+- **Does a thread of cloth that's about 0.01 mm wide hold a piece, if a notch has nicked it?** A notch's start is rounded, so it may touch a neighbor, or the cloth's edge, that's under 0.01 mm from its own edge. Only outlines are counted as parting cloth from the roll, so such a thread is taken to hold until they have. A least gap between cuts would settle it.
 
 ## Rules that must always hold
 1. Every segment of my outline is cut exactly once, however often the table is stopped.
@@ -19,6 +19,7 @@
 13. Every rule that must hold after `START` holds after `START WHOLE` too.
 14. `AFTER` changes only the order of cuts. The same strokes and holes are made, each in the same window, so `WINDOWS` gives the same answer with it or without it.
 15. A notch is accepted with `AFTER` just when it would be accepted without it.
+16. No notch or hole is made in a piece that has come loose from the roll.
 
 ## Other rules
 - All callers share one table, and any of them may stop or clear another's job.
@@ -44,8 +45,9 @@
 - Lines are judged as they arrive for plain `START`, even if the job will be started with `WHOLE`. `START WHOLE` and `WINDOWS WHOLE` judge the job again as it would be cut, for rounding and for the limit on cuts. The explanation names the piece, but not which of its marks. A job that they refuse can still be started with plain `START`.
 - The status and the drawing have plain `START`'s windows and cuts until a job is started, and then its own. A window's number is drawn midway between its far end and the one before.
 - In each window, every piece's marks come before any outline, except for notches that follow their edges. Otherwise cuts are made in the order that they were sent, piece by piece.
-- Each part of an `AFTER` notch is cut straight after its edge's part in the same window, and several on one edge in the order sent. It's cut with the window's other marks if there's no such part, or if the piece would be loose by then.
-- A piece is loose once the cuts around it are closed. That's at its last stroke, unless rounding brings both sides of a needle-thin corner to one point at a window's end. Then the strokes beyond that point don't hold it, though it only counts as freed once they're cut.
+- Each part of an `AFTER` notch is cut straight after its edge's part in the same window, and several on one edge in the order sent. It's cut with the window's other marks if there's no such part, or if the piece would be loose by then. The reply is `OK` all the same.
+- There's no spare cloth beyond x = 0, y = 0 or the full width, but the roll always goes on past the last cut. Strokes along the cloth's edge are still cut.
+- A piece is loose once no uncut cloth joins it to the rest of the roll, whichever piece's cuts did it, and even if a scrap still hangs on it. A single point holds nothing, as where a corner touches the cloth's edge, or where rounding brings both sides of a needle-thin corner together at a window's end. A loose piece only counts as freed once all its strokes are cut.
 - A notch's edge is the one that its start is on, once that has been moved to the outline and rounded. At a corner, it's the one that leaves the corner. If rounding leaves the start just off the outline, it's the edge that it was moved to.
 - The table cuts at 500 mm a second, travels at 1,000 and advances the cloth at 250. A lift or a plunge takes 0.1 s, a hole 0.3 s, and a change of blade no time. An advance takes time by its length.
 - Only the knife's strokes wear the blade, but a dull blade stops the drill and the conveyor too.

@@ -57,9 +57,10 @@ Each window begins with its notches and holes. In fine cloth a slit can gape, an
 
 `AFTER` changes only the order of cuts, after `START` and `START WHOLE` alike. The notch is judged as any other is. If it or its edge is split between windows, each part follows the edge's part in the same window, or is cut with that window's other marks if the edge has no part there.
 
-**A notch is never cut in a piece that has come loose.** So one that would follow the stroke that frees its piece is cut with the window's other marks, as if it had no `AFTER`, and the reply is still `OK`. For a piece that's cut in one window, that stroke is the last edge, back to the first point. Begin the outline at another point if that edge has such a notch.
-
-The table misses one case: if a piece's last stroke lies along the cloth's side or the start of the roll, the piece comes loose sooner, and an `AFTER` notch may be cut in it (see REVIEWS.md).
+**A notch is never cut in a piece that has come loose,** which is when no uncut cloth joins it to the rest of the roll. Any part of an `AFTER` notch that would be is cut with its window's other marks instead, and the reply is still `OK`.
+- A piece that's cut in one window is loose after its last edge, back to the first point. Begin the outline at another point if that edge has such a notch.
+- There's no spare cloth beyond x = 0, y = 0 or the full width, so a piece that touches the cloth's edge may be loose sooner. It still only counts as `freed` once its whole outline is cut.
+- A piece that lies in another's bay at the cloth's edge is loose as soon as the outer piece's cuts part that bay from the roll. So is one that lies before a piece that goes from side to side. **Send the inner piece first,** so that it's cut while the roll still holds it.
 
 ### Keeping pieces whole
 `START` always advances the cloth by a full bed, so it splits any piece that lies across a window's end. `START WHOLE` advances only as far as the first piece that fits the bed and is still uncut, and cuts each such piece in the first window that holds all of it. So its windows may overlap. A piece that's longer than the bed is cut as far as each window reaches.
@@ -96,7 +97,7 @@ The other proofs cover what the table does with a request. Reading the options a
 **The plan**
 - The plan that's being cut has each hole, and each part of each edge and notch of the job, exactly once, and nothing else.
 - When a segment is split between windows, its parts run from one end to the other and never go back. Each begins at the very point where the last one ends, which is within 0.005 mm of the segment.
-- A piece is never freed before its marks are made. What's proved is that its last cut is on its outline, and not that it's held until then. That rounding doesn't loosen it before its marks is only tested. At the cloth's own edge, it can come loose before an `AFTER` notch, as above.
+- A piece is never freed before its marks are made. What's proved is that its last cut is on its outline, and not that it's held until then. That it isn't loose before its marks is only tested.
 - In each window, all the marks come before any piece's outline, except for `AFTER` notches. One of those either comes with the marks, or follows its edge's part with no other outline cut between. Finding its edge, and that it follows it whenever it can, are only tested. So is the rest of the order within a window, such as going around an outline edge by edge.
 - Two jobs whose pieces differ only in which notches have `AFTER` have the same windows, and the same strokes and holes in each. That `START WHOLE` accepts both or neither is only tested.
 - A piece counts as freed just when none of its cuts is left, and a job is only `finished` when all its pieces are.
@@ -120,6 +121,7 @@ The other proofs cover what the table does with a request. Reading the options a
 
 ## What's only tested
 Except for the last, these are compared with plain models on generated shapes or jobs, as well as tried on examples.
+- That no notch or hole is made in a piece that has come loose, whether by its own cuts, another piece's, the cloth's edge or rounding. NOTES.md asks about one case that isn't counted.
 - Which points are inside an outline, and so that no piece lies inside another, or has a hole in another.
 - That a notch meets its outline at one point at most, and that fair notches, holes and neighbors are accepted.
 - Refusing cuts that would only meet once they're split between windows and rounded, and notches that would then meet their outline twice. NOTES.md has two cases that aren't refused.

@@ -1,10 +1,9 @@
 // Moves each notch that was sent with AFTER from the beginning of its window to just behind its
 // edge, unless its piece would be loose by then.
-import ./geometry { Segment }
+import ./geometry { Segment, Y }
+import ./loose { loosening_cuts }
 import ./piece { Piece }
 import ./plan { Cut }
-import ./rounding { needle_tips }
-import ./windows { Windows }
 
 part proofs/after
 
@@ -51,11 +50,7 @@ spec fn is_to_follow(notch: Cut, edge: Cut, pieces: [Frozen<Piece>]) -> Bool {
     and pieces[notch.piece].marks.has(:notch(notch.whole, edge.whole))
 }
 
-pub fn put_off_notches(
-  take cuts: List<Cut>,
-  pieces: [Frozen<Piece>],
-  windows: Windows,
-) -> List<Cut> {
+pub fn put_off_notches(take cuts: List<Cut>, pieces: [Frozen<Piece>], width: Y) -> List<Cut> {
   proved require has_marks_first(cuts)
   proved require every i, cut in cuts { not cut.is_mark() or is_held_after(cuts, i) }
   claim is_permutation(result, old cuts)
@@ -74,8 +69,8 @@ pub fn put_off_notches(
 
   edges = edges_to_follow(pieces)
   if edges.is_empty() { return cuts }
-  tips = Set.of(pieces.flat_map(piece => needle_tips(piece.value, windows)))
-  parts = parts_to_follow(cuts, tips)
+  tips = Map.of(edges.keys(), notch => (notch.piece, notch.whole.to))
+  parts = parts_to_follow(cuts, loosening_cuts(cuts, tips, width))
 
   // The odd turns are those between two cuts.
   turns = List.filled_by(cuts.size, at => {
@@ -114,9 +109,9 @@ fn edges_to_follow(pieces: [Frozen<Piece>]) -> Map<Line, Line> {
   edges
 }
 
-// The position of each edge's part in each window, if a later cut still holds its piece. The tip
-// of a needle holds nothing.
-fn parts_to_follow(cuts: [Cut], tips: Set<Segment>) -> Map<(Line, Size), Size> {
+// The position of each edge's part in each window, if it comes before the cut that loosens its
+// piece. That some of the outline is then left is proved here, however that cut was found.
+fn parts_to_follow(cuts: [Cut], loosening: Map<Size, Size>) -> Map<(Line, Size), Size> {
   claim every key, at in result {
     at < cuts.size
       and not cuts[at].is_mark()
@@ -124,15 +119,16 @@ fn parts_to_follow(cuts: [Cut], tips: Set<Segment>) -> Map<(Line, Size), Size> {
       and is_held_after(cuts, at)
   }
 
-  var parts = Map<(Line, Size), Size>(), held = Set<Size>()
+  var parts = Map<(Line, Size), Size>(), unfinished = Set<Size>()
   for at, cut in reverse cuts {
-    invariant every piece in held {
+    invariant every piece in unfinished {
       any j, later in cuts { j >= at and not later.is_mark() and later.piece == piece }
     }
 
     if cut.is_mark() { continue }
-    if held.has(cut.piece) { parts[(Line.of(cut), cut.window)] = at }
-    if not tips.has(cut.path()) { held.add(cut.piece) }
+    is_held = loosening.get(cut.piece) is some(position) and at < position
+    if is_held and unfinished.has(cut.piece) { parts[(Line.of(cut), cut.window)] = at }
+    unfinished.add(cut.piece)
   }
 
   parts

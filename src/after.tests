@@ -9,7 +9,7 @@ import ./preview { preview }
 import ./windows { Mode, Windows }
 
 fn work_on(take piece: Piece, bed: Int) -> List<Work> {
-  Plan([Frozen.of(piece)], Windows(bed)).cuts.map(cut => cut.work)
+  Plan([Frozen.of(piece)], Windows(bed), 1_000).cuts.map(cut => cut.work)
 }
 
 test "each part of a notch follows its edge's part, or else goes with the window's marks" {
@@ -53,18 +53,52 @@ test "a notch doesn't follow the stroke that frees its piece, though it follows 
 
 // The corner's sides both round to 10000,400, so the piece is loose before the second window.
 test "a notch doesn't follow a stroke that closes the outline short of a needle-thin corner" {
-  var piece = Piece("a", [at(0, 0), at(10_002, 400), at(0, 800)])
-  piece.add_notch(at(0, 400), at(500, 400), :after_edge)
-  piece.add_notch(at(5_001, 600), at(5_001, 500), :after_edge)
+  var piece = Piece("a", [at(2, 0), at(10_002, 400), at(2, 800)])
+  piece.add_notch(at(2, 400), at(500, 400), :after_edge)
+  piece.add_notch(at(5_002, 600), at(5_002, 500), :after_edge)
   expect work_on(piece, 10_000) == [
-    :notch(line(0, 400, 500, 400)),
-    :edge(line(0, 0, 10_000, 400)),
-    :edge(line(10_000, 400, 0, 800)),
-    :notch(line(5_001, 600, 5_001, 500)),
-    :edge(line(0, 800, 0, 0)),
+    :notch(line(2, 400, 500, 400)),
+    :edge(line(2, 0, 10_000, 400)),
+    :edge(line(10_000, 400, 2, 800)),
+    :notch(line(5_002, 600, 5_002, 500)),
+    :edge(line(2, 800, 2, 0)),
     :edge(line(10_000, 400, 10_002, 400)),
     :edge(line(10_002, 400, 10_000, 400)),
   ]
+}
+
+// The corner's sides both round to 10000,1, so either of its strokes reaches the cloth's side.
+test "a needle-thin corner at the cloth's side holds nothing once one of its strokes is cut" {
+  var piece = Piece("a", [
+    at(10_001, 0),
+    at(9_000, 600),
+    at(0, 900),
+    at(10_500, 900),
+    at(10_500, 650),
+    at(9_500, 650),
+  ])
+  piece.add_notch(at(10_500, 700), at(10_450, 700), :after_edge)
+  piece.add_notch(at(10_200, 650), at(10_200, 700), :after_edge)
+  expect work_on(piece, 10_000)[5..] == [
+    :notch(line(10_200, 650, 10_200, 700)),
+    :edge(line(10_001, 0, 10_000, 1)),
+    :edge(line(10_000, 900, 10_500, 900)),
+    :edge(line(10_500, 900, 10_500, 650)),
+    :notch(line(10_500, 700, 10_450, 700)),
+    :edge(line(10_500, 650, 10_000, 650)),
+    :edge(line(10_000, 1, 10_001, 0)),
+  ]
+}
+
+test "a piece that goes from side to side parts all that's before it from the roll" {
+  var before = rectangle("before", 10, 10, 20, 20), beyond = rectangle("beyond", 60, 10, 70, 20)
+  before.add_notch(at(15, 10), at(15, 12), :after_edge)
+  beyond.add_notch(at(65, 10), at(65, 12), :after_edge)
+  pieces = [rectangle("band", 30, 0, 50, 40), before, beyond].map(piece => Frozen.of(piece))
+  for (width, positions) in [(40, [0, 10]), (41, [5, 10])] {
+    cuts = Plan(pieces, Windows(100), width).cuts
+    expect positions.all(position => cuts[position].is_mark())
+  }
 }
 
 // ## Generated jobs

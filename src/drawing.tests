@@ -7,7 +7,7 @@ import ./watcher { Event, Watcher }
 import ./windows { Mode }
 
 fn about_to_cut(take job: Job, mode: Mode = :plain) -> Snapshot {
-  Snapshot { machine: Machine(Plan(job.pieces, job.windows(mode)), 1_000_000), job }
+  Snapshot { machine: Machine(Plan(job.pieces, job.windows(mode), job.width), 1_000_000), job }
 }
 
 fn path_data(svg: Str, class: Str) -> Text {

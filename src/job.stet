@@ -172,7 +172,7 @@ pub fn Job.plan(self, mode: Mode) -> Plan {
   if @pieces.is_empty() { fail Refusal(:empty, "there's nothing to cut") }
   windows = @windows(mode)
   if mode is :whole { @judge_again(windows) }
-  Plan(@pieces, windows)
+  Plan(@pieces, windows, @width)
 }
 
 // Each line was judged for the plain windows as it arrived, but others split it at other points.

@@ -113,7 +113,7 @@ test "a hole is accepted just if it would be as the job's first, and there's non
     }
   }
 
-  holes = Plan(job.pieces, job.windows(:plain)).cuts
+  holes = Plan(job.pieces, job.windows(:plain), job.width).cuts
     .filter(cut => cut.work is :drill(_))
     .map(cut => cut.path())
   expect in_any_order(holes)

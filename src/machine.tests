@@ -1,3 +1,4 @@
+import ./geometry { max_width }
 import ./helpers {
   at, expected_paths, in_any_order, job_of, mixed_job_of, rectangle, Sketch, SmallBed, Squeezed,
 }
@@ -7,7 +8,7 @@ import ./watcher { Event, Watcher }
 import ./windows { Windows }
 
 fn machine_for(take piece: Piece, bed: Int) -> Machine {
-  Machine(Plan([Frozen.of(piece)], Windows(bed)), 1_000_000)
+  Machine(Plan([Frozen.of(piece)], Windows(bed), max_width), 1_000_000)
 }
 
 // Runs the machine until it stands still, and names its motions.
@@ -71,7 +72,7 @@ test "a slice goes as far as the time allows, and other motions wait for all of 
 }
 
 test "the machine finishes any job" (sketches: [Sketch; 3], bed: SmallBed) {
-  var machine = Machine(Plan(job_of(sketches, bed).pieces, Windows(bed)), 1_000_000)
+  var machine = Machine(Plan(job_of(sketches, bed).pieces, Windows(bed), max_width), 1_000_000)
   for _ in 0..4 * machine.plan.cuts.size + 25 { _ = machine.step(1h) }
   expect machine.next_cut() is none
   expect machine.knife is :up
@@ -84,7 +85,7 @@ test "however it's interrupted, a job is cut exactly once" (
 ) {
   job = job_of([sketch], bed)
   piece = job.pieces.first() else return
-  var machine = Machine(Plan(job.pieces, Windows(bed)), 7), watcher = Watcher()
+  var machine = Machine(Plan(job.pieces, Windows(bed), job.width), 7), watcher = Watcher()
   for event in events { watcher.watch(edit machine, event) }
 
   machine.set_vacuum(true)
@@ -102,7 +103,8 @@ test "however it's interrupted, a job is cut exactly once" (
 
 test "an advance takes time by its length, and leaves the head at the start of the bed" {
   piece = rectangle("a", 75, 0, 150, 20)
-  var machine = Machine(Plan([Frozen.of(piece)], Windows.around([piece.bounds], 100)), 1_000)
+  var machine =
+    Machine(Plan([Frozen.of(piece)], Windows.around([piece.bounds], 100), max_width), 1_000)
   expect machine.step(2_999us) is none
   expect machine.step(1h) == 3ms
   expect (machine.window, machine.head) == (1, at(75, 0))
@@ -115,7 +117,7 @@ test "however it's interrupted, the cloth is still from a short piece's first cu
 ) {
   job = mixed_job_of(sketches, bed)
   expected = whole_cuts_of(job)
-  var machine = Machine(Plan(job.pieces, job.windows(:whole)), 7), watcher = Watcher()
+  var machine = Machine(Plan(job.pieces, job.windows(:whole), job.width), 7), watcher = Watcher()
   for event in events { watcher.watch(edit machine, event) }
 
   machine.set_vacuum(true)

@@ -24,7 +24,7 @@ pub fn with_notches_moved(job: Job, cuts: [Made]) -> List<Made> {
   order
 }
 
-// Whether these cuts and the cloth's edge have closed a ring around the cloth that the mark ends in.
+// Whether these cuts, with the cloth's edge, have closed a ring around the mark's end.
 pub fn is_loose_after(cuts: [Made], mark: Made, width: Int) -> Bool {
   var left = cuts.filter(cut => not cut.is_mark).map(cut => cut.path)
 

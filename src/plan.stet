@@ -1,7 +1,7 @@
 // The order in which a job's cuts are made: window by window, and in each window all the marks
 // before any outline, except for notches that follow their edges.
 import ./after { follows_its_edge, has_marks_first, is_held_after, put_off_notches }
-import ./geometry { Point, Segment }
+import ./geometry { Point, Segment, Y }
 import ./piece { Mark, Piece }
 import ./windows { split, stroke_count, Windows }
 
@@ -156,7 +156,7 @@ spec fn are_marks_held(cuts: [Cut]) -> Bool {
   }
 }
 
-pub fn Plan.new(pieces: [Frozen<Piece>], windows: Windows) -> Plan {
+pub fn Plan.new(pieces: [Frozen<Piece>], windows: Windows, width: Y) -> Plan {
   proved require every piece in pieces { windows.waits_for(piece.bounds) }
   claim result.pieces == pieces and result.windows == windows
 
@@ -175,7 +175,7 @@ pub fn Plan.new(pieces: [Frozen<Piece>], windows: Windows) -> Plan {
   cuts = in_order(cuts)
   prove has_marks_first(cuts)
   prove every i, cut in cuts { not cut.is_mark() or is_held_after(cuts, i) }
-  cuts = put_off_notches(cuts, pieces, windows)
+  cuts = put_off_notches(cuts, pieces, width)
   freeing_cuts = last_outline_cuts(cuts, pieces.size)
   Plan { windows, pieces: proof_only(pieces), cuts, freeing_cuts }
 }

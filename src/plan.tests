@@ -9,7 +9,7 @@ test "each window's marks come before its outlines" {
   long.add_drill(at(140, 10))
   long.add_notch(at(95, 0), at(105, 10))
   short.add_drill(at(20, 40))
-  plan = Plan([Frozen.of(long), Frozen.of(short)], Windows(100))
+  plan = Plan([Frozen.of(long), Frozen.of(short)], Windows(100), 100)
   expect plan.cuts.map(cut => (cut.window, cut.piece, cut.work)) == [
     (0, 0, :notch(line(95, 0, 100, 5))),
     (0, 1, :drill(at(20, 40))),
@@ -32,14 +32,14 @@ test "each window's marks come before its outlines" {
 test "a notch on the line where its piece ends is cut before the piece is freed" {
   var piece = rectangle("a", 50, 0, 100, 20)
   piece.add_notch(at(100, 10), at(95, 10))
-  plan = Plan([Frozen.of(piece)], Windows(100))
+  plan = Plan([Frozen.of(piece)], Windows(100), 100)
   expect plan.cuts[0].is_mark()
   expect plan.cuts.all(cut => cut.window == 0)
 }
 
 test "a plan has every edge and mark exactly once" (sketches: [Sketch; 3], bed: SmallBed) {
   job = job_of(sketches, bed)
-  plan = Plan(job.pieces, job.windows(:plain))
+  plan = Plan(job.pieces, job.windows(:plain), job.width)
   expect plan.cuts.size == job.cut_count
   expect (plan.cuts.last()?.window else 0) + 1 == job.window_count(plan.windows)
   for index, piece in job.pieces {
@@ -62,7 +62,7 @@ test "a plan that keeps pieces whole has the model's windows and cuts, in order"
   windows = job.windows(:whole)
   expect List.filled_by(job.window_count(windows), i => windows.start_of(i)) == whole_starts(job)
 
-  plan = Plan(job.pieces, windows)
+  plan = Plan(job.pieces, windows, job.width)
   expect plan.cuts.size == job.pieces.sum(piece => cut_count(piece.value, windows))
   expect plan.cuts.map(cut => Made.of(cut)) == whole_cuts_of(job)
 }

@@ -35,24 +35,6 @@ pub fn spoils_mark(piece: Piece, mark: Mark, windows: Windows) -> Bool {
   }
 }
 
-// Both sides of a needle-thin corner can be rounded to one point at a window's end, which closes
-// the outline there. These are the strokes beyond such a point, so the piece may be loose before
-// them.
-pub fn needle_tips(piece: Piece, windows: Windows) -> List<Segment> {
-  var tips = List<Segment>()
-  if windows.keeps_whole(piece.bounds) { return tips }
-  for i, edge in piece.edges {
-    next = piece.edges[(i + 1) % piece.edges.size]
-    if edge.dx() <= 0 or next.dx() >= 0 { continue }
-    (out, back) = (split(edge, windows), split(next, windows))
-    ends = Set.of(back.map(stroke => stroke.path.to))
-    first = out.first_where(stroke => ends.has(stroke.path.from)) else continue
-    tips += (out + back).filter(stroke => stroke.window >= first.window).map(stroke => stroke.path)
-  }
-
-  tips
-}
-
 // A notch's start is rounded too, so it may be a unit from its edge each way.
 fn starts_on(slit: Segment, edge: Segment) -> Bool {
   edge.bounds().has(slit.from)
