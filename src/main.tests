@@ -673,3 +673,22 @@ test "of callers who send one notch with AFTER and without at once, the winner's
     expect drawn_path("plunges").contains("M500,100h0") == (replies[0] == "OK")
   })
 }
+
+// ## Hanging up without reading
+
+// test/run.py has the other cases, since the simulated network drops unread input at a reset.
+test "lines behind replies that were never read are run once their sender hangs up" with scenarios {
+  ending = each("close", "shutdown", "none")
+  with_server(() => {
+    socket = open_and_write(gown.replace("START", "DRAWING\n".repeat(99) + "START"))
+    wait(10s)
+    expect send("b", "STATUS").starts_with("OK state=loading freed=0/5 ")
+    if ending == "shutdown" { Net.shutdown(socket) }
+    if ending == "close" { Net.close(socket.id()) }
+
+    // One who is still connected, and has read nothing for a minute, is dropped.
+    wait(2m)
+    expect send("b", "STATUS").contains("state=loading") == (ending == "none")
+    Net.close(socket)
+  })
+}

@@ -22,14 +22,15 @@ def server(*options, prepare=None):
     with subprocess.Popen(command, stdout=subprocess.PIPE, preexec_fn=prepare) as process:
         try:
             assert process.stdout.readline().startswith(b"listening")
-            yield Caller()
+            yield Caller(process)
         finally:
             process.terminate()
         assert process.wait(10) == 0
 
 
 class Caller:
-    def __init__(self):
+    def __init__(self, process=None):
+        self.process = process  # the server's, for the caller that started it
         self.stream = socket.create_connection(("127.0.0.1", PORT), 60).makefile("rwb")
 
     def ask(self, line):
