@@ -20,6 +20,7 @@
 14. `AFTER` changes only the order of cuts. The same strokes and holes are made, each in the same window, so `WINDOWS` gives the same answer with it or without it.
 15. A notch is accepted with `AFTER` just when it would be accepted without it.
 16. No notch or hole is made in a piece that has come loose from the roll.
+17. If I hang up, each whole line that reached the table is run just as if I had stayed.
 
 ## Other rules
 - All callers share one table, and any of them may stop or clear another's job.
@@ -32,6 +33,7 @@
 - A name is up to 64 letters, digits, `-`, `_` and `.`. Commands are in capitals.
 - A refused request changes nothing, and later lines still run, so a file with a refused mark is cut without it.
 - The connection is closed after a line that isn't a command or is too long, after ten minutes of silence, and when a line takes over 30 seconds to arrive. The table carries on. A caller who finds the server full gets `ERR busy`, and that's all that one gets who is dropped partway through a line to make room.
+- A caller who reads nothing for a minute while a reply is waiting is dropped. The rest of that caller's lines are only run if it has hung up, or closed its sending side.
 - A line that's still unfinished when the server shuts down gets the same reply as one that takes over 30 seconds. One that's too long gets only `ERR too_big`, even if it's a comment.
 - A connection that begins as HTTP, TLS or STUN does is closed with no reply, since a web page could have made it.
 - A point that an outline repeats in a row, or repeats to close itself, counts once.

@@ -31,6 +31,8 @@ End the last line of a file too. If you close your sending side partway through 
 
     ERR syntax the line has no newline at its end, so it wasn't run
 
+You needn't read the replies. If you hang up, as `cat file > /dev/tcp/HOST/PORT` does, every whole line that reached the server is still run, in order, up to one that's too long or isn't a command. But **your own system may drop the end of a very large file, or stall, unless you read the replies.** With Linux's default settings, that can begin at about 100 KB.
+
 | Request | What it does |
 |-|-|
 | `OUTLINE name x,y x,y x,y ...` | Adds a piece. Its outline is closed for you, and can't cross itself or touch another piece. |
@@ -82,7 +84,7 @@ Other windows split long pieces at other points, so `START WHOLE` and `WINDOWS W
 - There's no limit on the time to check an outline, so intricate pieces that nest closely can keep every caller waiting for seconds a piece. `START WHOLE` checks them all again in one go, which took two minutes for the worst job that was tried. `WINDOWS WHOLE` takes as long, but other callers don't wait for it.
 
 ## What's proved
-Only a line that has been read up to its newline is run. Telling the caller of an unfinished one is only tested.
+Only a line that has been read up to its newline is run. Telling the caller of an unfinished one is only tested, and so is running every whole line after a hang-up.
 
 The other proofs cover what the table does with a request. Reading the options and the requests, and writing the replies and the SVG, are only tested. The proofs hold after `START` and `START WHOLE` alike. Most don't rule out a panic, which would end that one connection and change nothing.
 
@@ -132,6 +134,7 @@ Except for the last, these are compared with plain models on generated shapes or
 - The drawing's text, green pieces and orange dots. The SVG is read back at each stop, and compared with what a watcher saw the knife do.
 - The totals of cuts and windows in the status, and that polling doesn't change how far the table gets.
 - The reply to an unfinished line, for files that are cut short at any byte by a hang-up, silence or a shutdown.
+- That a file does the same whether its sender stays or hangs up. This needs the server's system to keep what has arrived when a connection is reset, as Linux does.
 - The protocol, the quotas, the timing, the status's text, and callers who act at the same time.
 
 slow/intricate.py starts a job that takes a long time to judge again. The gate doesn't run it.

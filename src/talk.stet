@@ -7,6 +7,7 @@ import server/listener
 import ./machine { Machine }
 import ./preview { preview }
 import ./protocol
+import ./refusal { Refusal }
 import ./state { Reply, Shared }
 
 const max_line_size = 65_536  // The largest outline takes about 38,000 bytes.
@@ -15,6 +16,8 @@ pub const options: listener.Options = listener.Options {
   idle_timeout: 10m,
   request_read_timeout: 30s,
   shutdown_timeout: 4s,
+  // Otherwise a busy listener takes callers who have hung up to have given up, and turns them away.
+  accept_queue_timeout: forever,
   memory_per_connection: 2 * max_line_size,
   // START WHOLE checks all of a job's outlines in one request, which can outlast the default limit.
   limits: tasks.Limits { cpu: :per_slice(forever) },
@@ -25,41 +28,94 @@ pub fn handle_connection(edit connection: listener.Connection) {
   claim never uses Machine.new
 
   // Only a line that was read up to its newline is run.
-  claim before respond(line) { last listener.Connection.read_line returned line }
+  claim before respond(line) {
+    last listener.Connection.read_line returned line or last take_line returned some(line)
+  }
+
   claim never uses shared_state.change except [respond]
 
   loop {
     connection.mark_idle()  // A shutdown doesn't wait for a connection that is between requests.
     line = connection.read_line(max_line_size) catch reason {
       if reason is :closed | :idle | :draining { refuse_unfinished_line(edit connection) }
+      if reason is :aborted { run_lines_left_behind(connection) }
       fail reason
     }
 
     reply = respond(line) catch refusal {
-      // The caller may be speaking another protocol, so its later lines mustn't run as commands.
-      if refusal.code is :unknown { return connection.send("{refusal.reply()}\n") }
+      if ends_connection(refusal) { return connection.send("{refusal.reply()}\n") }
       :line(refusal.reply())
     }
 
-    match reply else continue {
-      :line(text) => connection.send("{text}\n")
-      :windows(job, mode) => {
-        // Judging a job again can take seconds, and other callers needn't wait for it.
-        text = cores.compute(() => ("OK {preview(job, mode)}") catch refusal { refusal.reply() })
-          else return
-        connection.send("{text}\n")
-      }
-      :drawing(snapshot) => {
-        connection.reserve_memory(snapshot.memory_to_draw())
-
-        // A large drawing takes long enough to hold up other callers. It's none only if this
-        // connection is being ended.
-        svg = cores.compute(() => snapshot.svg()) else return
-        connection.send("OK {svg.size + 1}\n{svg}\n")
-      }
+    send_reply(edit connection, reply else continue) catch reason {
+      run_lines_left_behind(connection)
+      fail reason
     }
   }
 }
+
+// The caller may be speaking another protocol, so its later lines mustn't run as commands.
+fn ends_connection(refusal: Refusal) -> Bool { refusal.code is :unknown }
+
+fn send_reply(edit connection: listener.Connection, reply: Reply) {
+  match reply {
+    :line(text) => connection.send("{text}\n")
+    :windows(job, mode) => {
+      // Judging a job again can take seconds, and other callers needn't wait for it.
+      text = cores.compute(() => ("OK {preview(job, mode)}") catch refusal { refusal.reply() })
+        else fail listener.EndReason.closed
+      connection.send("{text}\n")
+    }
+    :drawing(snapshot) => {
+      connection.reserve_memory(snapshot.memory_to_draw())
+
+      // A large drawing takes long enough to hold up other callers. It's none only if this
+      // connection is being ended.
+      svg = cores.compute(() => snapshot.svg()) else fail listener.EndReason.closed
+      connection.send("OK {svg.size + 1}\n{svg}\n")
+    }
+  }
+}
+
+// Once a reply can't be sent, the listener reads no more lines. If the caller has hung up, all that
+// will ever arrive is here, so this reads it from the socket and runs it with no replies.
+fn run_lines_left_behind(connection: listener.Connection) {
+  if tasks.limit_waits(100ms, () => Net.wait_for_close(connection.socket)) is not :closed { return }
+
+  var unread = copy connection.buffered()
+  while tasks.yield_now() {
+    line = take_line(edit unread) else {
+      if without_cr(unread).size > max_line_size { return }
+      if Net.read(connection.socket, edit unread, 4_096) is not :ok(_) { return }
+      continue
+    }
+
+    if line.size > max_line_size { return }
+    _ = respond(line) catch refusal {
+      if ends_connection(refusal) { return }
+      none
+    }
+  }
+}
+
+// Removes the first line, if it has its newline, and returns it as `read_line` would.
+fn take_line(edit unread: List<u8>) -> List<u8>? {
+  claim (result is none) == not (old unread).has('\n')
+  claim if result is some(line) {
+    not line.has('\n')
+      and (old unread == line + ['\n'] + unread or old unread == line + ['\r', '\n'] + unread)
+  } else {
+    unread == old unread
+  }
+
+  end = try unread.find('\n')
+  line = copy without_cr(unread[..end])
+  unread.remove_range(0, end + 1)
+  line
+}
+
+// A line's size leaves out its CR LF, and so also a CR that may be the start of one.
+fn without_cr(line: [u8]) -> [u8] { line.strip_suffix("\r") else line }
 
 fn respond(line: [u8]) -> Reply? {
   // No draft is dropped, since the table's run up to now would go with it, and be done over.
@@ -74,8 +130,7 @@ fn respond(line: [u8]) -> Reply? {
 // Tells the caller of a line that will never get its newline. It isn't run, since an outline that
 // was cut short looks like a whole one.
 fn refuse_unfinished_line(edit connection: listener.Connection) {
-  // The listener allows a byte over the limit, in case that's the start of a CR LF.
-  line = connection.buffered().strip_suffix("\r") else connection.buffered()
+  line = without_cr(connection.buffered())
   if line.has('\n') { return }  // A shutdown ran out of time for lines that were finished.
   if line.size > max_line_size { fail listener.EndReason.too_long }
   if protocol.is_blank_or_comment(line) { return }

@@ -9,11 +9,9 @@ import random
 import signal
 import socket
 import struct
-import sys
 import termios
 import time
 
-sys.dont_write_bytecode = True
 from run import PORT, outline_request, saw, server
 
 
