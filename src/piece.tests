@@ -73,6 +73,13 @@ test "a notch on a slanted edge is accepted, whichever side its start is rounded
     == [:notch(line(1_000, 333, 1_000, 900), none), :notch(line(2_000, 667, 2_000, 900), none)]
 }
 
+test "a start that's rounded to just outside may go in through the corner beside it, or just past" {
+  var piece = Piece("a", [at(0, 700), at(1_000, 1_000), at(3_000, 2_000), at(0, 4_000)])
+  tip = at(100, each(1_000, 900))
+  piece.add_notch(at(1_001, 1_000), tip)
+  expect piece.marks == [:notch(Segment { from: at(1_001, 1_000), to: tip }, none)]
+}
+
 test "a notch can't free a part of its piece" {
   var piece = u_shape()
   piece.add_notch(at(500, 0), at(800, 500))

@@ -248,3 +248,26 @@ test "a notch comes first if another piece's cuts would part its piece's bay fro
   expect seen == run([u, b, "NOTCH b 350,50 350,60", "START"])
   expect run([b, u, notch, "START"]).cuts[1] == "1: 350,50 to 350,60"
 }
+
+// ## Notches at a window's end
+
+test "a notch may go in through the very point where its edge is split" {
+  (outline, notch, cuts) = each(
+    ("1650,100 2450,110 2450,900 1650,900", "2000,104 2000,114", 7),
+    ("1650,100 2450,110 2450,900 1650,900", "2000,104 2000,114 AFTER", 7),
+    ("2597,901 1897,990 1685,747 2173,480", "2000,977 2007,970", 8),
+  )
+  expect run(["OUTLINE a {outline}", "NOTCH a {notch}", "START"]).status
+    .contains("finished freed=1/1 cuts={cuts}/{cuts} ")
+}
+
+test "a notch at the end of one of START WHOLE's windows doesn't keep the job from being cut" {
+  job = [
+    "OUTLINE a 100,100 3300,130 3300,900 100,900",
+    "NOTCH a 2700,124 2700,134",
+    "OUTLINE b 700,1000 2200,1000 2200,1400",
+  ]
+  var state = loaded_with(job)
+  expect say(edit state, 0s, "WINDOWS WHOLE") == "at=0,700,2700 split=a"
+  expect run(job + ["START WHOLE"]).status.contains("finished freed=2/2 cuts=12/12 ")
+}
