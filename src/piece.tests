@@ -205,6 +205,34 @@ test "a notch is accepted just if it ends inside, and meets the outline once" (
   }
 }
 
+// Whether a slit from the very point of the edge that's nearest would meet the outline only there.
+// All is magnified, so that the point is a whole one.
+fn is_fair_unrounded(piece: Piece, edge: Segment, near: Point, tip: Point) -> Bool {
+  scale = edge.squared_length()
+  along = edge.dot(Segment { from: edge.from, to: near }).clamp(0, scale)
+  start = at(edge.from.x * scale + edge.dx() * along, edge.from.y * scale + edge.dy() * along)
+  outline = piece.edges.map(side => {
+    line(side.from.x * scale, side.from.y * scale, side.to.x * scale, side.to.y * scale)
+  })
+
+  places_on(outline, Segment { from: start, to: at(tip.x * scale, tip.y * scale) }).size == 1
+}
+
+test "rounding a fair notch's start doesn't get it refused, if it still meets the outline once" (
+  corners: [(Small, Small); 12],
+) {
+  piece = Piece("a", outline_of(corners)) catch _ { return }
+  for tip in grid().filter(point => is_inside(piece.edges, point)) {
+    for near in grid() {
+      edge = piece.edges.min_by(side => squared_distance(side, near)) else panic("it has edges")
+      slit = Segment { from: edge.nearest_to(near), to: tip }
+      if slit.from == tip or places_on(piece.edges, slit).size > 1 { continue }
+      var notched = copy piece
+      if is_fair_unrounded(piece, edge, near, tip) { expect notched.add_notch(near, tip) succeeds }
+    }
+  }
+}
+
 test "a notch's edge is the one that its start is on, or is within a unit of" (
   corners: [(Small, Small); 12],
 ) {

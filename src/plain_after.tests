@@ -26,9 +26,13 @@ pub fn with_notches_moved(job: Job, cuts: [Made]) -> List<Made> {
 
 // Whether these cuts, with the cloth's edge, have closed a ring around the mark's end.
 pub fn is_loose_after(cuts: [Made], mark: Made, width: Int) -> Bool {
-  var left = cuts.filter(cut => not cut.is_mark).map(cut => cut.path)
+  has_ring_around(cuts.filter(cut => not cut.is_mark).map(cut => cut.path), mark.whole.to, width)
+}
 
-  // It walks along the strokes, and notes at each point whether it has crossed a ray from the mark
+pub fn has_ring_around(strokes: [Segment], point: Point, width: Int) -> Bool {
+  var left = copy strokes
+
+  // It walks along the strokes, and notes at each point whether it has crossed a ray from the point
   // an odd number of times. Only a ring lets it reach one point both ways.
   var is_odd = Map<Point, Bool>()
 
@@ -46,7 +50,7 @@ pub fn is_loose_after(cuts: [Made], mark: Made, width: Int) -> Bool {
       (stroke.from, stroke.to)
     }
 
-    arrives_odd = is_odd.get_or_insert(from, false) != crosses_ray(stroke, mark.whole.to)
+    arrives_odd = is_odd.get_or_insert(from, false) != crosses_ray(stroke, point)
     if is_odd.get_or_insert(to, arrives_odd) != arrives_odd { return true }
   }
 

@@ -1,6 +1,7 @@
 import ./geometry { X }
 import ./helpers { at, parts_of, rectangle, SmallBed, Spot }
 import ./job { Job }
+import ./plain_after { has_ring_around }
 import ./plain_shapes { is_inside, outline_of, shared_places, Small }
 import ./plain_whole { whole_parts }
 import ./refusal { Refusal }
@@ -121,11 +122,14 @@ fn is_far_from(point: Point, edge: Segment) -> Bool {
   aside * aside > 4 * (run * run + rise * rise) or not edge.bounds().has(point)
 }
 
-// As it's cut, the notch meets the outline in one place at most. Each of its parts ends inside, so
-// wherever the cloth advances in the middle of it, there's still cloth to hold the piece.
+// As it's cut, the notch meets the outline in one place at most, and ends inside. Wherever the
+// cloth advances in the middle of it, there's still cloth to hold the piece.
 fn leaves_piece_whole(parts: [Segment], outline: [Segment]) -> Bool {
   places = parts.flat_map(part => outline.flat_map(stroke => shared_places(part, stroke).keys()))
-  Set.of(places).size <= 1 and parts.all(part => is_inside(outline, part.to))
+  tip = parts.last()?.to else return true
+  Set.of(places).size <= 1 and is_inside(outline, tip) and parts[..parts.size - 1].all(part => {
+    not has_ring_around(outline.filter(stroke => stroke.bounds().right <= part.to.x), tip, 1_000)
+  })
 }
 
 type ShortBed = Int where 1 <= it <= 3
@@ -209,6 +213,30 @@ test "a notch from anywhere along an outline leaves its piece whole" (
     job.add_notch("a", at(start.0, start.1), at(i % 13, i / 13)) catch _ { continue }
     expect job.pieces[0].marks[0] is :notch(slit, _)
       and leaves_piece_whole(parts_of(slit, bed), as_cut)
+  }
+}
+
+test "a notch from anywhere is accepted if it meets its own edge once, as sent and as cut" (
+  corners: [(Small, Small); 8],
+  bed: SmallBed,
+  tip: (Spot, Spot),
+) {
+  outline = outline_of(corners).map(point => at(3 * point.x, 3 * point.y))
+  piece = (job_with(outline, bed) catch _ { return }).pieces[0].value
+  as_cut = piece.edges.flat_map(edge => parts_of(edge, bed))
+  inside = List
+    .filled_by(13 * 13, i => at((tip.0 + i) % 13, (tip.1 + i / 13) % 13))
+    .filter(point => is_inside(piece.edges, point))
+    .filter(point => not may_stray_over(piece.edges, point, Windows(bed)))
+  for end in inside.first_items(3) {
+    for i in 0..13 * 13 {
+      var notched = copy piece
+      notched.add_notch(at(i % 13, i / 13), end, :after_edge) catch _ { continue }
+      :notch(slit, some(own)) = notched.marks[0] else panic("it has no edge")
+      if only_meet_as_cut([slit], piece.edges.filter(edge => edge != own), bed) { continue }
+      expect spoils_mark(piece, notched.marks[0], Windows(bed))
+        == not leaves_piece_whole(parts_of(slit, bed), as_cut)
+    }
   }
 }
 
