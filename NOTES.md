@@ -37,9 +37,9 @@
 - A line that's still unfinished when the server shuts down gets the same reply as one that takes over 30 seconds. One that's too long gets only `ERR too_big`, even if it's a comment.
 - A connection that begins as HTTP, TLS or STUN does is closed with no reply, since a web page could have made it.
 - A point that an outline repeats in a row, or repeats to close itself, counts once.
-- A notch starts at the outline's nearest point, which has to be within 1 mm of the one given. It can't cross the outline, run along it or meet another notch, since that would free a part of the piece or cut an edge again.
+- A notch starts at the outline's nearest point, which has to be within 1 mm of the one given. It can't cross the outline, run along it or meet another notch, since that would free a part of the piece or cut an edge again. Nor can it graze a corner across the piece. If its start is rounded to just outside, it may go in by its own edge, or through or just past a corner that it passes within about 0.01 mm of.
 - A hole at the very point where its piece has one gets `ERR mark`, or `ERR too_big` if the piece or the job is full. Points are compared by value. Holes that are 0.01 mm apart are different holes, and a hole may lie on a notch.
-- An outline or a notch is refused if it would meet a cut that it's clear of, once they're split between windows. So is a notch that would then meet its own edge a second time, and a hole or a notch's tip within 0.005 mm, across the roll, of an edge that's split. Whether such a file is accepted depends on the bed's length.
+- An outline or a notch is refused if it would meet a cut that it's clear of, once they're split between windows. So is a notch that would then meet its own edge at a second point, or that starts beyond where a needle-thin corner closes its piece, and a hole or a notch's tip within 0.005 mm, across the roll, of an edge that's split. Whether such a file is accepted depends on the bed's length.
 - `CLEAR` lifts the knife before it spreads the new roll, which takes no time.
 - After plain `START`, windows begin at multiples of the bed's length. A cut along the line between two belongs to the earlier.
 - A piece is short if its greatest x minus its least x is at most the bed's length. After `START WHOLE`, the first window begins at 0, and the next at this one's far end or at the least x of a short piece that's still uncut, whichever is less. The last window is the last that has a cut, and empty ones before it count.

@@ -93,7 +93,7 @@ The other proofs cover what the table does with a request. Reading the options a
 - An outline, a notch or a hole that was accepted is refused if it's sent again before `CLEAR`, and no piece has two holes at one point. That fair holes are accepted is only tested.
 - As they were sent, no outline crosses, touches or goes back over itself, and no two pieces' outlines have a point in common.
 - A job accepts a notch with `AFTER` just when it would accept it without. That the reply is the same, and that it doesn't matter which earlier notches had `AFTER`, is only tested.
-- No two notches of a piece meet. A notch meets two of its piece's edges only if it starts on both, at a corner. That it starts on the outline is only tested.
+- No two notches of a piece meet. A notch meets two of its piece's edges only if it goes through the corner between them. That it starts on the outline is only tested.
 - Holes and the tips of notches are inside their piece, and no piece's first point is inside another. Working out what's inside an outline is only tested.
 
 **The plan**

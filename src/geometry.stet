@@ -115,6 +115,29 @@ pub fn Segment.touches(self, other: Segment) -> Bool {
 
 pub fn Segment.has(self, point: Point) -> Bool { @touches(Segment { from: point, to: point }) }
 
+// Where two segments meet. If it's at an end of neither, it may be between whole units.
+pub type Contact = end(Point) | crossing(Segment, Segment)
+
+// Two segments that share a stretch have a contact at each end of it. One may be listed twice.
+pub fn Segment.contacts(self, other: Segment) -> List<Contact> {
+  claim result.is_empty() == not meet(self, other)
+  claim every contact in result {
+    if contact is :end(end) {
+      @has(end) and other.has(end)
+    } else {
+      contact == :crossing(self, other)
+    }
+  }
+
+  if not @touches(other) { return [] }
+  ends = [@from, @to, other.from, other.to].filter(end => @has(end) and other.has(end))
+  if ends.is_empty() { [:crossing(self, other)] } else { ends.map(end => Contact.end(end)) }
+}
+
+pub fn are_at_one_point(contacts: [Contact]) -> Bool {
+  contacts.all(contact => contact == contacts[0])
+}
+
 // The angle between the two has a cosine that's less than that of 30 degrees, which is sqrt(3) / 2.
 pub spec fn is_sharp_turn(a: Segment, b: Segment) -> Bool {
   dot = (a.to.x - a.from.x) * (b.to.x - b.from.x) + (a.to.y - a.from.y) * (b.to.y - b.from.y)

@@ -3,25 +3,32 @@
 // cloth's edge may be a part of it. It's the strokes that count, and not the edges as they were
 // sent, since rounding can close an outline short of a needle-thin corner.
 import graph { Network, ShortestPaths, UnionFind }
-import ./geometry { Bounds, encloses, Point, Segment, Y }
+import ./geometry { Bounds, encloses, max_width, Point, Segment, Y }
 import ./plan { Cut }
 
 // Takes a point inside each piece that's asked about, and returns the position of its cut.
 pub fn loosening_cuts(cuts: [Cut], points: Map<Size, Point>, width: Y) -> Map<Size, Size> {
   var positions = Map<Size, Size>(), held = copy points
-  strokes = Strokes(cuts, width)
+  outline = List<Size>.filled_by(cuts.size, at => at).filter(at => not cuts[at].is_mark())
+  strokes = Strokes(outline.map(at => cuts[at].path()), width)
   for closer in strokes.closers {
     ring = strokes.ring_closed_by(closer)
     bounds = bounds_of(ring, width)
     held.retain((piece, point) => {
       // The ray that `encloses` counts along goes up the roll, and never meets the cloth's edge.
       is_loose = bounds.has(point) and encloses(ring, point)
-      if is_loose { positions[piece] = closer.position }
+      if is_loose { positions[piece] = outline[closer.index] }
       not is_loose
     })
   }
 
   positions
+}
+
+// Whether the strokes would loosen the cloth at this point, however wide the roll.
+pub fn closes_around(paths: [Segment], point: Point) -> Bool {
+  strokes = Strokes(paths, max_width)
+  strokes.closers.any(closer => encloses(strokes.ring_closed_by(closer), point))
 }
 
 // A ring that goes from side to side parts all of the cloth before it from the roll.
@@ -32,7 +39,7 @@ fn bounds_of(ring: [Segment], width: Y) -> Bounds {
 
 // An outline's stroke, between two nodes. All of the cloth's edge is one node, and every other
 // point is a node of its own.
-data Link { position: Size, path: Segment, from: Size, to: Size }
+data Link { index: Size, path: Segment, from: Size, to: Size }
 
 // Each stroke either joins two nodes for the first time, or closes a ring.
 type Strokes {
@@ -41,14 +48,13 @@ type Strokes {
   forest: ShortestPaths,  // the way along the joiners from each node to the root of its tree
 }
 
-fn Strokes.new(cuts: [Cut], width: Y) -> Strokes {
+fn Strokes.new(paths: [Segment], width: Y) -> Strokes {
   var nodes = Map<Point, Size>(), joined = UnionFind()
   var joiners = List<Link>(), closers = List<Link>()
-  for position, cut in cuts {
-    :edge(path) = cut.work else continue
+  for index, path in paths {
     from = node_at(path.from, edit nodes, width)
     to = node_at(path.to, edit nodes, width)
-    link = Link { position, path, from, to }
+    link = Link { index, path, from, to }
     if joined.union(from, to) { joiners.push(link) } else { closers.push(link) }
   }
 

@@ -1,7 +1,7 @@
 // One garment piece: its outline, and the marks inside it.
 import ./geometry {
-  Bounds, corners_of, edges_of, encloses, find_crossing, is_closed, is_simple, loop_through, meet,
-  millimetre, Point, Segment, X,
+  are_at_one_point, Bounds, corners_of, edges_of, encloses, find_crossing, is_closed, is_simple,
+  loop_through, meet, millimetre, Point, Segment, X,
 }
 import ./refusal { Refusal }
 
@@ -78,11 +78,13 @@ spec fn is_within(mark: Mark, bounds: Bounds) -> Bool {
   }
 }
 
-// The slit only meets two edges if it starts on both, as it does at a corner.
+// The slit only meets two edges if it goes through the corner between them.
 spec fn enters_once(slit: Segment, edges: [Segment]) -> Bool {
   every one in edges {
     every other in edges {
-      if one != other and meet(one, slit) and meet(other, slit) { one.has(slit.from) }
+      if one != other and meet(one, slit) and meet(other, slit) {
+        any corner: Point { slit.has(corner) and one.has(corner) and other.has(corner) }
+      }
     }
   }
 }
@@ -202,10 +204,9 @@ pub fn Piece.add_notch(edit self, near: Point, tip: Point, timing: Timing = :wit
   if slit.from == slit.to { fail Refusal(:mark, "the notch has no depth") }
 
   // A slit that met the outline twice would free a part of the piece, or cut an edge again. Its
-  // start may be rounded to just outside, and then it can cross its own edge, but touch no other.
-  prove every edge in @edges { meet(edge, slit) == edge.touches(slit) }
+  // start may be rounded to just outside, and then it goes in by its own edge or one beside it.
   met = @edges.filter(edge => edge.touches(slit))
-  if not (met.all(edge => edge.has(slit.from)) or met.all(edge => edge == home)) {
+  if not meets_once(slit, @edges) or not met.all(edge => @may_enter_by(edge, slit, home)) {
     fail Refusal(:mark, "the notch cuts through {@name}")
   }
 
@@ -219,6 +220,34 @@ pub fn Piece.add_notch(edit self, near: Point, tip: Point, timing: Timing = :wit
 
   after = if timing is :after_edge { @edge_at(slit.from) else home } else { none }
   @marks.push(:notch(slit, after))
+}
+
+fn meets_once(slit: Segment, edges: [Segment]) -> Bool {
+  claim if result { enters_once(slit, edges) }
+
+  contacts = edges.flat_map(edge => edge.contacts(slit))
+  prove every edge in edges {
+    if meet(edge, slit) { edge.touches(slit) and contacts.has(edge.contacts(slit)[0]) }
+  }
+
+  are_at_one_point(contacts)
+}
+
+// Whether it's only by rounding that a slit from `home` meets this edge, and not by going across
+// other cloth to reach it.
+fn Piece.may_enter_by(self, edge: Segment, slit: Segment, home: Segment) -> Bool {
+  edge.has(slit.from) or @keeps_beside(slit, home, edge) or @keeps_beside(slit, edge, home)
+}
+
+// Whether each corner on the way from one edge to another is within a unit of the slit, each way.
+fn Piece.keeps_beside(self, slit: Segment, first: Segment, last: Segment) -> Bool {
+  var at = @edges.find(first) else panic("it's one of the piece's edges")
+  while @edges[at] != last {
+    if squared_distance(slit, @edges[at].to) > 2 { return false }
+    at = (at + 1) % @edges.size
+  }
+
+  true
 }
 
 // The edge that the point is exactly on. A corner is on the edge that leaves it.

@@ -94,6 +94,22 @@ test "a notch can't free a part of its piece" {
   expect piece.add_notch(at(800, 0), at(500, 500)) fails Refusal(:mark, "the notch meets another")
 }
 
+test "a notch can't reach across its piece or across a bay, whichever way its start is rounded" {
+  var piece = Piece("a", [
+    at(0, 0),
+    at(3_000, 1_000),
+    at(3_000, 4_000),
+    at(0, 4_000),
+    at(2_000, 2_000),
+    at(0, 1_000),
+  ])
+  (near, tip) = each(
+    (at(2_000, 667), at(2_000, 3_000)),    // It starts just inside, and grazes a corner.
+    (at(1_001, 1_501), at(1_001, 3_500)),  // It starts just outside, and goes in by a far edge.
+  )
+  expect piece.add_notch(near, tip) fails Refusal(:mark, "the notch cuts through a")
+}
+
 test "a notch whose start is rounded onto its tip is refused" {
   var piece = Piece("a", [at(0, 0), at(3_000, 1), at(3_000, 3_000)])
   expect piece.add_notch(at(2_900, 1), at(2_900, 1)) fails Refusal(:mark, "the notch has no depth")
@@ -226,7 +242,11 @@ test "rounding a fair notch's start doesn't get it refused, if it still meets th
     for near in grid() {
       edge = piece.edges.min_by(side => squared_distance(side, near)) else panic("it has edges")
       slit = Segment { from: edge.nearest_to(near), to: tip }
-      if slit.from == tip or places_on(piece.edges, slit).size > 1 { continue }
+
+      // A start that's rounded to just inside still counts as being on the outline.
+      meetings = places_on(piece.edges, slit).size
+        + if is_inside(piece.edges, slit.from) { 1 } else { 0 }
+      if slit.from == tip or meetings > 1 { continue }
       var notched = copy piece
       if is_fair_unrounded(piece, edge, near, tip) { expect notched.add_notch(near, tip) succeeds }
     }

@@ -1,8 +1,9 @@
 // Where a segment is split between windows, the point is rounded, and the cut strays by up to half
 // a unit. So cuts that were sent clear of each other could still meet in the cloth.
-import ./geometry { Point, Segment }
+import ./geometry { are_at_one_point, Contact, encloses, Point, Segment }
+import ./loose { closes_around }
 import ./piece { Mark, Piece }
-import ./windows { split, stroke_count, Windows }
+import ./windows { split, Stroke, stroke_count, Windows }
 
 // Whether the outline would pinch itself in two.
 pub fn pinches(piece: Piece, windows: Windows) -> Bool {
@@ -19,7 +20,7 @@ pub fn joins_pieces(a: Piece, b: Piece, windows: Windows) -> Bool {
   }
 }
 
-// Whether the outline could stray over a mark, or a notch would meet another cut.
+// Whether the outline could stray over a mark, or a notch would meet another cut or come too late.
 pub fn spoils_mark(piece: Piece, mark: Mark, windows: Windows) -> Bool {
   if windows.keeps_whole(piece.bounds) { return false }
   match mark {
@@ -30,39 +31,54 @@ pub fn spoils_mark(piece: Piece, mark: Mark, windows: Windows) -> Bool {
       notches = piece.marks.filter_map(other => if other is :notch(path, _) { path } else { none })
       may_stray_over(piece.edges, slit.to, windows)
         or meets_again(slit, near, windows)
+        or starts_beyond_piece(slit, piece, windows)
         or brings_together([slit], far + notches, windows)
     }
   }
 }
 
-// A notch's start is rounded too, so it may be a unit from its edge each way.
+// A notch's start is rounded too, so it may be a unit from its edge each way, or go in by the next.
 fn starts_on(slit: Segment, edge: Segment) -> Bool {
-  edge.bounds().has(slit.from)
-    and Segment { from: slit.from, to: edge.nearest_to(slit.from) }.squared_length() <= 2
+  edge.touches(slit)
+    or (edge.bounds().has(slit.from)
+      and Segment { from: slit.from, to: edge.nearest_to(slit.from) }.squared_length() <= 2)
 }
 
-// Whether a notch would meet the edges that it starts on anywhere but where it goes in. That would
-// cut a part of the piece off, or leave some of the notch until the piece had come loose.
+// Whether a notch would meet the edges that it starts on at a second point, which would cut a part
+// of the piece off.
 fn meets_again(slit: Segment, edges: [Segment], windows: Windows) -> Bool {
   outline = edges.flat_map(edge => split(edge, windows))
   strokes = split(slit, windows)
 
-  // A start that's rounded to just outside goes in by crossing one stroke.
-  first = strokes[0].path
-  met = outline.map(side => side.path).filter(side => side.touches(first))
-  if met.size > 1 and not met.all(side => side.has(slit.from)) { return true }
-  if met.any(side => runs_along(first, side)) { return true }
-
+  // A notch may start on the line between two windows, so its first part can meet sides in either.
+  var contacts = contacts_with(strokes[0], outline)
   sides = outline.group_by(side => side.window)
-  strokes[1..].any(stroke => {
-    sides.get(stroke.window) is some(near) and near.any(side => side.path.touches(stroke.path))
+  for stroke in strokes[1..] {
+    if sides.get(stroke.window) is some(near) { contacts += contacts_with(stroke, near) }
+  }
+
+  not are_at_one_point(contacts)
+}
+
+// The sides are all turned the same way, since two of them may have been rounded to one stroke.
+fn contacts_with(stroke: Stroke, sides: [Stroke]) -> List<Contact> {
+  sides.map(side => side.path).flat_map(side => {
+    stroke.path.contacts(
+      if side.dx() < 0 { Segment { from: side.to, to: side.from } } else { side }
+    )
   })
 }
 
-// Whether a side that touches the stroke lies along it, and not just behind its start.
-fn runs_along(stroke: Segment, side: Segment) -> Bool {
-  stroke.cross(side) == 0
-    and [side.from, side.to].any(end => stroke.dot(Segment { from: stroke.from, to: end }) > 0)
+// Both sides of a needle-thin corner can be rounded to one point at a window's end, which closes
+// the outline there. A notch that starts beyond it would only be finished once its piece was loose.
+fn starts_beyond_piece(slit: Segment, piece: Piece, windows: Windows) -> Bool {
+  // If its first part ends well inside the piece, the cloth there still holds it.
+  first = split(slit, windows)[0]
+  end = first.path.to
+  if encloses(piece.edges, end) and not may_stray_over(piece.edges, end, windows) { return false }
+
+  outline = piece.edges.flat_map(edge => split(edge, windows))
+  closes_around(outline.filter(side => side.window < first.window).map(side => side.path), slit.to)
 }
 
 // Whether the point is within half a unit, across the roll, of a segment that's split.

@@ -83,6 +83,21 @@ test "a notch that would only be finished once its piece is loose is refused" {
   job.add_notch("a", at(0, 400), at(1_000, 400))
 }
 
+// Here the notch meets the outline just once, but its first part lies beside the corner's strokes.
+test "a notch that starts outside a needle-thin corner, beyond where it closes, is refused" {
+  needle = [at(9_002, 600), at(10_002, 900), at(9_002, 640)]
+  (near, tip) = (at(10_001, 900), at(9_100, 645))
+  var job = job_with(needle)
+  expect job.add_notch("a", near, tip) fails Refusal(
+    :mark,
+    "the mark is too close to a cut that's split between windows",
+  )
+
+  // This piece has other cloth in the second window, which holds it.
+  job = job_with(needle + [at(8_000, 0), at(11_000, 0), at(11_000, 100), at(8_500, 100)])
+  job.add_notch("a", near, tip)
+}
+
 test "a notch that would be rounded across a neck, and cut its piece in two, is refused" {
   neck = at(9_000, 3)
   var job = job_with([at(0, 0), at(15_000, 4), at(15_000, 900), neck, at(0, 900)])
