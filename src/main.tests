@@ -692,3 +692,15 @@ test "lines behind replies that were never read are run once their sender hangs 
     Net.close(socket)
   })
 }
+
+// ## Byte-order marks
+
+const mark = "\u{feff}"
+
+test "one byte-order mark is ignored at the beginning of any line" with scenarios {
+  with_server(() => {
+    expect send("a", "{mark}# gown\n{mark}\n{mark}OUTLINE a 0,100 600,100 600,400") == "OK"
+    reply = write_bytes("a", "{mark}{mark}STATUS\n", 1s)
+    expect reply.bytes() == "ERR unknown that isn't a command\n" and reply.is_closed()
+  })
+}
