@@ -704,3 +704,29 @@ test "one byte-order mark is ignored at the beginning of any line" with scenario
     expect reply.bytes() == "ERR unknown that isn't a command\n" and reply.is_closed()
   })
 }
+
+test "a file gets the same replies with marks as without, even if its last line is unfinished" (
+  lines: [(Line, Bool); 4],
+  is_finished: Bool,
+  ending: Ending,
+) with scenarios {
+  var plain = "", marked = ""
+  for number, (line, has_mark) in lines {
+    text = line.written(number) + if is_finished or number < lines.size - 1 { "\n" } else { "" }
+    plain += text
+    marked += if has_mark { mark + text } else { text }
+  }
+
+  with_server(() => {
+    replies = send_and_hang_up(plain)
+    _ = send("b", "CLEAR")
+    expect replies_until(ending, marked) == replies
+  })
+}
+
+test "a mark counts toward its line's size" with scenarios {
+  (size, reply) = each((65_533, "OK\n"), (65_534, "ERR too_big a line may have 65536 bytes\n"))
+  with_server(() => {
+    expect send_and_hang_up("{mark}{"CLEAR".pad_end(size)}\n") == reply
+  })
+}

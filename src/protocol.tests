@@ -33,3 +33,10 @@ test "a line of one byte is ignored or unknown, whichever bytes count as spaces"
   byte = u8(each(0..256))
   expect (parse([byte]) catch Refusal { code: :unknown, .. } { none }) is none
 }
+
+test "a byte-order mark is only ignored if it's whole, alone and at the very beginning" {
+  before = each<List<u8>>([0xef, 0xbb], concat([" \u{feff}"]), concat(["\u{feff}\u{feff}"]))
+  line = concat([before, each("STATUS", "# gown", "")])
+  expect not is_blank_or_comment(line)
+  expect parse(line) fails Refusal { code: :unknown, .. }
+}
