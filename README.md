@@ -25,7 +25,7 @@ Then, in another bash, cut the example gown and save its drawing as /tmp/gown.sv
 There's one table, which all callers share with no sign-in. Nothing is saved when the server stops.
 
 ## The protocol
-A request is one line that ends with a newline, and its reply is `OK …` or `ERR code explanation` (src/refusal.stet lists the codes). Blank lines, and those that begin with `#`, get no reply. A point is `x,y` in millimetres, with up to two decimals. x runs along the roll, and y across it.
+A request is one line that ends with a newline, and its reply is `OK …` or `ERR code explanation` (src/refusal.stet lists the codes). Blank lines, and those that begin with `#`, get no reply. One byte-order mark (the bytes EF BB BF) is ignored at the very beginning of any line, though it counts toward the line's size. A point is `x,y` in millimetres, with up to two decimals. x runs along the roll, and y across it.
 
 End the last line of a file too. If you close your sending side partway through a line, or take over 30 seconds to send it, it isn't run. Unless it's blank or a comment, this follows the replies to your earlier lines, and the connection is closed:
 

@@ -16,14 +16,18 @@ pub type Request =
   | status
   | drawing
 
+// Some editors begin a file with a byte-order mark, and a file may begin at any line.
+fn without_byte_order_mark(line: [u8]) -> [u8] { line.strip_prefix("\u{feff}") else line }
+
 pub fn is_blank_or_comment(line: [u8]) -> Bool {
-  line.trim().is_empty() or line.trim().starts_with("#")
+  content = without_byte_order_mark(line).trim()
+  content.is_empty() or content.starts_with("#")
 }
 
 // Returns none for a blank line or a comment, which a cutting file may have.
 pub fn parse(line: [u8]) -> Request? {
   if is_blank_or_comment(line) { return none }
-  text = line.utf8() else fail unknown_command()
+  text = without_byte_order_mark(line).utf8() else fail unknown_command()
   words = text.words().list()
   match words[..] {
     ["OUTLINE", name, ..] => :outline(parse_name(name), words[2..].map(parse_point))

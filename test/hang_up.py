@@ -87,7 +87,8 @@ def random_file(draw):
     odd = draw.choice([wide.ljust(65_536), wide.ljust(65_537), "#" * 70_000, "HELLO", "CLEAR"])
     lines.insert(draw.randrange(len(lines)), odd)
     newline = draw.choice(["\n", "\r\n"])
-    file = "".join(line + newline for line in lines + ["START"]).encode()
+    lines = [draw.choice(["", "", "\ufeff"]) + line for line in lines + ["START"]]
+    file = "".join(line + newline for line in lines).encode()
     return file[: len(file) - draw.choice([0, 0, 1, 2])]
 
 
