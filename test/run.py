@@ -169,6 +169,13 @@ def most_windows_for_notches_after_their_edges():
     assert len(cut_largest(ribbons, "--bed", "100", marks=marks)) == 100_000
 
 
+def most_strokes_along_the_side():
+    """Each of them closes a ring with the cloth's edge, while most of the pieces are still held."""
+    outlines = [[(n * 500 + i, 0) for i in range(97)] + [(n * 500 + 96, 9), (n * 500, 9)] for n in range(2000)]
+    marks = [f"NOTCH p{n} {n * 500 + 5},9 {n * 500 + 5},5 AFTER" for n in range(2000)]
+    assert len(cut_largest(outlines, marks=marks)) == 198_000
+
+
 def most_overlapping_windows():
     """Each short piece adds a window 0.01 mm further on, which splits every ribbon again."""
     with server("--bed", "100", "--width", "10000", "--speed", "1000000") as caller:
@@ -235,6 +242,7 @@ CHECKS = [
     most_pieces_kept_whole,
     most_notches_after_their_edges,
     most_windows_for_notches_after_their_edges,
+    most_strokes_along_the_side,
     most_overlapping_windows,
     refusals_are_quick_after_a_large_job,
     an_unfinished_line_is_reported_after_a_large_drawing,
