@@ -205,10 +205,7 @@ pub fn Piece.add_notch(edit self, near: Point, tip: Point, timing: Timing = :wit
 
   // A slit that met the outline twice would free a part of the piece, or cut an edge again. Its
   // start may be rounded to just outside, and then it goes in by its own edge or one beside it.
-  met = @edges.filter(edge => edge.touches(slit))
-  if not meets_once(slit, @edges) or not met.all(edge => @may_enter_by(edge, slit, home)) {
-    fail Refusal(:mark, "the notch cuts through {@name}")
-  }
+  if not @is_entered_once(slit, home) { fail Refusal(:mark, "the notch cuts through {@name}") }
 
   prove every mark in @marks {
     if mark is :notch(other, _) { meet(other, slit) == other.touches(slit) }
@@ -222,15 +219,14 @@ pub fn Piece.add_notch(edit self, near: Point, tip: Point, timing: Timing = :wit
   @marks.push(:notch(slit, after))
 }
 
-fn meets_once(slit: Segment, edges: [Segment]) -> Bool {
-  claim if result { enters_once(slit, edges) }
+fn Piece.is_entered_once(self, slit: Segment, home: Segment) -> Bool {
+  claim if result { enters_once(slit, @edges) }
 
-  contacts = edges.flat_map(edge => edge.contacts(slit))
-  prove every edge in edges {
-    if meet(edge, slit) { edge.touches(slit) and contacts.has(edge.contacts(slit)[0]) }
-  }
-
-  are_at_one_point(contacts)
+  met = @edges.filter(edge => edge.touches(slit))
+  contacts = met.flat_map(edge => edge.contacts(slit))
+  prove every edge in @edges { meet(edge, slit) == edge.touches(slit) }
+  prove every edge in met { meet(edge, slit) and contacts.has(edge.contacts(slit)[0]) }
+  are_at_one_point(contacts) and met.all(edge => @may_enter_by(edge, slit, home))
 }
 
 // Whether it's only by rounding that a slit from `home` meets this edge, and not by going across

@@ -72,6 +72,8 @@ fn contacts_with(stroke: Stroke, sides: [Stroke]) -> List<Contact> {
 // Both sides of a needle-thin corner can be rounded to one point at a window's end, which closes
 // the outline there. A notch that starts beyond it would only be finished once its piece was loose.
 fn starts_beyond_piece(slit: Segment, piece: Piece, windows: Windows) -> Bool {
+  if stroke_count(slit, windows) == 1 { return false }
+
   // If its first part ends well inside the piece, the cloth there still holds it.
   first = split(slit, windows)[0]
   end = first.path.to
