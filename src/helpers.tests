@@ -64,6 +64,14 @@ pub fn mixed_job_of(sketches: [Squeezed], bed: SmallBed) -> Job {
   job
 }
 
+// For tests that plan a job with its pieces whole, and don't have it judged again. If START WHOLE
+// would refuse it, a notch may end outside its piece as it's cut, so AFTER is left off.
+pub fn whole_job_of(sketches: [Squeezed], bed: SmallBed) -> Job {
+  job = mixed_job_of(sketches, bed)
+  _ = job.plan(:whole) catch _ { return mixed_job_of(sketches.map(without_after), bed) }
+  job
+}
+
 pub fn without_after(squeezed: Squeezed) -> Squeezed {
   var plain = copy squeezed
   for edit notch in plain.sketch.timed_notches { notch.timing = :with_marks }

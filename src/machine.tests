@@ -1,6 +1,6 @@
 import ./geometry { max_width }
 import ./helpers {
-  at, expected_paths, in_any_order, job_of, mixed_job_of, rectangle, Sketch, SmallBed, Squeezed,
+  at, expected_paths, in_any_order, job_of, rectangle, Sketch, SmallBed, Squeezed, whole_job_of,
 }
 import ./piece { Piece }
 import ./plain_whole { fits_bed, whole_cuts_of }
@@ -115,7 +115,7 @@ test "however it's interrupted, the cloth is still from a short piece's first cu
   bed: SmallBed,
   events: List<Event>,
 ) {
-  job = mixed_job_of(sketches, bed)
+  job = whole_job_of(sketches, bed)
   expected = whole_cuts_of(job)
   var machine = Machine(Plan(job.pieces, job.windows(:whole), job.width), 7), watcher = Watcher()
   for event in events { watcher.watch(edit machine, event) }

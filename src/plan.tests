@@ -1,6 +1,6 @@
 import ./helpers {
-  at, expected_paths, in_any_order, job_of, line, mixed_job_of, parts_of, rectangle, Sketch,
-  SmallBed, Squeezed,
+  at, expected_paths, in_any_order, job_of, line, parts_of, rectangle, Sketch, SmallBed, Squeezed,
+  whole_job_of,
 }
 import ./plain_whole { Made, whole_cuts_of, whole_starts }
 
@@ -57,7 +57,7 @@ test "a plan that keeps pieces whole has the model's windows and cuts, in order"
   sketches: [Squeezed; 6],
   bed: SmallBed,
 ) {
-  job = mixed_job_of(sketches, bed)
+  job = whole_job_of(sketches, bed)
   if job.pieces.is_empty() { return }
   windows = job.windows(:whole)
   expect List.filled_by(job.window_count(windows), i => windows.start_of(i)) == whole_starts(job)

@@ -303,6 +303,14 @@ test "a mark that only the other windows would spoil is refused" {
   )
 }
 
+// Its edge is split at 13,76, so there'd be no telling from that point when the piece is loose.
+test "a notch whose tip the other windows would put on the outline is refused" {
+  var job = job_with([at(5, 65), at(14, 76), at(7, 77)], 7)
+  job.add_notch("a", at(5, 65), at(13, 76), :after_edge)
+  job.add_piece(Piece("b", [at(6, 13), at(8, 13), at(6, 25)]))
+  expect job.plan(:whole) fails Refusal { code: :mark, .. }
+}
+
 test "a short piece isn't refused for the far ends that it lies across" {
   var job = job_with(shallow + [at(18_000, 900), at(15_000, 2), at(12_000, 900)])
   job.add_drill("a", at(13_000, 1))
