@@ -22,7 +22,7 @@ Then, in another bash, cut the example gown and save its drawing as /tmp/gown.sv
 | `--blade METRES` | 500 | how far a blade cuts before it's dull |
 | `--speed TIMES` | 1 | how many times faster than a real table it runs |
 
-There's one table, which all callers share with no sign-in. Nothing is saved when the server stops.
+There's one table, which all callers share with no sign-in, so any of them may stop or clear another's job. Nothing is saved when the server stops.
 
 ## The protocol
 A request is one line that ends with a newline, and its reply is `OK …` or `ERR code explanation` (src/refusal.stet lists the codes). Blank lines, and those that begin with `#`, get no reply. One byte-order mark (the bytes EF BB BF) is ignored at the very beginning of any line, though it counts toward the line's size. A point is `x,y` in millimetres, with up to two decimals. x runs along the roll, and y across it.
@@ -80,6 +80,7 @@ Other windows split long pieces at other points, so `START WHOLE` and `WINDOWS W
 
 ## Limits that you may meet
 - There's no least gap between cuts, so rounding to 0.01 mm can lay the two sides of a needle-thin corner on one stroke, and each side still counts as cut once.
+- Only outlines part the cloth. A notch's start is rounded, so it may touch a neighbor, or the cloth's edge, that's under 0.01 mm from its piece. A thread of cloth that it has nicked is still taken to hold.
 - There's no least radius: a corner is sharp when one edge turns from the last by more than 30 degrees, so one that's rounded off by tiny edges is cut without lifting.
 - There's no limit on the time to check an outline, so intricate pieces that nest closely can keep every caller waiting for seconds a piece. `START WHOLE` checks them all again in one go, which took two minutes for the worst job that was tried. `WINDOWS WHOLE` takes as long, but other callers don't wait for it.
 
@@ -123,10 +124,10 @@ The other proofs cover what the table does with a request. Reading the options a
 
 ## What's only tested
 Except for the last, these are compared with plain models on generated shapes or jobs, as well as tried on examples.
-- That no notch or hole is made in a piece that has come loose, whether by its own cuts, another piece's, the cloth's edge or rounding. NOTES.md asks about one case that isn't counted.
+- That no notch or hole is made in a piece that has come loose, whether by its own cuts, another piece's, the cloth's edge or rounding.
 - Which points are inside an outline, and so that no piece lies inside another, or has a hole in another.
 - That a notch meets its outline at one point at most, and that fair notches, holes and neighbors are accepted.
-- Refusing cuts that would only meet once they're split between windows and rounded, and notches that would then meet their outline twice. NOTES.md has two cases that aren't refused.
+- Refusing cuts that would only meet once they're split between windows and rounded, and notches that would then meet their outline twice. The limits above have two cases that aren't refused.
 - Which jobs `START WHOLE` refuses for rounding, and that it accepts the rest. Its limit on cuts is tried on examples.
 - The order of cuts within a window after `START WHOLE`, and where `AFTER` moves a notch. The rest of plain `START`'s order is tried on examples.
 - That the text of a reply to `WINDOWS` is what a watcher then sees.

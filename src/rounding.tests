@@ -110,7 +110,7 @@ test "a notch that would be rounded along both sides of a dart is refused" {
   expect job.add_notch("a", at(4, 2), at(2, 3)) fails Refusal { code: :mark, .. }
 }
 
-// There's no least gap between cuts, as NOTES.md says.
+// There's no least gap between cuts, as README.md says.
 test "a narrow corner just past a window's end is accepted, though its sides share a stroke" {
   job = job_with([at(0, 0), at(10_002, 400), at(0, 800)])
   tip = job.pieces[0].edges
