@@ -42,6 +42,28 @@ test "marks go on the piece that they name" with scenarios {
   })
 }
 
+test "a name may have 64 characters, and capitals make it another name" with scenarios {
+  with_server(() => {
+    expect send("a", "OUTLINE {"n".repeat(64)} 0,0 9,0 9,9") == "OK"
+    expect send("a", "OUTLINE {"n".repeat(65)} 10,0 19,0 19,9")
+      == "ERR syntax a name is up to 64 letters, digits and - _ ."
+    expect send("a", "OUTLINE A-z_0.9 20,0 29,0 29,9\nOUTLINE a-z_0.9 30,0 39,0 39,9") == "OK\nOK"
+  })
+}
+
+test "a line with two faults is always refused for the same one" with scenarios {
+  with_server(() => {
+    expect send("a", "OUTLINE a 0,0 100,0 100,100 0,100") == "OK"
+    expect send("a", "OUTLINE a 0,0 9,9 9,0 0,9").starts_with("ERR outline ")
+    expect send("a", "OUTLINE a 0,0 9,0 9,1700").starts_with("ERR exists ")
+    expect send("a", "OUTLINE b 0,0 9,0 9,1700").starts_with("ERR off_cloth ")
+    expect send("a", "NOTCH a 50,50 200,200") == "ERR mark 50,50 isn't on the outline of a"
+    expect send("a", "START") == "OK"
+    expect send("a", "DRILL z 5,5").starts_with("ERR started ")
+    expect send("a", "DRILL a 5").starts_with("ERR syntax ")
+  })
+}
+
 test "a line that isn't a command closes the connection" with scenarios {
   with_server(() => {
     reply = write_bytes("a", "HELO\nOUTLINE a 0,0 9,0 9,9\n", 1s)
@@ -127,6 +149,50 @@ test "the options set the bed's length and the speed" with scenarios {
   with_options(["--bed", "500", "--speed", "1000"], () => {
     _ = send("a", "{belt}\nSTART")
     expect send("a", "STATUS").starts_with("OK state=finished freed=1/1 cuts=15/15 window=6/6")
+  })
+}
+
+test "the cloth's width sets what's accepted, where the far side is, and the drawing's size"
+    with scenarios {
+  with_options(["--width", "500", "--bed", "1000"], () => {
+    expect send("a", "OUTLINE a 100,300 400,300 400,500.01")
+      == "ERR off_cloth 400,500.01 is off the cloth, which is 500 wide"
+    load(["OUTLINE a 100,500 100,300 400,300 400,500", "NOTCH a 400,400 390,400 AFTER", "START"])
+    while send("a", "STATUS").contains("cuts=0/5") { wait(10ms) }
+    expect drawn_path("notches") == "M400,400L390,400" and drawn_path("outlines") == ""
+
+    wait(1m)
+    expect send("a", "STATUS").starts_with("OK state=finished freed=1/1 cuts=5/5 ")
+    drawing = send("a", "DRAWING")
+    expect drawing.contains(`viewBox="-60 -60 1120 620"`)
+    expect drawing.contains("translate(0 500) scale(1 -1)")
+    expect drawing.contains(`<text x="250" y="100" dy="11">a</text>`)
+  })
+}
+
+test "a blade that's used up by a window's last stroke keeps the cloth from advancing"
+    with scenarios {
+  with_options(["--blade", "1"], () => {
+    load(["OUTLINE a 1600,100 2100,100 2100,300 1600,300", "DRILL a 2050,200"])
+    expect finish("START")
+      == "OK state=dull_blade freed=0/1 cuts=3/7 window=1/2 head=1600,100 knife=up lifts=3 vacuum=on blade=0%"
+    status = finish("BLADE")
+    expect status.starts_with("OK state=finished freed=1/1 cuts=7/7 ")
+    expect status.ends_with(" blade=60%")
+  })
+}
+
+test "a job may finish as its blade is used up, and the next job then can't even drill"
+    with scenarios {
+  with_options(["--blade", "1"], () => {
+    load(["OUTLINE a 100,100 400,100 400,300 100,300"])
+    status = finish("START")
+    expect status.starts_with("OK state=finished ") and status.ends_with(" blade=0%")
+
+    load(["OUTLINE a 100,100 400,100 400,300", "DRILL a 390,110"])
+    expect finish("START")
+      .starts_with("OK state=dull_blade freed=0/1 cuts=0/4 window=1/1 head=0,0 ")
+    expect drawn_path("holes") == ""
   })
 }
 

@@ -187,6 +187,18 @@ test "a part of a notch comes first in a window that has none of its edge" {
   expect seen.status.contains("cuts=8/8 window=2/2 head=2005,100 knife=up lifts=8 ")
 }
 
+test "a notch comes first if its edge leaves the window from the corner that it starts at" {
+  seen = run([
+    "OUTLINE a 1900,100 2000,100 2100,150 2100,400 1900,400",
+    "NOTCH a 2000,100 1990,110 AFTER",
+    "START",
+  ])
+  expect seen.cuts[0] == "1: 2000,100 to 1990,110"
+  expect seen.status.contains(
+    "finished freed=1/1 cuts=7/7 window=2/2 head=2000,400 knife=up lifts=7 "
+  )
+}
+
 test "a notch with AFTER on the edge that frees its piece is cut as a plain one" {
   (outline, start) = ("OUTLINE a 0,100 600,100 600,400 0,400", each("START", "START WHOLE"))
   expect run([outline, "NOTCH a 0,200 10,200 AFTER", start])

@@ -233,7 +233,27 @@ def a_full_server_says_so():
         assert first.status()["cuts"] == "0/3"
 
 
+def fail_to_start(*options):
+    command = [os.environ["PROGRAM"], "--listen", f"127.0.0.1:{PORT}", *options]
+    ended = subprocess.run(command, capture_output=True, text=True, timeout=60)
+    assert "listening" not in ended.stdout
+    return ended
+
+
+def a_bad_option_is_named():
+    for option, value in [("--bed", "99"), ("--width", "10001"), ("--blade", "0"), ("--speed", "0")]:
+        ended = fail_to_start(option, value)
+        assert ended.returncode == 2 and option in ended.stderr, ended
+
+
+def a_port_that_is_in_use_ends_the_program():
+    with server():
+        assert fail_to_start().returncode == 1
+
+
 CHECKS = [
+    a_bad_option_is_named,
+    a_port_that_is_in_use_ends_the_program,
     interruptions_leave_the_same_drawing,
     a_file_that_is_sent_again_is_refused,
     most_points,
