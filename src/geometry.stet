@@ -196,6 +196,11 @@ pub fn Segment.nearest_to(self, point: Point) -> Point {
   @point_at(along, @squared_length())
 }
 
+// It's measured from the nearest point once that's rounded.
+pub fn Segment.squared_gap_to(self, point: Point) -> Int {
+  Segment { from: @nearest_to(point), to: point }.squared_length()
+}
+
 // ## Closed outlines
 
 // The segments that go through the points in order, and back to the first.

@@ -8,6 +8,7 @@ import ./refusal { Refusal }
 const max_points = 2_000
 const max_marks = 500
 const notch_tolerance = millimetre  // How far from the outline a notch may be said to start.
+const rounding_allowance = 1        // How far rounding may then put its start from there, each way.
 
 const name_characters =
   ascii_set_where(c => c is 'a'..='z' | 'A'..='Z' | '0'..='9' | '-' | '_' | '.')
@@ -194,8 +195,8 @@ pub fn Piece.add_notch(edit self, near: Point, tip: Point, timing: Timing = :wit
   claim if succeeds { @is_notched(old self, near, tip, timing) } else { @marks == old @marks }
   claim if (old self).has_notch_to(tip) { fails }
 
-  home = @edges.min_by(edge => squared_distance(edge, near)) else panic("a piece has edges")
-  if squared_distance(home, near) > notch_tolerance * notch_tolerance {
+  home = @edges.min_by(edge => edge.squared_gap_to(near)) else panic("a piece has edges")
+  if home.squared_gap_to(near) > notch_tolerance * notch_tolerance {
     fail Refusal(:mark, "{near.in_mm()} isn't on the outline of {@name}")
   }
 
@@ -239,20 +240,22 @@ fn Piece.may_enter_by(self, edge: Segment, slit: Segment, home: Segment) -> Bool
 fn Piece.keeps_beside(self, slit: Segment, first: Segment, last: Segment) -> Bool {
   var at = @edges.find(first) else panic("it's one of the piece's edges")
   while @edges[at] != last {
-    if squared_distance(slit, @edges[at].to) > 2 { return false }
+    if not is_within_rounding(@edges[at].to, slit) { return false }
     at = (at + 1) % @edges.size
   }
 
   true
 }
 
+// Whether so small a gap could be all due to rounding a notch's start.
+pub fn is_within_rounding(point: Point, segment: Segment) -> Bool {
+  nearest = segment.nearest_to(point)
+  max((nearest.x - point.x).abs(), (nearest.y - point.y).abs()) <= rounding_allowance
+}
+
 // The edge that the point is exactly on. A corner is on the edge that leaves it.
 fn Piece.edge_at(self, point: Point) -> Segment? {
   @edges.first_where(edge => edge.has(point) and edge.to != point)
-}
-
-fn squared_distance(edge: Segment, point: Point) -> Int {
-  Segment { from: edge.nearest_to(point), to: point }.squared_length()
 }
 
 fn Piece.check_mark_at(self, point: Point) {

@@ -240,7 +240,7 @@ test "rounding a fair notch's start doesn't get it refused, if it still meets th
   piece = Piece("a", outline_of(corners)) catch _ { return }
   for tip in grid().filter(point => is_inside(piece.edges, point)) {
     for near in grid() {
-      edge = piece.edges.min_by(side => squared_distance(side, near)) else panic("it has edges")
+      edge = piece.edges.min_by(side => side.squared_gap_to(near)) else panic("it has edges")
       slit = Segment { from: edge.nearest_to(near), to: tip }
 
       // A start that's rounded to just inside still counts as being on the outline.

@@ -2,20 +2,20 @@
 // a unit. So cuts that were sent clear of each other could still meet in the cloth.
 import ./geometry { are_at_one_point, Contact, encloses, Point, Segment }
 import ./loose { closes_around }
-import ./piece { Mark, Piece }
+import ./piece { is_within_rounding, Mark, Piece }
 import ./windows { split, Stroke, stroke_count, Windows }
 
 // Whether the outline would pinch itself in two.
 pub fn pinches(piece: Piece, windows: Windows) -> Bool {
-  not windows.keeps_whole(piece.bounds) and strays_into(piece.edges, piece.edges, windows)
+  not windows.keeps_whole(piece.bounds) and meets_split_parts(piece.edges, piece.edges, windows)
 }
 
 pub fn joins_pieces(a: Piece, b: Piece, windows: Windows) -> Bool {
   if not a.bounds.touches(b.bounds) { return false }
   match (windows.keeps_whole(a.bounds), windows.keeps_whole(b.bounds)) {
     (false, false) => brings_together(a.edges, b.edges, windows)
-    (false, true) => strays_onto_whole(a.edges, b, windows)
-    (true, false) => strays_onto_whole(b.edges, a, windows)
+    (false, true) => meets_unsplit_outline(a.edges, b, windows)
+    (true, false) => meets_unsplit_outline(b.edges, a, windows)
     (true, true) => false
   }
 }
@@ -24,12 +24,12 @@ pub fn joins_pieces(a: Piece, b: Piece, windows: Windows) -> Bool {
 pub fn spoils_mark(piece: Piece, mark: Mark, windows: Windows) -> Bool {
   if windows.keeps_whole(piece.bounds) { return false }
   match mark {
-    :drill(point) => may_stray_over(piece.edges, point, windows)
+    :drill(point) => is_beside_split_segment(piece.edges, point, windows)
     :notch(slit, _) => {
-      near = piece.edges.filter(edge => starts_on(slit, edge))
-      far = piece.edges.filter(edge => not starts_on(slit, edge))
+      near = piece.edges.filter(edge => touches_or_starts_beside(slit, edge))
+      far = piece.edges.filter(edge => not touches_or_starts_beside(slit, edge))
       notches = piece.marks.filter_map(other => if other is :notch(path, _) { path } else { none })
-      may_stray_over(piece.edges, slit.to, windows)
+      is_beside_split_segment(piece.edges, slit.to, windows)
         or meets_again(slit, near, windows)
         or starts_beyond_piece(slit, piece, windows)
         or brings_together([slit], far + notches, windows)
@@ -37,11 +37,9 @@ pub fn spoils_mark(piece: Piece, mark: Mark, windows: Windows) -> Bool {
   }
 }
 
-// A notch's start is rounded too, so it may be a unit from its edge each way, or go in by the next.
-fn starts_on(slit: Segment, edge: Segment) -> Bool {
-  edge.touches(slit)
-    or (edge.bounds().has(slit.from)
-      and Segment { from: slit.from, to: edge.nearest_to(slit.from) }.squared_length() <= 2)
+// A notch whose start is rounded may miss its own edge, or go in by the next.
+fn touches_or_starts_beside(slit: Segment, edge: Segment) -> Bool {
+  edge.touches(slit) or (edge.bounds().has(slit.from) and is_within_rounding(slit.from, edge))
 }
 
 // Whether a notch would meet the edges that it starts on at a second point, which would cut a part
@@ -77,52 +75,60 @@ fn starts_beyond_piece(slit: Segment, piece: Piece, windows: Windows) -> Bool {
   // If its first part ends well inside the piece, the cloth there still holds it.
   first = split(slit, windows)[0]
   end = first.path.to
-  if encloses(piece.edges, end) and not may_stray_over(piece.edges, end, windows) { return false }
+  if encloses(piece.edges, end) and not is_beside_split_segment(piece.edges, end, windows) {
+    return false
+  }
 
   outline = piece.edges.flat_map(edge => split(edge, windows))
   closes_around(outline.filter(side => side.window < first.window).map(side => side.path), slit.to)
 }
 
 // Whether the point is within half a unit, across the roll, of a segment that's split.
-fn may_stray_over(segments: [Segment], point: Point, windows: Windows) -> Bool {
+fn is_beside_split_segment(segments: [Segment], point: Point, windows: Windows) -> Bool {
   segments.any(segment => {
     segment.bounds().has(point)
-      and is_beside(point, segment, 1)
+      and is_beside(point, segment, :half_a_unit)
       and stroke_count(segment, windows) > 1
   })
 }
 
+table Gap     | half_units: Int {
+  half_a_unit | 1
+  a_unit      | 2
+}
+
 // Whether the point is that close to the segment, measured across the roll.
-fn is_beside(point: Point, segment: Segment, half_units: Int) -> Bool {
+fn is_beside(point: Point, segment: Segment, gap: Gap) -> Bool {
   segment.bounds().left <= point.x <= segment.bounds().right
     and 2 * segment.cross(Segment { from: segment.from, to: point }).abs()
-      <= half_units * segment.dx().abs()
+      <= gap.half_units * segment.dx().abs()
 }
 
 // Two segments that don't touch are closest at an end of one. If each strays by half a unit, they
 // can only meet if that's within a unit.
 fn barely_miss(a: Segment, b: Segment) -> Bool {
   a.bounds().touches(b.bounds())
-    and (is_beside(a.from, b, 2)
-      or is_beside(a.to, b, 2)
-      or is_beside(b.from, a, 2)
-      or is_beside(b.to, a, 2))
+    and (is_beside(a.from, b, :a_unit)
+      or is_beside(a.to, b, :a_unit)
+      or is_beside(b.from, a, :a_unit)
+      or is_beside(b.to, a, :a_unit))
     and not a.touches(b)
 }
 
 fn brings_together(ours: [Segment], theirs: [Segment], windows: Windows) -> Bool {
-  strays_into(ours, theirs, windows) or strays_into(theirs, ours, windows)
+  meets_split_parts(ours, theirs, windows) or meets_split_parts(theirs, ours, windows)
 }
 
-fn may_stray(segment: Segment, windows: Windows) -> Bool {
+// No other segment can stray.
+fn is_split_on_a_slant(segment: Segment, windows: Windows) -> Bool {
   segment.dy() != 0 and stroke_count(segment, windows) > 1
 }
 
 // Whether a segment that's split would meet a piece that isn't. The piece may be cut in any window
 // that overlaps the segment's, so their parts can't be matched up by window.
-fn strays_onto_whole(segments: [Segment], piece: Piece, windows: Windows) -> Bool {
+fn meets_unsplit_outline(segments: [Segment], piece: Piece, windows: Windows) -> Bool {
   segments.any(segment => {
-    if not segment.bounds().touches(piece.bounds) or not may_stray(segment, windows) {
+    if not segment.bounds().touches(piece.bounds) or not is_split_on_a_slant(segment, windows) {
       return false
     }
 
@@ -137,9 +143,9 @@ data Part { path: Segment, whole: Segment }
 
 // Whether a segment of ours that's split would meet one of theirs that it was clear of. A point
 // that's rounded is in both of its windows, so it's enough to compare the parts in each window.
-fn strays_into(ours: [Segment], theirs: [Segment], windows: Windows) -> Bool {
+fn meets_split_parts(ours: [Segment], theirs: [Segment], windows: Windows) -> Bool {
   straying = ours.filter(segment => {
-    may_stray(segment, windows) and theirs.any(other => barely_miss(segment, other))
+    is_split_on_a_slant(segment, windows) and theirs.any(other => barely_miss(segment, other))
   })
 
   if straying.is_empty() { return false }

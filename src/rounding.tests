@@ -204,7 +204,7 @@ test "a notch from a corner is refused just if rounding would spoil it" (
   as_cut = piece.edges.flat_map(edge => parts_of(edge, bed))
   for i in 0..13 * 9 {
     tip = at(i % 13, i / 13)
-    if may_stray_over(piece.edges, tip, Windows(bed)) { continue }
+    if is_beside_split_segment(piece.edges, tip, Windows(bed)) { continue }
     for corner in outline {
       var notched = copy piece
       notched.add_notch(corner, tip) catch _ { continue }
@@ -242,7 +242,7 @@ test "a notch from anywhere is accepted if it meets its own edge once, as sent a
   inside = List
     .filled_by(13 * 13, i => at((tip.0 + i) % 13, (tip.1 + i / 13) % 13))
     .filter(point => is_inside(piece.edges, point))
-    .filter(point => not may_stray_over(piece.edges, point, Windows(bed)))
+    .filter(point => not is_beside_split_segment(piece.edges, point, Windows(bed)))
   for end in inside.first_items(3) {
     for i in 0..13 * 13 {
       var notched = copy piece
