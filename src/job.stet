@@ -3,7 +3,6 @@ import ./geometry { in_mm, Point, Y }
 import ./piece { are_apart, Mark, Piece, Timing }
 import ./plan { cut_count, cuts_ignore_after, mark_cut_count, Plan }
 import ./refusal { Refusal }
-import ./rounding
 import ./windows { BedLength, is_next_start, Mode, Windows }
 
 part proofs/job
@@ -146,7 +145,7 @@ fn Job.mark_piece(edit self, name: Str, add_mark: fn(edit Piece) fails Refusal) 
   add_mark(edit marked)
   mark = marked.marks.last() else panic("a mark has just been added")
   windows = @windows(:plain)
-  if rounding.spoils_mark(@pieces[index].value, mark, windows) {
+  if @pieces[index].value.is_mark_spoiled_by_rounding(mark, windows) {
     fail Refusal(:mark, "the mark is too close to a cut that's split between windows")
   }
 
@@ -180,7 +179,7 @@ fn Job.judge_again(self, windows: Windows) {
   check_cut_count(@pieces.sum(piece => cut_count(piece.value, windows)))
   for index, piece in @pieces {
     check_split_outline(piece.value, @pieces[..index], windows)
-    if piece.marks.any(mark => rounding.spoils_mark(piece.value, mark, windows)) {
+    if piece.marks.any(mark => piece.value.is_mark_spoiled_by_rounding(mark, windows)) {
       fail Refusal(
         :mark,
         "a mark in {piece.name} is too close to a cut that's split between windows",
@@ -197,12 +196,11 @@ fn check_cut_count(total: Int) {
 
 // This splits the pieces' edges, so it has to come after the quota on cuts.
 fn check_split_outline(piece: Piece, others: [Frozen<Piece>], windows: Windows) {
-  if rounding.pinches(piece, windows) {
+  if piece.is_pinched_by_rounding(windows) {
     fail Refusal(:outline, "{piece.name} would meet itself once it's split between windows")
   }
 
-  if others.first_where(other => rounding.joins_pieces(other.value, piece, windows))
-      is some(other) {
+  if others.first_where(other => other.value.is_joined_by_rounding(piece, windows)) is some(other) {
     fail Refusal(
       :overlap,
       "{piece.name} would touch {other.name} once they're split between windows",

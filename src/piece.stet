@@ -1,14 +1,19 @@
-// One garment piece: its outline, and the marks inside it.
+// One garment piece: its outline, and the marks inside it. notch.stet judges its notches.
 import ./geometry {
-  are_at_one_point, Bounds, corners_of, edges_of, encloses, find_crossing, is_closed, is_simple,
-  loop_through, meet, millimetre, Point, Segment, X,
+  are_at_one_point, Bounds, Contact, corners_of, edges_of, encloses, find_crossing, is_closed,
+  is_simple, loop_through, meet, millimetre, Point, Segment, X,
 }
+import ./loose { closes_around }
 import ./refusal { Refusal }
+import ./rounding {
+  brings_together, is_beside_split_segment, meets_split_parts, meets_unsplit_outline,
+}
+import ./windows { split, Stroke, stroke_count, Windows }
+
+part notch
 
 const max_points = 2_000
 const max_marks = 500
-const notch_tolerance = millimetre  // How far from the outline a notch may be said to start.
-const rounding_allowance = 1        // How far rounding may then put its start from there, each way.
 
 const name_characters =
   ascii_set_where(c => c is 'a'..='z' | 'A'..='Z' | '0'..='9' | '-' | '_' | '.')
@@ -189,77 +194,33 @@ pub fn Piece.add_drill(edit self, point: Point) {
   @marks.push(:drill(point))
 }
 
-// The slit starts at the outline's nearest point, since a point that's written to two decimals is
-// seldom exactly on a slanted edge.
-pub fn Piece.add_notch(edit self, near: Point, tip: Point, timing: Timing = :with_marks) {
-  claim if succeeds { @is_notched(old self, near, tip, timing) } else { @marks == old @marks }
-  claim if (old self).has_notch_to(tip) { fails }
-
-  home = @edges.min_by(edge => edge.squared_gap_to(near)) else panic("a piece has edges")
-  if home.squared_gap_to(near) > notch_tolerance * notch_tolerance {
-    fail Refusal(:mark, "{near.in_mm()} isn't on the outline of {@name}")
-  }
-
-  @check_mark_at(tip)
-  slit = Segment { from: home.nearest_to(near), to: tip }
-  if slit.from == slit.to { fail Refusal(:mark, "the notch has no depth") }
-
-  // A slit that met the outline twice would free a part of the piece, or cut an edge again. Its
-  // start may be rounded to just outside, and then it goes in by its own edge or one beside it.
-  if not @is_entered_once(slit, home) { fail Refusal(:mark, "the notch cuts through {@name}") }
-
-  prove every mark in @marks {
-    if mark is :notch(other, _) { meet(other, slit) == other.touches(slit) }
-  }
-
-  if @marks.any(mark => mark is :notch(other, _) and other.touches(slit)) {
-    fail Refusal(:mark, "the notch meets another")
-  }
-
-  after = if timing is :after_edge { @edge_at(slit.from) else home } else { none }
-  @marks.push(:notch(slit, after))
-}
-
-fn Piece.is_entered_once(self, slit: Segment, home: Segment) -> Bool {
-  claim if result { enters_once(slit, @edges) }
-
-  met = @edges.filter(edge => edge.touches(slit))
-  contacts = met.flat_map(edge => edge.contacts(slit))
-  prove every edge in @edges { meet(edge, slit) == edge.touches(slit) }
-  prove every edge in met { meet(edge, slit) and contacts.has(edge.contacts(slit)[0]) }
-  are_at_one_point(contacts) and met.all(edge => @may_enter_by(edge, slit, home))
-}
-
-// Whether it's only by rounding that a slit from `home` meets this edge, and not by going across
-// other cloth to reach it.
-fn Piece.may_enter_by(self, edge: Segment, slit: Segment, home: Segment) -> Bool {
-  edge.has(slit.from) or @keeps_beside(slit, home, edge) or @keeps_beside(slit, edge, home)
-}
-
-// Whether each corner on the way from one edge to another is within a unit of the slit, each way.
-fn Piece.keeps_beside(self, slit: Segment, first: Segment, last: Segment) -> Bool {
-  var at = @edges.find(first) else panic("it's one of the piece's edges")
-  while @edges[at] != last {
-    if not is_within_rounding(@edges[at].to, slit) { return false }
-    at = (at + 1) % @edges.size
-  }
-
-  true
-}
-
-// Whether so small a gap could be all due to rounding a notch's start.
-pub fn is_within_rounding(point: Point, segment: Segment) -> Bool {
-  nearest = segment.nearest_to(point)
-  max((nearest.x - point.x).abs(), (nearest.y - point.y).abs()) <= rounding_allowance
-}
-
-// The edge that the point is exactly on. A corner is on the edge that leaves it.
-fn Piece.edge_at(self, point: Point) -> Segment? {
-  @edges.first_where(edge => edge.has(point) and edge.to != point)
-}
-
 fn Piece.check_mark_at(self, point: Point) {
   if not @has_inside(point) { fail Refusal(:mark, "{point.in_mm()} isn't inside {@name}") }
 
   if @marks.size >= max_marks { fail Refusal(:too_big, "a piece may have {max_marks} marks") }
+}
+
+// ## Once it's split between windows
+
+// Whether the outline would pinch itself in two.
+pub fn Piece.is_pinched_by_rounding(self, windows: Windows) -> Bool {
+  not windows.keeps_whole(@bounds) and meets_split_parts(@edges, @edges, windows)
+}
+
+pub fn Piece.is_joined_by_rounding(self, other: Piece, windows: Windows) -> Bool {
+  if not @bounds.touches(other.bounds) { return false }
+  match (windows.keeps_whole(@bounds), windows.keeps_whole(other.bounds)) {
+    (false, false) => brings_together(@edges, other.edges, windows)
+    (false, true) => meets_unsplit_outline(@edges, other.edges, other.bounds, windows)
+    (true, false) => meets_unsplit_outline(other.edges, @edges, @bounds, windows)
+    (true, true) => false
+  }
+}
+
+pub fn Piece.is_mark_spoiled_by_rounding(self, mark: Mark, windows: Windows) -> Bool {
+  if windows.keeps_whole(@bounds) { return false }
+  match mark {
+    :drill(point) => is_beside_split_segment(@edges, point, windows)
+    :notch(slit, _) => @is_notch_spoiled(slit, windows)
+  }
 }

@@ -1,6 +1,7 @@
 import ./geometry { X }
 import ./helpers { at, parts_of, rectangle, SmallBed, Spot }
 import ./job { Job }
+import ./piece { Piece }
 import ./plain_after { has_ring_around }
 import ./plain_shapes { is_inside, outline_of, shared_places, Small }
 import ./plain_whole { whole_parts }
@@ -155,11 +156,11 @@ test "an outline is refused just if rounding would pinch it or join it to anothe
   bed: ShortBed,
 ) {
   a = Piece("a", outline_of(first)) catch _ { return }
-  expect pinches(a, Windows(bed)) == only_meet_as_cut(a.edges, a.edges, bed)
+  expect a.is_pinched_by_rounding(Windows(bed)) == only_meet_as_cut(a.edges, a.edges, bed)
   for shift in 0..25 {
     moved = outline_of(second).map(point => at(point.x + shift % 5, point.y + shift / 5))
     b = Piece("b", moved) catch _ { return }
-    expect joins_pieces(a, b, Windows(bed)) == only_meet_as_cut(a.edges, b.edges, bed)
+    expect a.is_joined_by_rounding(b, Windows(bed)) == only_meet_as_cut(a.edges, b.edges, bed)
   }
 }
 
@@ -209,7 +210,7 @@ test "a notch from a corner is refused just if rounding would spoil it" (
       var notched = copy piece
       notched.add_notch(corner, tip) catch _ { continue }
       slit = Segment { from: corner, to: tip }
-      expect spoils_mark(piece, :notch(slit, none), Windows(bed))
+      expect piece.is_mark_spoiled_by_rounding(:notch(slit, none), Windows(bed))
         == not leaves_piece_whole(parts_of(slit, bed), as_cut)
     }
   }
@@ -249,7 +250,7 @@ test "a notch from anywhere is accepted if it meets its own edge once, as sent a
       notched.add_notch(at(i % 13, i / 13), end, :after_edge) catch _ { continue }
       :notch(slit, some(own)) = notched.marks[0] else panic("it has no edge")
       if only_meet_as_cut([slit], piece.edges.filter(edge => edge != own), bed) { continue }
-      expect spoils_mark(piece, notched.marks[0], Windows(bed))
+      expect piece.is_mark_spoiled_by_rounding(notched.marks[0], Windows(bed))
         == not leaves_piece_whole(parts_of(slit, bed), as_cut)
     }
   }
