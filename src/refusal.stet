@@ -2,7 +2,7 @@
 
 pub type Code =
   | unknown    // There's no such command.
-  | syntax     // An argument is missing, extra or malformed.
+  | syntax     // An argument is missing, extra or malformed, or the line has no newline.
   | off_cloth  // A point isn't on the roll.
   | exists     // A piece already has that name.
   | missing    // No piece has that name.
@@ -11,7 +11,8 @@ pub type Code =
   | mark       // The notch or the drill hole isn't where it can be made.
   | started    // The job can't be changed, or started again.
   | empty      // There's no piece to cut.
-  | too_big    // The piece or the job is over a quota.
+  | too_big    // The line, the piece or the job is over a quota.
+  | busy       // The server has no room for this caller.
 
 pub data Refusal { code: Code, explanation: Text }
 

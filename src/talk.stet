@@ -12,6 +12,13 @@ import ./state { Reply, Shared }
 
 const max_line_size = 65_536  // The largest outline takes about 38,000 bytes.
 
+// By the time that a reply can't be sent, any hang-up has already arrived. So this wait can be
+// short, and it only runs out for a caller who is still connected.
+const hang_up_wait = 100ms
+
+// Taking a line moves all the bytes behind it, so a larger read would make short lines slow.
+const left_behind_read_size = 4_096
+
 pub const options: listener.Options = listener.Options {
   idle_timeout: 10m,
   request_read_timeout: 30s,
@@ -42,11 +49,7 @@ pub fn handle_connection(edit connection: listener.Connection) {
       fail reason
     }
 
-    reply = respond(line) catch refusal {
-      if ends_connection(refusal) { return connection.send("{refusal.reply()}\n") }
-      :line(refusal.reply())
-    }
-
+    reply = respond(line) catch refusal { return connection.send(reply_line(refusal)) }
     send_reply(edit connection, reply else continue) catch reason {
       run_lines_left_behind(connection)
       fail reason
@@ -54,8 +57,25 @@ pub fn handle_connection(edit connection: listener.Connection) {
   }
 }
 
-// The caller may be speaking another protocol, so its later lines mustn't run as commands.
-fn ends_connection(refusal: Refusal) -> Bool { refusal.code is :unknown }
+// Runs one line, and returns its reply or its refusal, or none if it's blank or a comment. It only
+// fails with a refusal that ends the connection.
+fn respond(line: [u8]) -> Reply? {
+  // No draft is dropped, since the table's run up to now would go with it, and be done over.
+  claim if fails { shared_state.change never called }
+
+  parsed = protocol.parse(line) catch refusal {
+    // The caller may be speaking another protocol, so its later lines mustn't run as commands.
+    if refusal.code is :unknown { fail refusal }
+    return :line(refusal.reply())
+  }
+
+  request = try parsed
+  shared_state.change(Shared, (state, _) => {
+    state.handle(request, Clock.monotonic()) catch refusal { Reply.line(refusal.reply()) }
+  })
+}
+
+fn reply_line(refusal: Refusal) -> Text { "{refusal.reply()}\n" }
 
 fn send_reply(edit connection: listener.Connection, reply: Reply) {
   match reply {
@@ -77,25 +97,27 @@ fn send_reply(edit connection: listener.Connection, reply: Reply) {
   }
 }
 
+// ## When a connection ends
+
 // Once a reply can't be sent, the listener reads no more lines. If the caller has hung up, all that
 // will ever arrive is here, so this reads it from the socket and runs it with no replies.
 fn run_lines_left_behind(connection: listener.Connection) {
-  if tasks.limit_waits(100ms, () => Net.wait_for_close(connection.socket)) is not :closed { return }
+  hang_up = tasks.limit_waits(hang_up_wait, () => Net.wait_for_close(connection.socket))
+  if hang_up is not :closed { return }
 
   var unread = copy connection.buffered()
-  while tasks.yield_now() {
-    line = take_line(edit unread) else {
-      if without_cr(unread).size > max_line_size { return }
-      if Net.read(connection.socket, edit unread, 4_096) is not :ok(_) { return }
-      continue
-    }
-
-    if line.size > max_line_size { return }
-    _ = respond(line) catch refusal {
-      if ends_connection(refusal) { return }
-      none
+  while tasks.yield_now() and not is_first_line_too_long(unread) {
+    if take_line(edit unread) is some(line) {
+      _ = respond(line) catch _ { return }
+    } else if Net.read(connection.socket, edit unread, left_behind_read_size) is not :ok(_) {
+      return
     }
   }
+}
+
+// This is the limit that `read_line` applies, whether or not the line has its newline yet.
+fn is_first_line_too_long(unread: [u8]) -> Bool {
+  without_cr(unread.cut('\n').0).size > max_line_size
 }
 
 // Removes the first line, if it has its newline, and returns it as `read_line` would.
@@ -117,32 +139,25 @@ fn take_line(edit unread: List<u8>) -> List<u8>? {
 // A line's size leaves out its CR LF, and so also a CR that may be the start of one.
 fn without_cr(line: [u8]) -> [u8] { line.strip_suffix("\r") else line }
 
-fn respond(line: [u8]) -> Reply? {
-  // No draft is dropped, since the table's run up to now would go with it, and be done over.
-  claim if fails { shared_state.change never called }
-
-  request = try protocol.parse(line)
-  shared_state.change(Shared, (state, _) => {
-    state.handle(request, Clock.monotonic()) catch refusal { Reply.line(refusal.reply()) }
-  })
-}
-
 // Tells the caller of a line that will never get its newline. It isn't run, since an outline that
 // was cut short looks like a whole one.
 fn refuse_unfinished_line(edit connection: listener.Connection) {
-  line = without_cr(connection.buffered())
-  if line.has('\n') { return }  // A shutdown ran out of time for lines that were finished.
-  if line.size > max_line_size { fail listener.EndReason.too_long }
-  if protocol.is_blank_or_comment(line) { return }
-  connection.send("ERR syntax the line has no newline at its end, so it wasn't run\n")
+  unread = connection.buffered()
+  if unread.has('\n') { return }  // A shutdown ran out of time for lines that were finished.
+  if is_first_line_too_long(unread) { fail listener.EndReason.too_long }
+  if protocol.is_blank_or_comment(unread) { return }
+  refusal = Refusal(:syntax, "the line has no newline at its end, so it wasn't run")
+  connection.send(reply_line(refusal))
   connection.flush()
   connection.mark_idle()  // Otherwise the connection would be reset, as if the reply weren't whole.
 }
 
 pub fn send_goodbye(socket: net.Conn, reason: listener.EndReason) {
-  match reason {
-    :full => _ = Net.write(socket, "ERR busy the server is full\n")
-    :too_long => _ = Net.write(socket, "ERR too_big a line may have {max_line_size} bytes\n")
-    :draining | :idle | :stopped(_) | :closed | :aborted => {}
+  refusal = match reason {
+    :full => Refusal(:busy, "the server is full")
+    :too_long => Refusal(:too_big, "a line may have {max_line_size} bytes")
+    :draining | :idle | :stopped(_) | :closed | :aborted => return
   }
+
+  _ = Net.write(socket, reply_line(refusal))
 }
