@@ -23,7 +23,7 @@ pub spec fn has_marks_first(cuts: [Cut]) -> Bool {
 }
 
 // Some of the outline of this cut's piece comes after it.
-pub spec fn is_held_after(cuts: [Cut], position: Int) -> Bool {
+pub spec fn has_outline_after(cuts: [Cut], position: Int) -> Bool {
   require 0 <= position < cuts.size
 
   any j, cut in cuts {
@@ -52,9 +52,9 @@ spec fn is_to_follow(notch: Cut, edge: Cut, pieces: [Frozen<Piece>]) -> Bool {
 
 pub fn put_off_notches(take cuts: List<Cut>, pieces: [Frozen<Piece>], width: Y) -> List<Cut> {
   proved require has_marks_first(cuts)
-  proved require every i, cut in cuts { not cut.is_mark() or is_held_after(cuts, i) }
+  proved require every i, cut in cuts { not cut.is_mark() or has_outline_after(cuts, i) }
   claim is_permutation(result, old cuts)
-  claim every i, cut in result { not cut.is_mark() or is_held_after(result, i) }
+  claim every i, cut in result { not cut.is_mark() or has_outline_after(result, i) }
   claim every j, later in result {
     every i in 0..j { result[i].window <= later.window }
   }
@@ -84,7 +84,7 @@ pub fn put_off_notches(take cuts: List<Cut>, pieces: [Frozen<Piece>], width: Y) 
   order = in_turn(turns)
   moved = order.map(at => cuts[at])
   proof keeps_every_cut(cuts, order, moved)
-  proof keeps_marks_held(cuts, pieces, turns, order, moved)
+  proof keeps_outline_after_marks(cuts, pieces, turns, order, moved)
   proof only_moves_behind_edges(cuts, pieces, turns, order, moved)
   moved
 }
@@ -116,19 +116,19 @@ fn parts_to_follow(cuts: [Cut], loosening: Map<Size, Size>) -> Map<(Line, Size),
     at < cuts.size
       and not cuts[at].is_mark()
       and key == (Line.of(cuts[at]), cuts[at].window)
-      and is_held_after(cuts, at)
+      and has_outline_after(cuts, at)
   }
 
-  var parts = Map<(Line, Size), Size>(), unfinished = Set<Size>()
+  var parts = Map<(Line, Size), Size>(), with_outline_left = Set<Size>()
   for at, cut in reverse cuts {
-    invariant every piece in unfinished {
+    invariant every piece in with_outline_left {
       any j, later in cuts { j >= at and not later.is_mark() and later.piece == piece }
     }
 
     if cut.is_mark() { continue }
     is_held = loosening.get(cut.piece) is some(position) and at < position
-    if is_held and unfinished.has(cut.piece) { parts[(Line.of(cut), cut.window)] = at }
-    unfinished.add(cut.piece)
+    if is_held and with_outline_left.has(cut.piece) { parts[(Line.of(cut), cut.window)] = at }
+    with_outline_left.add(cut.piece)
   }
 
   parts

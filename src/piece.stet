@@ -48,7 +48,7 @@ pub type Piece {
   claim every mark in @marks { mark.reach() <= @bounds.right }
   claim any edge in @edges { edge.from.x == @bounds.right }
 
-  // The bounds hold all that's cut, and go no further across the roll than the outline does.
+  // The bounds have all that's cut, and go no further across the roll than the outline does.
   claim every mark in @marks { is_within(mark, @bounds) }
   claim any edge in @edges { edge.from.y == @bounds.high }
   claim every edge in @edges { @bounds.has(edge.from) and @bounds.has(edge.to) }

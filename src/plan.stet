@@ -1,6 +1,6 @@
 // The order in which a job's cuts are made: window by window, and in each window all the marks
 // before any outline, except for notches that follow their edges.
-import ./after { follows_its_edge, has_marks_first, is_held_after, put_off_notches }
+import ./after { follows_its_edge, has_marks_first, has_outline_after, put_off_notches }
 import ./geometry { Point, Segment, Y }
 import ./piece { Mark, Piece }
 import ./windows { split, stroke_count, Windows }
@@ -36,7 +36,7 @@ pub fn Work.path(self) -> Segment {
 }
 
 pub spec fn is_on_bed(cut: Cut, windows: Windows) -> Bool {
-  windows.holds(cut.window, cut.path().from.x) and windows.holds(cut.window, cut.path().to.x)
+  windows.spans(cut.window, cut.path().from.x) and windows.spans(cut.window, cut.path().to.x)
 }
 
 spec fn is_no_wider(cut: Cut, piece: Piece) -> Bool {
@@ -55,7 +55,7 @@ pub type Plan {
   // A piece is never freed before its marks are made: after each mark, some of its outline is left.
   claim every i, mark in @cuts {
     if mark.is_mark() {
-      any j, cut in @cuts { j > i and holds(cut, mark) }
+      any j, cut in @cuts { j > i and is_outline_left_for(cut, mark) }
     }
   }
 
@@ -137,7 +137,7 @@ spec fn cuts_for_edge(edge: Segment, piece: Size, windows: Windows) -> [Cut] {
 }
 
 // The cut is on the outline of the mark's piece, and isn't in an earlier window.
-spec fn holds(cut: Cut, mark: Cut) -> Bool {
+spec fn is_outline_left_for(cut: Cut, mark: Cut) -> Bool {
   not cut.is_mark() and cut.piece == mark.piece and cut.window >= mark.window
 }
 
@@ -148,10 +148,10 @@ spec fn is_last_of(cuts: [Cut], piece: Int, position: Int) -> Bool {
     and every later in position + 1..cuts.size { cuts[later].piece != piece }
 }
 
-spec fn are_marks_held(cuts: [Cut]) -> Bool {
+spec fn has_outline_left_for_marks(cuts: [Cut]) -> Bool {
   every mark in cuts {
     if mark.is_mark() {
-      any cut in cuts { holds(cut, mark) }
+      any cut in cuts { is_outline_left_for(cut, mark) }
     }
   }
 }
@@ -162,7 +162,7 @@ pub fn Plan.new(pieces: [Frozen<Piece>], windows: Windows, width: Y) -> Plan {
 
   var cuts = List<Cut>()
   for index, piece in pieces {
-    invariant are_marks_held(cuts)
+    invariant has_outline_left_for_marks(cuts)
     invariant every earlier in 0..index {
       any cut in cuts { cut.piece == earlier and not cut.is_mark() }
     }
@@ -174,7 +174,7 @@ pub fn Plan.new(pieces: [Frozen<Piece>], windows: Windows, width: Y) -> Plan {
 
   cuts = in_order(cuts)
   prove has_marks_first(cuts)
-  prove every i, cut in cuts { not cut.is_mark() or is_held_after(cuts, i) }
+  prove every i, cut in cuts { not cut.is_mark() or has_outline_after(cuts, i) }
   cuts = put_off_notches(cuts, pieces, width)
   freeing_cuts = last_outline_cuts(cuts, pieces.size)
   Plan { windows, pieces: proof_only(pieces), cuts, freeing_cuts }
@@ -211,7 +211,7 @@ fn in_order(take cuts: List<Cut>) -> List<Cut> {
 fn cuts_of(piece: Piece, index: Size, windows: Windows) -> List<Cut> {
   proved require windows.waits_for(piece.bounds)
   claim result == cuts_for_piece(piece, index, windows)
-  claim are_marks_held(result)
+  claim has_outline_left_for_marks(result)
   claim any cut in result { cut.piece == index and not cut.is_mark() }
   claim every cut in result {
     cut.piece == index and is_on_bed(cut, windows) and is_no_wider(cut, piece)
@@ -223,7 +223,7 @@ fn cuts_of(piece: Piece, index: Size, windows: Windows) -> List<Cut> {
   mark_cuts(piece, index, windows) + outline_cuts(piece, index, windows)
 }
 
-// The piece waits for the first window that holds all of it.
+// The piece waits for the first window that spans all of it.
 fn whole_cuts(piece: Piece, index: Size, windows: Windows) -> List<Cut> {
   proved require windows.keeps_whole(piece.bounds) and windows.waits_for(piece.bounds)
   claim result == cuts_for_whole(piece, index, windows)

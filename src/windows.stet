@@ -31,8 +31,8 @@ pub spec fn Windows.near_end(self, window: Int) -> Int {
 
 pub spec fn Windows.far_end(self, window: Int) -> Int { @near_end(window) + @bed }
 
-// A window holds both of its ends.
-pub spec fn Windows.holds(self, window: Int, x: Int) -> Bool {
+// Both of its ends are included.
+pub spec fn Windows.spans(self, window: Int, x: Int) -> Bool {
   @near_end(window) <= x <= @far_end(window)
 }
 
@@ -103,10 +103,10 @@ pub fn Windows.start_of(self, window: Size) -> Int {
 
 pub fn Windows.end_of(self, window: Size) -> Int { @start_of(window) + @bed }
 
-// The earliest window that holds x. Taking the earliest keeps a mark on the line between two
+// The earliest window that spans x. Taking the earliest keeps a mark on the line between two
 // windows from waiting for the later one, when its piece may be cut free in the earlier.
 pub fn Windows.first_to_reach(self, x: X) -> Size {
-  claim @holds(result, x)
+  claim @spans(result, x)
   claim result == 0 or @far_end(result - 1) < x
   claim every earlier in 0..result { @far_end(earlier) < x }
 
@@ -140,8 +140,8 @@ spec fn is_near(point: Point, line: Segment) -> Bool {
 }
 
 pub spec fn fits(stroke: Stroke, windows: Windows) -> Bool {
-  windows.holds(stroke.window, stroke.path.from.x)
-    and windows.holds(stroke.window, stroke.path.to.x)
+  windows.spans(stroke.window, stroke.path.from.x)
+    and windows.spans(stroke.window, stroke.path.to.x)
 }
 
 pub fn split(segment: Segment, windows: Windows) -> List<Stroke> {

@@ -1,7 +1,7 @@
 // Lemmas for the claims in after.stet.
 part of after
 
-// Each cut keeps its place, or goes just behind its edge's part while the piece is still held.
+// Each cut keeps its place, or goes just behind its edge's part if some outline is left after it.
 spec fn are_fair(turns: [Int], cuts: [Cut], pieces: [Frozen<Piece>]) -> Bool {
   turns.size == cuts.size and every at, turn in turns {
     part = turn / 2
@@ -9,7 +9,7 @@ spec fn are_fair(turns: [Int], cuts: [Cut], pieces: [Frozen<Piece>]) -> Bool {
       or (turn == 2 * part + 1
         and 0 <= part < cuts.size
         and is_to_follow(cuts[at], cuts[part], pieces)
-        and is_held_after(cuts, part))
+        and has_outline_after(cuts, part))
   }
 }
 
@@ -36,22 +36,22 @@ proof fn keeps_every_cut(cuts: [Cut], order: [Size], moved: [Cut]) {
   }
 }
 
-proof fn keeps_marks_held(
+proof fn keeps_outline_after_marks(
   cuts: [Cut],
   pieces: [Frozen<Piece>],
   turns: [Int],
   order: [Size],
   moved: [Cut],
 ) {
-  require every i, cut in cuts { not cut.is_mark() or is_held_after(cuts, i) }
+  require every i, cut in cuts { not cut.is_mark() or has_outline_after(cuts, i) }
   require are_fair(turns, cuts, pieces), is_in_turn(order, turns), is_picked(moved, order, cuts)
-  claim every i, cut in moved { not cut.is_mark() or is_held_after(moved, i) }
+  claim every i, cut in moved { not cut.is_mark() or has_outline_after(moved, i) }
 
   prove every i, cut in moved {
-    if cut.is_mark() { is_held_after(moved, i) }
+    if cut.is_mark() { has_outline_after(moved, i) }
   } by {
     spec near = turns[order[i]] / 2
-    prove is_held_after(cuts, near) and cuts[near].piece == cut.piece
+    prove has_outline_after(cuts, near) and cuts[near].piece == cut.piece
   }
 }
 
