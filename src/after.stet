@@ -8,9 +8,9 @@ import ./plan { Cut }
 part proofs/after
 
 // An edge or a notch of a piece.
-data Line { piece: Size, whole: Segment }
+data Line { piece: Size, original: Segment }
 
-fn Line.of(cut: Cut) -> Line { Line { piece: cut.piece, whole: cut.whole } }
+fn Line.of(cut: Cut) -> Line { Line { piece: cut.piece, original: cut.original } }
 
 // The cuts go window by window, and in each window all the marks come before any outline.
 pub spec fn has_marks_first(cuts: [Cut]) -> Bool {
@@ -47,7 +47,7 @@ spec fn is_to_follow(notch: Cut, edge: Cut, pieces: [Frozen<Piece>]) -> Bool {
     and edge.window == notch.window
     and edge.piece == notch.piece
     and notch.piece < pieces.size
-    and pieces[notch.piece].marks.has(:notch(notch.whole, edge.whole))
+    and pieces[notch.piece].marks.has(:notch(notch.original, edge.original))
 }
 
 pub fn put_off_notches(take cuts: List<Cut>, pieces: [Frozen<Piece>], width: Y) -> List<Cut> {
@@ -69,7 +69,7 @@ pub fn put_off_notches(take cuts: List<Cut>, pieces: [Frozen<Piece>], width: Y) 
 
   edges = edges_to_follow(pieces)
   if edges.is_empty() { return cuts }
-  tips = Map.of(edges.keys(), notch => (notch.piece, notch.whole.to))
+  tips = Map.of(edges.keys(), notch => (notch.piece, notch.original.to))
   parts = parts_to_follow(cuts, loosening_cuts(cuts, tips, width))
 
   // The odd turns are those between two cuts.
@@ -94,14 +94,14 @@ fn edges_to_follow(pieces: [Frozen<Piece>]) -> Map<Line, Line> {
   claim every notch, edge in result {
     edge.piece == notch.piece
       and notch.piece < pieces.size
-      and pieces[notch.piece].marks.has(:notch(notch.whole, edge.whole))
+      and pieces[notch.piece].marks.has(:notch(notch.original, edge.original))
   }
 
   var edges = Map<Line, Line>()
   for index, piece in pieces {
     for mark in piece.marks {
       if mark is :notch(slit, some(edge)) {
-        edges[Line { piece: index, whole: slit }] = Line { piece: index, whole: edge }
+        edges[Line { piece: index, original: slit }] = Line { piece: index, original: edge }
       }
     }
   }

@@ -223,7 +223,7 @@ test "wherever pieces lie, each mark is made in cloth that's still joined to the
   cuts = made(layout_of(outlines, bed, squares_first).plan(mode))
   for position, cut in cuts {
     if not cut.is_mark { continue }
-    expect squares_on_roll(cuts[..position], 31, cloth_width).has(cut.whole.to)
+    expect squares_on_roll(cuts[..position], 31, cloth_width).has(cut.original.to)
   }
 }
 
@@ -243,8 +243,8 @@ test "wherever pieces lie, a notch follows its edge just if the model has its pi
 fn in_order_sent(job: Job, cuts: [Made]) -> List<Made> {
   cuts.sorted_by(cut => {
     mark = job.pieces[cut.piece].marks.find_where(mark => match mark {
-      :drill(point) => cut.whole == Segment { from: point, to: point }
-      :notch(slit, _) => cut.whole == slit
+      :drill(point) => cut.original == Segment { from: point, to: point }
+      :notch(slit, _) => cut.original == slit
     })
 
     (cut.window, not cut.is_mark, cut.piece, mark else 0)

@@ -69,7 +69,7 @@ pub type Machine {
   claim every method {
     if old @knife is :down(before) and @knife is :down(after) {
       not is_sharp_turn(before.path(), after.path())
-        and not is_sharp_turn(before.whole, after.whole)
+        and not is_sharp_turn(before.original, after.original)
     }
   }
 
@@ -207,7 +207,7 @@ spec fn Machine.is_ready_to_slice(self) -> Bool {
     and @head == cut.path().point_after(@reached)
     and @knife is :down(along)
     and not is_sharp_turn(along.path(), cut.path())
-    and not is_sharp_turn(along.whole, cut.whole)
+    and not is_sharp_turn(along.original, cut.original)
 }
 
 // Returns none if the machine is standing still.

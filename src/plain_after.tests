@@ -12,7 +12,7 @@ pub fn with_notches_moved(job: Job, cuts: [Made]) -> List<Made> {
   for notch in cuts.filter(cut => cut.is_mark).reversed() {
     edge_part = order.find_where(cut => {
       cut.window == notch.window
-        and job.pieces[notch.piece].marks.has(:notch(notch.whole, cut.whole))
+        and job.pieces[notch.piece].marks.has(:notch(notch.original, cut.original))
     })
 
     position = edge_part else continue
@@ -26,7 +26,7 @@ pub fn with_notches_moved(job: Job, cuts: [Made]) -> List<Made> {
 
 // Whether these cuts, with the cloth's edge, have closed a ring around the mark's end.
 pub fn is_loose_after(cuts: [Made], mark: Made, width: Int) -> Bool {
-  has_ring_around(cuts.filter(cut => not cut.is_mark).map(cut => cut.path), mark.whole.to, width)
+  has_ring_around(cuts.filter(cut => not cut.is_mark).map(cut => cut.path), mark.original.to, width)
 }
 
 pub fn has_ring_around(strokes: [Segment], point: Point, width: Int) -> Bool {

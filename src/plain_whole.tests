@@ -7,7 +7,7 @@ import ./plain_after { with_notches_moved }
 import ./plan { Cut }
 
 // A hole begins and ends at one point.
-pub data Made { window: Int, piece: Int, is_mark: Bool, path: Segment, whole: Segment }
+pub data Made { window: Int, piece: Int, is_mark: Bool, path: Segment, original: Segment }
 
 pub fn Made.of(cut: Cut) -> Made {
   Made {
@@ -15,7 +15,7 @@ pub fn Made.of(cut: Cut) -> Made {
     piece: cut.piece,
     is_mark: cut.is_mark(),
     path: cut.path(),
-    whole: cut.whole,
+    original: cut.original,
   }
 }
 
@@ -75,9 +75,10 @@ pub fn whole_cuts_of(job: Job) -> List<Made> {
       })
 
       segments = if is_mark { marks } else { copy piece.edges }
-      parts =
-        segments.flat_map(whole => whole_parts(job, piece.value, whole).map(path => (path, whole)))
-      for (path, whole) in parts {
+      parts = segments.flat_map(
+        original => whole_parts(job, piece.value, original).map(path => (path, original))
+      )
+      for (path, original) in parts {
         window = starts.find_where(start => if fits_bed(piece.value, job.bed) {
           lies_in(piece.value, start, job.bed)
         } else {
@@ -89,7 +90,7 @@ pub fn whole_cuts_of(job: Job) -> List<Made> {
           piece: index,
           is_mark,
           path,
-          whole,
+          original,
         })
       }
     }

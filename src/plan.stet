@@ -14,7 +14,7 @@ pub data Cut {
   piece: Size,  // a position among the job's pieces
   window: Size,
   work: Work,
-  whole: Segment,  // the edge or the mark that it's a part of
+  original: Segment,  // the edge or the mark that it's a part of
 }
 
 pub fn Cut.is_mark(self) -> Bool { @work is not :edge(_) }
@@ -24,7 +24,7 @@ pub fn Cut.path(self) -> Segment { @work.path() }
 // Whether the knife has to lift between the two. A short part of a split edge can be rounded to
 // another direction, which may hide a corner or make one, so both turns count.
 pub fn Cut.turns_sharply_to(self, next: Cut) -> Bool {
-  @path().turns_sharply_to(next.path()) or @whole.turns_sharply_to(next.whole)
+  @path().turns_sharply_to(next.path()) or @original.turns_sharply_to(next.original)
 }
 
 // A drill hole's path begins and ends at the same point.
@@ -89,7 +89,7 @@ pub type Plan {
 // After START WHOLE, no cut of a piece that fits the bed is split, and they're all in one window.
 spec fn is_whole_if_short(cut: Cut, piece: Piece, windows: Windows) -> Bool {
   if windows.mode is :whole and piece.fits_bed(windows.bed) {
-    cut.path() == cut.whole and cut.window == windows.first_to_reach(piece.bounds.right)
+    cut.path() == cut.original and cut.window == windows.first_to_reach(piece.bounds.right)
   } else {
     true
   }
@@ -112,27 +112,32 @@ spec fn cuts_for_whole(piece: Piece, index: Size, windows: Windows) -> [Cut] {
   window = windows.first_to_reach(piece.bounds.right)
   piece.marks.map(mark => match mark {
     :drill(point) => {
-      Cut { piece: index, window, work: :drill(point), whole: Segment { from: point, to: point } }
+      Cut {
+        piece: index,
+        window,
+        work: :drill(point),
+        original: Segment { from: point, to: point },
+      }
     }
-    :notch(slit, _) => Cut { piece: index, window, work: :notch(slit), whole: slit }
-  }) + piece.edges.map(edge => Cut { piece: index, window, work: :edge(edge), whole: edge })
+    :notch(slit, _) => Cut { piece: index, window, work: :notch(slit), original: slit }
+  }) + piece.edges.map(edge => Cut { piece: index, window, work: :edge(edge), original: edge })
 }
 
 spec fn cuts_for_mark(mark: Mark, piece: Size, windows: Windows) -> [Cut] {
   match mark {
     :drill(point) => {
-      whole = Segment { from: point, to: point }
-      [Cut { piece, window: windows.first_to_reach(point.x), work: :drill(point), whole }]
+      original = Segment { from: point, to: point }
+      [Cut { piece, window: windows.first_to_reach(point.x), work: :drill(point), original }]
     }
     :notch(slit, _) => split(slit, windows).map(part => {
-      Cut { piece, window: part.window, work: :notch(part.path), whole: slit }
+      Cut { piece, window: part.window, work: :notch(part.path), original: slit }
     })
   }
 }
 
 spec fn cuts_for_edge(edge: Segment, piece: Size, windows: Windows) -> [Cut] {
   split(edge, windows).map(part => {
-    Cut { piece, window: part.window, work: :edge(part.path), whole: edge }
+    Cut { piece, window: part.window, work: :edge(part.path), original: edge }
   })
 }
 
@@ -230,7 +235,7 @@ fn whole_cuts(piece: Piece, index: Size, windows: Windows) -> List<Cut> {
   claim any cut in result { not cut.is_mark() }
   claim every cut in result {
     cut.piece == index
-      and cut.path() == cut.whole
+      and cut.path() == cut.original
       and cut.window == windows.first_to_reach(piece.bounds.right)
       and is_on_bed(cut, windows)
       and is_no_wider(cut, piece)
@@ -246,7 +251,7 @@ fn whole_cuts(piece: Piece, index: Size, windows: Windows) -> List<Cut> {
     piece: index,
     window,
     work,
-    whole: work.path(),
+    original: work.path(),
   })
 }
 
@@ -263,12 +268,12 @@ fn mark_cuts(piece: Piece, index: Size, windows: Windows) -> List<Cut> {
   for mark in piece.marks {
     match mark {
       :drill(point) => {
-        whole = Segment { from: point, to: point }
+        original = Segment { from: point, to: point }
         cuts.push(Cut {
           piece: index,
           window: windows.first_to_reach(point.x),
           work: :drill(point),
-          whole,
+          original,
         })
       }
       :notch(slit, _) => for stroke in split(slit, windows) {
@@ -276,7 +281,7 @@ fn mark_cuts(piece: Piece, index: Size, windows: Windows) -> List<Cut> {
           piece: index,
           window: stroke.window,
           work: :notch(stroke.path),
-          whole: slit,
+          original: slit,
         })
       }
     }
@@ -301,7 +306,7 @@ fn outline_cuts(piece: Piece, index: Size, windows: Windows) -> List<Cut> {
     }
 
     cuts += split(edge, windows).map(stroke => {
-      Cut { piece: index, window: stroke.window, work: :edge(stroke.path), whole: edge }
+      Cut { piece: index, window: stroke.window, work: :edge(stroke.path), original: edge }
     })
   }
 

@@ -65,7 +65,7 @@ pub fn meets_unsplit_outline(
   })
 }
 
-data Part { path: Segment, whole: Segment }
+data Part { path: Segment, original: Segment }
 
 // Whether a segment of ours that's split would meet one of theirs that it was clear of. A point
 // that's rounded is in both of its windows, so it's enough to compare the parts in each window.
@@ -77,14 +77,14 @@ pub fn meets_split_parts(ours: [Segment], theirs: [Segment], windows: Windows) -
   if straying.is_empty() { return false }
 
   var parts = Map<Size, List<Part>>()
-  for whole in theirs.filter(other => straying.any(segment => barely_miss(segment, other))) {
-    for stroke in split(whole, windows) {
-      parts.get_or_insert(stroke.window, []).push(Part { path: stroke.path, whole })
+  for original in theirs.filter(other => straying.any(segment => barely_miss(segment, other))) {
+    for stroke in split(original, windows) {
+      parts.get_or_insert(stroke.window, []).push(Part { path: stroke.path, original })
     }
   }
 
-  straying.any(whole => split(whole, windows).any(stroke => {
+  straying.any(original => split(original, windows).any(stroke => {
     parts.get(stroke.window) is some(near)
-      and near.any(part => part.path.touches(stroke.path) and not part.whole.touches(whole))
+      and near.any(part => part.path.touches(stroke.path) and not part.original.touches(original))
   }))
 }

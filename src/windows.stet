@@ -130,8 +130,8 @@ pub spec fn covers(strokes: [Stroke], segment: Segment) -> Bool {
 }
 
 // The part goes the same way along the roll, and ends within half a unit of the segment.
-spec fn follows(part: Segment, whole: Segment) -> Bool {
-  part.dx().sign() == whole.dx().sign() and is_near(part.to, whole)
+spec fn follows(part: Segment, original: Segment) -> Bool {
+  part.dx().sign() == original.dx().sign() and is_near(part.to, original)
 }
 
 spec fn is_near(point: Point, line: Segment) -> Bool {
