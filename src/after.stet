@@ -1,9 +1,9 @@
 // Moves each notch that was sent with AFTER from the beginning of its window to just behind its
 // edge, unless its piece would be loose by then.
+import ./cut { Cut }
 import ./geometry { Segment, Y }
 import ./loose { loosening_cuts }
 import ./piece { Piece }
-import ./plan { Cut }
 
 part proofs/after
 

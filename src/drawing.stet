@@ -1,11 +1,11 @@
 // Draws the cloth as an SVG picture, in millimetres, with what has been cut so far.
 import markup
+import ./cut { Cut, Work }
 import ./geometry { in_mm, millimetre, Point, Segment }
 import ./job { Job }
 import ./machine { Machine }
 import ./path_data { PathData }
 import ./piece { Piece }
-import ./plan { Cut, Work }
 
 const margin = 60 * millimetre
 

@@ -1,7 +1,9 @@
 // The pieces that are laid out on the roll.
+import ./cut_spec { cuts_ignore_after }
 import ./geometry { in_mm, Point, Y }
 import ./piece { are_apart, Mark, Piece, Timing }
-import ./plan { cut_count, cuts_ignore_after, mark_cut_count, Plan }
+import ./piece_cuts { cut_count, mark_cut_count }
+import ./plan { Plan }
 import ./refusal { Refusal }
 import ./windows { BedLength, is_next_start, Mode, Windows }
 

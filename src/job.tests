@@ -1,7 +1,7 @@
 import ./geometry { Segment }
 import ./helpers { at, in_any_order, job_of, rectangle, Sketch, SmallBed, Spot }
-import ./plan { Plan }
 import ./plain_shapes { is_inside, outline_of, shared_places, Small }
+import ./plan { Plan }
 
 test "a piece can't cross, touch, hold or lie inside another" {
   var job = Job(1_000, 100)

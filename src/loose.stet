@@ -3,8 +3,8 @@
 // strokes, and the cloth's edge may be a part of it. It's the strokes that count, and not the edges
 // as they were sent, since rounding can close an outline short of a needle-thin corner.
 import graph { Network, ShortestPaths, UnionFind }
+import ./cut { Cut }
 import ./geometry { Bounds, encloses, Point, Segment, Y }
-import ./plan { Cut }
 
 // Takes a point inside each piece that's asked about, and returns the position of its cut.
 pub fn loosening_cuts(cuts: [Cut], points: Map<Size, Point>, width: Y) -> Map<Size, Size> {

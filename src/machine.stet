@@ -1,7 +1,8 @@
 // The table's moving parts: the conveyor, and the head that carries the knife and the drill. The
 // machine works out each motion from where it is and the next cut, so it can stop at any moment.
+import ./cut { Cut, Work }
 import ./geometry { is_sharp_turn, Point, Segment }
-import ./plan { Cut, Plan, Work }
+import ./plan { Plan }
 
 // The times to go one unit, at 500, 1,000 and 250 mm a second.
 const slicing_pace = 20us

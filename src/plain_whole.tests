@@ -1,10 +1,10 @@
 // A slow, plain model of START WHOLE. It shares no code with windows.stet or plan.stet.
+import ./cut { Cut }
 import ./geometry { Segment }
 import ./helpers { broken_at }
 import ./job { Job }
 import ./piece { Piece }
 import ./plain_after { with_notches_moved }
-import ./plan { Cut }
 
 // A hole begins and ends at one point.
 pub data Made { window: Int, piece: Int, is_mark: Bool, path: Segment, original: Segment }

@@ -1,47 +1,15 @@
 // The order in which a job's cuts are made: window by window, and in each window all the marks
 // before any outline, except for notches that follow their edges.
 import ./after { follows_its_edge, has_marks_first, has_outline_after, put_off_notches }
-import ./geometry { Point, Segment, Y }
-import ./piece { Mark, Piece }
-import ./windows { split, stroke_count, Windows }
-
-part proofs/plan
-
-pub type Work = drill(Point) | notch(Segment) | edge(Segment)
-
-// A hole or a straight stroke, in one window.
-pub data Cut {
-  piece: Size,  // a position among the job's pieces
-  window: Size,
-  work: Work,
-  original: Segment,  // the edge or the mark that it's a part of
+import ./cut { Cut }
+import ./cut_spec {
+  cuts_for, has_outline_left_for_marks, is_no_wider, is_on_bed, is_outline_left_for,
+  is_whole_if_short,
 }
-
-pub fn Cut.is_mark(self) -> Bool { @work is not :edge(_) }
-
-pub fn Cut.path(self) -> Segment { @work.path() }
-
-// Whether the knife has to lift between the two. A short part of a split edge can be rounded to
-// another direction, which may hide a corner or make one, so both turns count.
-pub fn Cut.turns_sharply_to(self, next: Cut) -> Bool {
-  @path().turns_sharply_to(next.path()) or @original.turns_sharply_to(next.original)
-}
-
-// A drill hole's path begins and ends at the same point.
-pub fn Work.path(self) -> Segment {
-  match self {
-    :drill(point) => Segment { from: point, to: point }
-    :notch(path) | :edge(path) => path
-  }
-}
-
-pub spec fn is_on_bed(cut: Cut, windows: Windows) -> Bool {
-  windows.spans(cut.window, cut.path().from.x) and windows.spans(cut.window, cut.path().to.x)
-}
-
-spec fn is_no_wider(cut: Cut, piece: Piece) -> Bool {
-  cut.path().bounds().high <= piece.bounds.high
-}
+import ./geometry { Y }
+import ./piece { Piece }
+import ./piece_cuts { cuts_of }
+import ./windows { BedLength, Windows }
 
 pub type Plan {
   pub readonly windows: Windows,
@@ -86,79 +54,11 @@ pub type Plan {
     cut.piece < @pieces.size and is_whole_if_short(cut, @pieces[cut.piece].value, @windows)
   }
 
-// After START WHOLE, no cut of a piece that fits the bed is split, and they're all in one window.
-spec fn is_whole_if_short(cut: Cut, piece: Piece, windows: Windows) -> Bool {
-  if windows.mode is :whole and piece.fits_bed(windows.bed) {
-    cut.path() == cut.original and cut.window == windows.first_to_reach(piece.bounds.right)
-  } else {
-    true
-  }
-}
-
-// All that the pieces ask for. windows.stet proves that `split` covers a segment.
-pub spec fn cuts_for(pieces: [Frozen<Piece>], windows: Windows) -> [Cut] {
-  piece = pieces.last() else return []
-  index = pieces.size - 1
-  cuts_for(pieces[..index], windows) + cuts_for_piece(piece.value, index, windows)
-}
-
-spec fn cuts_for_piece(piece: Piece, index: Size, windows: Windows) -> [Cut] {
-  if windows.keeps_whole(piece.bounds) { return cuts_for_whole(piece, index, windows) }
-  piece.marks.flat_map(mark => cuts_for_mark(mark, index, windows))
-    + piece.edges.flat_map(edge => cuts_for_edge(edge, index, windows))
-}
-
-spec fn cuts_for_whole(piece: Piece, index: Size, windows: Windows) -> [Cut] {
-  window = windows.first_to_reach(piece.bounds.right)
-  piece.marks.map(mark => match mark {
-    :drill(point) => {
-      Cut {
-        piece: index,
-        window,
-        work: :drill(point),
-        original: Segment { from: point, to: point },
-      }
-    }
-    :notch(slit, _) => Cut { piece: index, window, work: :notch(slit), original: slit }
-  }) + piece.edges.map(edge => Cut { piece: index, window, work: :edge(edge), original: edge })
-}
-
-spec fn cuts_for_mark(mark: Mark, piece: Size, windows: Windows) -> [Cut] {
-  match mark {
-    :drill(point) => {
-      original = Segment { from: point, to: point }
-      [Cut { piece, window: windows.first_to_reach(point.x), work: :drill(point), original }]
-    }
-    :notch(slit, _) => split(slit, windows).map(part => {
-      Cut { piece, window: part.window, work: :notch(part.path), original: slit }
-    })
-  }
-}
-
-spec fn cuts_for_edge(edge: Segment, piece: Size, windows: Windows) -> [Cut] {
-  split(edge, windows).map(part => {
-    Cut { piece, window: part.window, work: :edge(part.path), original: edge }
-  })
-}
-
-// The cut is on the outline of the mark's piece, and isn't in an earlier window.
-spec fn is_outline_left_for(cut: Cut, mark: Cut) -> Bool {
-  not cut.is_mark() and cut.piece == mark.piece and cut.window >= mark.window
-}
-
 spec fn is_last_of(cuts: [Cut], piece: Int, position: Int) -> Bool {
   0 <= position < cuts.size
     and cuts[position].piece == piece
     and not cuts[position].is_mark()
     and every later in position + 1..cuts.size { cuts[later].piece != piece }
-}
-
-spec fn has_outline_left_for_marks(cuts: [Cut]) -> Bool {
-  every mark in cuts {
-    if mark.is_mark() {
-      any cut in cuts { is_outline_left_for(cut, mark) }
-    }
-  }
 }
 
 pub fn Plan.new(pieces: [Frozen<Piece>], windows: Windows, width: Y) -> Plan {
@@ -183,6 +83,11 @@ pub fn Plan.new(pieces: [Frozen<Piece>], windows: Windows, width: Y) -> Plan {
   cuts = put_off_notches(cuts, pieces, width)
   freeing_cuts = last_outline_cuts(cuts, pieces.size)
   Plan { windows, pieces: proof_only(pieces), cuts, freeing_cuts }
+}
+
+// The plan of a table whose job hasn't been started.
+pub fn Plan.empty(bed: BedLength) -> Plan {
+  Plan { windows: Windows(bed), pieces: proof_only([]), cuts: [], freeing_cuts: [] }
 }
 
 fn last_outline_cuts(cuts: [Cut], piece_count: Size) -> List<Size> {
@@ -211,116 +116,4 @@ fn in_order(take cuts: List<Cut>) -> List<Cut> {
   var sorted = cuts
   sorted.sort_by_int(cut => cut.window * 2 + if cut.is_mark() { 0 } else { 1 })
   sorted
-}
-
-fn cuts_of(piece: Piece, index: Size, windows: Windows) -> List<Cut> {
-  proved require windows.waits_for(piece.bounds)
-  claim result == cuts_for_piece(piece, index, windows)
-  claim has_outline_left_for_marks(result)
-  claim any cut in result { cut.piece == index and not cut.is_mark() }
-  claim every cut in result {
-    cut.piece == index and is_on_bed(cut, windows) and is_no_wider(cut, piece)
-  }
-
-  claim every cut in result { is_whole_if_short(cut, piece, windows) }
-
-  if windows.keeps_whole(piece.bounds) { return whole_cuts(piece, index, windows) }
-  mark_cuts(piece, index, windows) + outline_cuts(piece, index, windows)
-}
-
-// The piece waits for the first window that spans all of it.
-fn whole_cuts(piece: Piece, index: Size, windows: Windows) -> List<Cut> {
-  proved require windows.keeps_whole(piece.bounds) and windows.waits_for(piece.bounds)
-  claim result == cuts_for_whole(piece, index, windows)
-  claim any cut in result { not cut.is_mark() }
-  claim every cut in result {
-    cut.piece == index
-      and cut.path() == cut.original
-      and cut.window == windows.first_to_reach(piece.bounds.right)
-      and is_on_bed(cut, windows)
-      and is_no_wider(cut, piece)
-  }
-
-  window = windows.first_to_reach(piece.bounds.right)
-  marks = piece.marks.map(mark => match mark {
-    :drill(point) => Work.drill(point)
-    :notch(slit, _) => Work.notch(slit)
-  })
-
-  (marks + piece.edges.map(edge => Work.edge(edge))).map(work => Cut {
-    piece: index,
-    window,
-    work,
-    original: work.path(),
-  })
-}
-
-fn mark_cuts(piece: Piece, index: Size, windows: Windows) -> List<Cut> {
-  claim result == piece.marks.flat_map(mark => cuts_for_mark(mark, index, windows))
-  claim every cut in result { is_no_wider(cut, piece) }
-  claim every cut in result {
-    cut.piece == index
-      and cut.window <= windows.first_to_reach(piece.bounds.right)
-      and is_on_bed(cut, windows)
-  }
-
-  var cuts = List<Cut>()
-  for mark in piece.marks {
-    match mark {
-      :drill(point) => {
-        original = Segment { from: point, to: point }
-        cuts.push(Cut {
-          piece: index,
-          window: windows.first_to_reach(point.x),
-          work: :drill(point),
-          original,
-        })
-      }
-      :notch(slit, _) => for stroke in split(slit, windows) {
-        cuts.push(Cut {
-          piece: index,
-          window: stroke.window,
-          work: :notch(stroke.path),
-          original: slit,
-        })
-      }
-    }
-  }
-
-  cuts
-}
-
-fn outline_cuts(piece: Piece, index: Size, windows: Windows) -> List<Cut> {
-  claim result == piece.edges.flat_map(edge => cuts_for_edge(edge, index, windows))
-  claim every cut in result { is_no_wider(cut, piece) }
-  claim every cut in result {
-    cut.piece == index and not cut.is_mark() and is_on_bed(cut, windows)
-  }
-
-  claim any cut in result { cut.window == windows.first_to_reach(piece.bounds.right) }
-
-  var cuts = List<Cut>()
-  for at, edge in piece.edges {
-    invariant if any earlier in piece.edges[..at] { earlier.from.x == piece.bounds.right } {
-      any cut in cuts { cut.window == windows.first_to_reach(piece.bounds.right) }
-    }
-
-    cuts += split(edge, windows).map(stroke => {
-      Cut { piece: index, window: stroke.window, work: :edge(stroke.path), original: edge }
-    })
-  }
-
-  cuts
-}
-
-// How many cuts a piece adds to a plan.
-pub fn cut_count(piece: Piece, windows: Windows) -> Int {
-  if windows.keeps_whole(piece.bounds) { return piece.edges.size + piece.marks.size }
-  piece.edges.sum(edge => stroke_count(edge, windows))
-    + piece.marks.sum(mark => mark_cut_count(mark, windows))
-}
-
-// How many cuts a mark adds to a piece that isn't kept whole.
-pub fn mark_cut_count(mark: Mark, windows: Windows) -> Int {
-  if mark is :notch(slit, _) { stroke_count(slit, windows) } else { 1 }
 }

@@ -2,6 +2,7 @@ import ./helpers {
   at, expected_paths, in_any_order, job_of, line, parts_of, rectangle, Sketch, SmallBed, Squeezed,
   whole_job_of,
 }
+import ./piece_cuts { cut_count }
 import ./plain_whole { Made, whole_cuts_of, whole_starts }
 
 test "each window's marks come before its outlines" {

@@ -1,7 +1,8 @@
 // What WINDOWS tells a caller. It's read from the very plan that START would cut.
+import ./cut { Cut }
 import ./geometry { in_mm }
 import ./job { Job }
-import ./plan { Cut, Plan }
+import ./plan { Plan }
 import ./windows { Mode }
 
 pub fn preview(job: Job, mode: Mode) -> Text {

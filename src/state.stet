@@ -51,7 +51,7 @@ pub fn State.new(setup: Setup, now: MonotonicTime) -> State {
   State {
     setup,
     job: Job(setup.width, setup.bed),
-    machine: Machine(Plan([], Windows(setup.bed), setup.width), setup.blade_life),
+    machine: Machine(Plan.empty(setup.bed), setup.blade_life),
     updated: now,
   }
 }
@@ -189,7 +189,7 @@ fn State.start(edit self, mode: Mode) {
 // Drops the job, finished or not, and spreads a new roll.
 fn State.clear(edit self) {
   @machine.lift()  // It may be in the middle of a stroke.
-  @machine.spread_roll(Plan([], Windows(@setup.bed), @setup.width))
+  @machine.spread_roll(Plan.empty(@setup.bed))
   @job = Job(@setup.width, @setup.bed)
 }
 

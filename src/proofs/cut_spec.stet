@@ -1,5 +1,5 @@
-// A lemma about the cuts that plan.stet asks for.
-part of plan
+// A lemma about the cuts that cut_spec.stet asks for.
+part of cut_spec
 
 pub proof fn cuts_ignore_after(ours: [Frozen<Piece>], theirs: [Frozen<Piece>], windows: Windows) {
   require ours.size == theirs.size
