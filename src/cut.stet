@@ -18,6 +18,17 @@ pub data Cut {
   original: Segment,  // the edge or the mark that it's a part of
 }
 
+// The part of a piece's hole, notch or edge that lies along `path`.
+pub fn Cut.new(piece: Size, sent: Work, window: Size, path: Segment) -> Cut {
+  work: Work = match sent {
+    :drill(point) => :drill(point)
+    :notch(_) => :notch(path)
+    :edge(_) => :edge(path)
+  }
+
+  Cut { piece, window, work, original: sent.path() }
+}
+
 pub fn Cut.is_mark(self) -> Bool { @work is not :edge(_) }
 
 pub fn Cut.path(self) -> Segment { @work.path() }

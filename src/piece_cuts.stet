@@ -4,7 +4,6 @@ import ./cut_spec {
   cuts_for_edge, cuts_for_mark, cuts_for_piece, cuts_for_whole, has_outline_left_for_marks,
   is_no_wider, is_on_bed, is_whole_if_short,
 }
-import ./geometry { Segment }
 import ./piece { Mark, Piece }
 import ./windows { split, stroke_count, Windows }
 
@@ -37,17 +36,8 @@ fn whole_cuts(piece: Piece, index: Size, windows: Windows) -> List<Cut> {
   }
 
   window = windows.first_to_reach(piece.bounds.right)
-  marks = piece.marks.map(mark => match mark {
-    :drill(point) => Work.drill(point)
-    :notch(slit, _) => Work.notch(slit)
-  })
-
-  (marks + piece.edges.map(edge => Work.edge(edge))).map(work => Cut {
-    piece: index,
-    window,
-    work,
-    original: work.path(),
-  })
+  sent = piece.marks.map(work_for) + piece.edges.map(edge => Work.edge(edge))
+  sent.map(work => Cut(index, work, window, work.path()))
 }
 
 fn mark_cuts(piece: Piece, index: Size, windows: Windows) -> List<Cut> {
@@ -60,28 +50,7 @@ fn mark_cuts(piece: Piece, index: Size, windows: Windows) -> List<Cut> {
   }
 
   var cuts = List<Cut>()
-  for mark in piece.marks {
-    match mark {
-      :drill(point) => {
-        original = Segment { from: point, to: point }
-        cuts.push(Cut {
-          piece: index,
-          window: windows.first_to_reach(point.x),
-          work: :drill(point),
-          original,
-        })
-      }
-      :notch(slit, _) => for stroke in split(slit, windows) {
-        cuts.push(Cut {
-          piece: index,
-          window: stroke.window,
-          work: :notch(stroke.path),
-          original: slit,
-        })
-      }
-    }
-  }
-
+  for mark in piece.marks { cuts += parts_of(index, work_for(mark), windows) }
   cuts
 }
 
@@ -100,12 +69,32 @@ fn outline_cuts(piece: Piece, index: Size, windows: Windows) -> List<Cut> {
       any cut in cuts { cut.window == windows.first_to_reach(piece.bounds.right) }
     }
 
-    cuts += split(edge, windows).map(stroke => {
-      Cut { piece: index, window: stroke.window, work: :edge(stroke.path), original: edge }
-    })
+    cuts += parts_of(index, :edge(edge), windows)
   }
 
   cuts
+}
+
+fn work_for(mark: Mark) -> Work {
+  match mark {
+    :drill(point) => :drill(point)
+    :notch(slit, _) => :notch(slit)
+  }
+}
+
+// A cut for each window that the work is in.
+fn parts_of(index: Size, work: Work, windows: Windows) -> List<Cut> {
+  claim result == match work {
+    :drill(point) => cuts_for_mark(:drill(point), index, windows)
+    :notch(slit) => cuts_for_mark(:notch(slit, none), index, windows)
+    :edge(edge) => cuts_for_edge(edge, index, windows)
+  }
+
+  if work is :drill(point) {
+    return [Cut(index, work, windows.first_to_reach(point.x), work.path())]
+  }
+
+  split(work.path(), windows).map(stroke => Cut(index, work, stroke.window, stroke.path))
 }
 
 // How many cuts a piece adds to a plan.
