@@ -1,7 +1,7 @@
 // One garment piece: its outline, and the marks inside it. notch.stet judges its notches.
 import ./geometry {
   are_at_one_point, Bounds, Contact, corners_of, edges_of, encloses, find_crossing, is_closed,
-  is_simple, loop_through, meet, millimetre, Point, Segment, X,
+  is_simple, loop_through, meet, millimetre, Point, Segment,
 }
 import ./loose { closes_around }
 import ./refusal { Refusal }
@@ -43,18 +43,14 @@ pub type Piece {
     every i in 0..j { not do_notches_meet(@marks[i], later) }
   }
 
-  // No mark is further along the roll than the outline goes, so none has to wait for a later
-  // window.
-  claim every mark in @marks { mark.reach() <= @bounds.right }
-  claim any edge in @edges { edge.from.x == @bounds.right }
-
-  // The bounds have all that's cut, and go no further across the roll than the outline does.
+  // The bounds have all that's cut, so no mark has to wait for a later window than its outline.
   claim every mark in @marks { is_within(mark, @bounds) }
-  claim any edge in @edges { edge.from.y == @bounds.high }
   claim every edge in @edges { @bounds.has(edge.from) and @bounds.has(edge.to) }
 
-  // They begin where the outline does, so they fit the bed if the piece does.
+  // They go no further than the outline does, so they fit the bed and the cloth if the piece does.
   claim any edge in @edges { edge.from.x == @bounds.left }
+  claim any edge in @edges { edge.from.x == @bounds.right }
+  claim any edge in @edges { edge.from.y == @bounds.high }
 
 // No two of its corners are more than a bed apart along the roll.
 pub spec fn Piece.fits_bed(self, bed: Int) -> Bool {
@@ -122,14 +118,6 @@ pub spec fn Piece.is_like(self, other: Piece) -> Bool {
 
 spec fn without_after(mark: Mark) -> Mark {
   if mark is :notch(slit, _) { :notch(slit, none) } else { mark }
-}
-
-// How far along the roll a mark goes.
-pub fn Mark.reach(self) -> X {
-  match self {
-    :drill(point) => point.x
-    :notch(slit, _) => slit.bounds().right
-  }
 }
 
 pub fn Piece.new(name: Name, points: [Point]) -> Piece {
