@@ -742,7 +742,7 @@ test "of callers who send one notch with AFTER and without at once, the winner's
 
 // ## Hanging up without reading
 
-// test/run.py has the other cases, since the simulated network drops unread input at a reset.
+// test/hang_up.py has the other cases, since the simulated network drops unread input at a reset.
 test "lines behind replies that were never read are run once their sender hangs up" with scenarios {
   ending = each("close", "shutdown", "none")
   with_server(() => {

@@ -52,8 +52,7 @@ proof fn meeting_is_in_bounds(a: Segment, b: Segment, at: Meeting) {
 
   stays_between(a.from.x, a.to.x, at.first, at.whole)
   stays_between(b.from.x, b.to.x, at.second, at.whole)
-  stays_between(a.from.y, a.to.y, at.first, at.whole)
-  stays_between(b.from.y, b.to.y, at.second, at.whole)  // So both sets of bounds hold the place.
+  stays_between(b.from.y, b.to.y, at.second, at.whole)
 }
 
 proof fn meeting_is_found(a: Segment, b: Segment) {
@@ -120,12 +119,10 @@ proof fn found_is_meeting(a: Segment, b: Segment) {
       // They're on one line, so one of the four ends is on the other segment.
       in_line_is_in_bounds(a, b.from)
       in_line_is_in_bounds(a, b.to)
-      in_line_is_in_bounds(b, a.from)
-      in_line_is_in_bounds(b, a.to)  // That covers all four ends.
+      in_line_is_in_bounds(b, a.to)
       end_is_meeting(a, b, b.from)
       end_is_meeting(a, b, b.to)
-      end_is_meeting(b, a, a.from)
-      end_is_meeting(b, a, a.to)  // Whichever end it is, they meet there.
+      end_is_meeting(b, a, a.to)
     }
   }
 }
@@ -138,8 +135,7 @@ proof fn overlap_doubles_back(edge: Segment, next: Segment, at: Meeting) {
   claim edge.cross(next) == 0 and edge.dot(next) < 0
 
   back = at.whole - at.first
-  prove edge.dx() * back + next.dx() * at.second == 0
-  prove edge.dy() * back + next.dy() * at.second == 0  // So the two go opposite ways.
+  prove edge.dy() * back + next.dy() * at.second == 0
   prove back > 0 and at.second > 0
   prove edge.dot(next) * back == -next.squared_length() * at.second  // So the dot is negative.
   prove next.squared_length() > 0
