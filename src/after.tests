@@ -2,9 +2,10 @@ import ./cut { Work }
 import ./geometry { Point }
 import ./helpers { at, line, mixed_job_of, rectangle, SmallBed, Squeezed, without_after }
 import ./job { Job }
-import ./plain_after { is_loose_after, squares_on_roll, with_notches_moved }
+import ./plain_after { with_notches_moved }
+import ./plain_cuts { Made }
+import ./plain_loose { is_loose_after, squares_on_roll }
 import ./plain_shapes { outline_of, shared_places, Small }
-import ./plain_whole { Made }
 import ./plan { Plan }
 import ./preview { preview }
 import ./windows { Mode, Windows }

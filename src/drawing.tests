@@ -1,6 +1,5 @@
-import ./helpers {
-  at, in_any_order, job_of, mixed_job_of, parts_of, rectangle, Sketch, SmallBed, Squeezed,
-}
+import ./helpers { at, in_any_order, job_of, mixed_job_of, rectangle, Sketch, SmallBed, Squeezed }
+import ./plain_cuts { parts_of }
 import ./plain_whole { whole_parts, whole_starts }
 import ./plan { Plan }
 import ./watcher { Event, Watcher }

@@ -1,36 +1,10 @@
 import ./helpers { at, line }
-
-type Small = Int where 0 <= it <= 4
-
-// Solves for the place where the two lines meet, as a fraction of the way along each.
-fn plainly_touch(a: Segment, b: Segment) -> Bool {
-  (ax, ay, bx, by) = (a.to.x - a.from.x, a.to.y - a.from.y, b.to.x - b.from.x, b.to.y - b.from.y)
-  (gap_x, gap_y) = (b.from.x - a.from.x, b.from.y - a.from.y)
-  whole = ax * by - ay * bx
-  if whole == 0 {
-    return is_on(a, b.from) or is_on(a, b.to) or is_on(b, a.from) or is_on(b, a.to)
-  }
-
-  along_a = (gap_x * by - gap_y * bx) * whole.sign()
-  along_b = (gap_x * ay - gap_y * ax) * whole.sign()
-  0 <= along_a <= whole.abs() and 0 <= along_b <= whole.abs()
-}
-
-// On a grid this small, a segment only passes through points at twelfths of its length.
-fn is_on(segment: Segment, point: Point) -> Bool {
-  for n in 0..=12 {
-    x = segment.from.x * (12 - n) + segment.to.x * n
-    y = segment.from.y * (12 - n) + segment.to.y * n
-    if x == point.x * 12 and y == point.y * 12 { return true }
-  }
-
-  false
-}
+import ./plain_shapes { plainly_meet, Small }
 
 test "segments touch exactly when they share a point" (a: [Small; 4], b: [Small; 4]) {
   one = line(a[0], a[1], a[2], a[3])
   other = line(b[0], b[1], b[2], b[3])
-  expect one.touches(other) == plainly_touch(one, other)
+  expect one.touches(other) == plainly_meet(one, other)
 }
 
 test "an outline encloses what's strictly inside it, whichever way it runs" {

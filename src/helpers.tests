@@ -82,36 +82,4 @@ fn Squeezed.place(self, row: Int, spot: (Int, Int)) -> Point {
   at(@sketch.shift + spot.0 * @length / 12, row * 13 + spot.1)
 }
 
-// ## A plain model of what has to be cut
-
-// Every stroke and hole of a piece, in no particular order. A hole begins and ends at one point.
-pub fn expected_paths(piece: Piece, bed: Int) -> List<Segment> {
-  piece.edges.flat_map(edge => parts_of(edge, bed)) + piece.marks.flat_map(mark => match mark {
-    :notch(slit, _) => parts_of(slit, bed)
-    :drill(point) => [Segment { from: point, to: point }]
-  })
-}
-
-pub fn parts_of(segment: Segment, bed: Int) -> List<Segment> {
-  broken_at(segment, x => x % bed == 0)
-}
-
-// Walks along the segment a unit at a time, and breaks it at each window's far end.
-pub fn broken_at(segment: Segment, is_end: fn(Int) -> Bool) -> List<Segment> {
-  (run, rise) = (segment.to.x - segment.from.x, segment.to.y - segment.from.y)
-  var parts = List<Segment>(), from = segment.from
-  for gone in 1..run.abs() {
-    x = segment.from.x + gone * run.sign()
-    if not is_end(x) { continue }
-    to = at(
-      x,
-      segment.from.y + (rise.mul_div(gone, run.abs(), :half_even) else panic("it's small")),
-    )
-    parts.push(Segment { from, to })
-    from = to
-  }
-
-  parts + [Segment { from, to: segment.to }]
-}
-
 pub fn in_any_order(paths: [Segment]) -> List<Text> { paths.map(path => path.in_mm()).sorted() }

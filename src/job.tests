@@ -1,6 +1,6 @@
 import ./geometry { Segment }
 import ./helpers { at, in_any_order, job_of, rectangle, Sketch, SmallBed, Spot }
-import ./plain_shapes { is_inside, outline_of, shared_places, Small }
+import ./plain_shapes { is_inside, outline_of, plainly_meet, Small }
 import ./plan { Plan }
 
 test "a piece can't cross, touch, hold or lie inside another" {
@@ -34,7 +34,7 @@ test "a piece is refused just if it shares cloth with another" (
     (x, y) = (shift % 7 * 2, shift / 7 * 2)
     second = Piece("b", outline.map(point => at(x + point.x, y + point.y))) catch _ { return }
     shares_cloth = first.edges.any(ours => second.edges.any(theirs => {
-      not shared_places(ours, theirs).is_empty()
+      plainly_meet(ours, theirs)
         or is_inside(first.edges, theirs.to)
         or is_inside(second.edges, ours.to)
     }))

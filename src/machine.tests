@@ -1,8 +1,7 @@
 import ./geometry { max_width }
-import ./helpers {
-  at, expected_paths, in_any_order, job_of, rectangle, Sketch, SmallBed, Squeezed, whole_job_of,
-}
+import ./helpers { at, in_any_order, job_of, rectangle, Sketch, SmallBed, Squeezed, whole_job_of }
 import ./piece { Piece }
+import ./plain_cuts { expected_paths }
 import ./plain_whole { fits_bed, whole_cuts_of }
 import ./watcher { Event, Watcher }
 import ./windows { Windows }

@@ -1,5 +1,7 @@
 import ./helpers { at, line, rectangle }
-import ./plain_shapes { is_inside, is_plainly_simple, outline_of, Place, shared_places, Small }
+import ./plain_shapes {
+  is_inside, is_plainly_simple, outline_of, Place, plainly_meet, shared_places, Small,
+}
 
 test "an outline that crosses, touches or doubles back on itself is refused" {
   outlines: List<List<Point>> = [
@@ -263,7 +265,7 @@ test "a notch's edge is the one that its start is on, or is within a unit of" (
       notched.add_notch(near, tip, :after_edge) catch Refusal { code: :mark, .. } { continue }
       :notch(slit, some(edge)) = notched.marks[0] else panic("it has no edge")
       start = Segment { from: slit.from, to: slit.from }
-      match piece.edges.filter(side => not shared_places(side, start).is_empty())[..] {
+      match piece.edges.filter(side => plainly_meet(side, start))[..] {
         [] => {
           aside = edge.cross(Segment { from: edge.from, to: slit.from })
           expect edge.bounds().has(slit.from) and aside * aside < edge.squared_length()

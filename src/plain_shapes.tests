@@ -28,6 +28,8 @@ pub fn shared_places(a: Segment, b: Segment) -> Set<Place> {
   Set.of([place(a.from.x * whole + ax * along_a, a.from.y * whole + ay * along_a, whole)])
 }
 
+pub fn plainly_meet(a: Segment, b: Segment) -> Bool { not shared_places(a, b).is_empty() }
+
 // Walks along the segment from one whole point to the next.
 fn is_on(segment: Segment, point: Point) -> Bool {
   (run, rise) = (segment.to.x - segment.from.x, segment.to.y - segment.from.y)

@@ -1,23 +1,9 @@
-// A slow, plain model of START WHOLE. It shares no code with windows.stet or plan.stet.
-import ./cut { Cut }
+// A slow, plain model of START WHOLE. It shares nothing with the code that plans a job.
 import ./geometry { Segment }
-import ./helpers { broken_at }
 import ./job { Job }
 import ./piece { Piece }
 import ./plain_after { with_notches_moved }
-
-// A hole begins and ends at one point.
-pub data Made { window: Int, piece: Int, is_mark: Bool, path: Segment, original: Segment }
-
-pub fn Made.of(cut: Cut) -> Made {
-  Made {
-    window: cut.window,
-    piece: cut.piece,
-    is_mark: cut.is_mark(),
-    path: cut.path(),
-    original: cut.original,
-  }
-}
+import ./plain_cuts { broken_at, Made }
 
 pub fn fits_bed(piece: Piece, bed: Int) -> Bool { greatest_x(piece) - least_x(piece) <= bed }
 

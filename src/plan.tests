@@ -1,9 +1,9 @@
 import ./helpers {
-  at, expected_paths, in_any_order, job_of, line, parts_of, rectangle, Sketch, SmallBed, Squeezed,
-  whole_job_of,
+  at, in_any_order, job_of, line, rectangle, Sketch, SmallBed, Squeezed, whole_job_of,
 }
 import ./piece_cuts { cut_count }
-import ./plain_whole { Made, whole_cuts_of, whole_starts }
+import ./plain_cuts { expected_paths, Made, parts_of }
+import ./plain_whole { whole_cuts_of, whole_starts }
 
 test "each window's marks come before its outlines" {
   var long = rectangle("long", 50, 0, 150, 20), short = rectangle("short", 10, 30, 40, 60)

@@ -1,9 +1,10 @@
 import ./geometry { X }
-import ./helpers { at, parts_of, rectangle, SmallBed, Spot }
+import ./helpers { at, rectangle, SmallBed, Spot }
 import ./job { Job }
 import ./piece { Piece }
-import ./plain_after { has_ring_around }
-import ./plain_shapes { is_inside, outline_of, shared_places, Small }
+import ./plain_cuts { parts_of }
+import ./plain_loose { has_ring_around }
+import ./plain_shapes { is_inside, outline_of, plainly_meet, shared_places, Small }
 import ./plain_whole { whole_parts }
 import ./refusal { Refusal }
 import ./windows { BedLength }
@@ -121,8 +122,6 @@ test "a narrow corner just past a window's end is accepted, though its sides sha
 }
 
 // ## Generated shapes
-
-fn plainly_meet(a: Segment, b: Segment) -> Bool { not shared_places(a, b).is_empty() }
 
 fn only_meet_as_cut(ours: [Segment], theirs: [Segment], bed: Int) -> Bool {
   ours.any(a => theirs.any(b => {
