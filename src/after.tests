@@ -1,6 +1,6 @@
 import ./cut { Work }
 import ./geometry { Point }
-import ./helpers { at, line, mixed_job_of, rectangle, SmallBed, Squeezed, without_after }
+import ./helpers { at, line, rectangle }
 import ./job { Job }
 import ./plain_after { with_notches_moved }
 import ./plain_cuts { Made }
@@ -8,6 +8,7 @@ import ./plain_loose { is_loose_after, squares_on_roll }
 import ./plain_shapes { outline_of, shared_places, Small }
 import ./plan { Plan }
 import ./preview { preview }
+import ./sketches { job_of_any_lengths, SmallBed, Squeezed, without_after }
 import ./windows { Mode, Windows }
 
 fn work_on(take piece: Piece, bed: Int) -> List<Work> {
@@ -112,8 +113,8 @@ test "AFTER moves notches as the model does, and changes nothing else" (
   bed: SmallBed,
   mode: Mode,
 ) {
-  job = mixed_job_of(sketches, bed)
-  plain = mixed_job_of(sketches.map(without_after), bed)
+  job = job_of_any_lengths(sketches, bed)
+  plain = job_of_any_lengths(sketches.map(without_after), bed)
   expect (preview(job, mode) catch refusal { refusal.reply() })
     == (preview(plain, mode) catch refusal { refusal.reply() })
 
@@ -132,7 +133,7 @@ test "whatever its shape, and wherever its outline begins, no piece is loose bef
   bed: SmallBed,
   first: Small,
 ) {
-  outline = outline_of(corners).map(point => at(5 * point.x, 2 * point.y))
+  outline = outline_of(corners, along: 5, across: 2)
   var job = Job(1_000, bed), plain = Job(1_000, bed)
   turned = List.filled_by(outline.size, i => outline[(first + i) % outline.size])
   job.add_piece(Piece("a", turned)) catch _ { return }

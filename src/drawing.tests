@@ -1,7 +1,8 @@
-import ./helpers { at, in_any_order, job_of, mixed_job_of, rectangle, Sketch, SmallBed, Squeezed }
+import ./helpers { at, in_any_order, rectangle }
 import ./plain_cuts { parts_of }
 import ./plain_whole { whole_parts, whole_starts }
 import ./plan { Plan }
+import ./sketches { job_of_any_lengths, job_of_long_pieces, Sketch, SmallBed, Squeezed }
 import ./watcher { Event, Watcher }
 import ./windows { Mode }
 
@@ -64,14 +65,14 @@ test "a sharp corner that's just beside a window's end has a dot" {
 }
 
 test "the outlines and their dots follow the knife" (sketches: [Sketch; 2], bed: SmallBed) {
-  expect_to_follow_knife(about_to_cut(job_of(sketches, bed)))
+  expect_to_follow_knife(about_to_cut(job_of_long_pieces(sketches, bed)))
 }
 
 test "they follow it around pieces that are kept whole too" (
   sketches: [Squeezed; 3],
   bed: SmallBed,
 ) {
-  expect_to_follow_knife(about_to_cut(mixed_job_of(sketches, bed), :whole))
+  expect_to_follow_knife(about_to_cut(job_of_any_lengths(sketches, bed), :whole))
 }
 
 fn expect_to_follow_knife(take ready: Snapshot) {
@@ -143,7 +144,7 @@ test "at every stop, the drawing shows just what a watcher saw being cut" (
   bed: SmallBed,
   events: [Event; 12],
 ) {
-  expect_each_stop_to_show(about_to_cut(job_of(sketches, bed)), events)
+  expect_each_stop_to_show(about_to_cut(job_of_long_pieces(sketches, bed)), events)
 }
 
 test "it does so when short pieces are kept whole, and marks that job's own windows" (
@@ -151,7 +152,7 @@ test "it does so when short pieces are kept whole, and marks that job's own wind
   bed: SmallBed,
   events: [Event; 12],
 ) {
-  job = mixed_job_of(sketches, bed)
+  job = job_of_any_lengths(sketches, bed)
   if job.pieces.is_empty() { return }
   table = about_to_cut(job, :whole)
   expect_each_stop_to_show(table, events)

@@ -1,7 +1,8 @@
 import ./geometry { Segment }
-import ./helpers { at, in_any_order, job_of, rectangle, Sketch, SmallBed, Spot }
+import ./helpers { at, in_any_order, rectangle }
 import ./plain_shapes { is_inside, outline_of, plainly_meet, Small }
 import ./plan { Plan }
+import ./sketches { job_of_long_pieces, Sketch, SmallBed, Spot }
 
 test "a piece can't cross, touch, hold or lie inside another" {
   var job = Job(1_000, 100)
@@ -25,9 +26,7 @@ test "a piece is refused just if it shares cloth with another" (
   large: [(Small, Small); 12],
   small: [(Small, Small); 6],
 ) {
-  first = Piece("a", outline_of(large).map(point => at(4 * point.x, 4 * point.y))) catch _ {
-    return
-  }
+  first = Piece("a", outline_of(large, along: 4, across: 4)) catch _ { return }
 
   outline = outline_of(small)
   for shift in 0..49 {
@@ -95,7 +94,7 @@ test "a hole is accepted just if it would be as the job's first, and there's non
   spots: List<(Small, Small)>,
 ) {
   // A hole at a corner of the box is never inside, so these pieces start with none.
-  bare = job_of(sketches.map(sketch => Sketch { ..sketch, drills: [(0, 0); 3] }), bed)
+  bare = job_of_long_pieces(sketches.map(sketch => Sketch { ..sketch, drills: [(0, 0); 3] }), bed)
   var job = copy bare, drilled = List<Point>()
   for (x, y) in spots {
     point = at(4 + 3 * x, 4 + 4 * y)
@@ -142,7 +141,7 @@ test "a notch gets the same reply with AFTER, whichever of the earlier ones had 
   notches: [(Spot, Spot, Spot, Spot, Timing); 30],
 ) {
   var plain = Job(1_000, bed)
-  outline = outline_of(corners).map(point => at(3 * point.x, 3 * point.y))
+  outline = outline_of(corners, along: 3, across: 3)
   plain.add_piece(Piece("a", outline)) catch _ { return }
   var mixed = copy plain
   for (x, y, tip_x, tip_y, timing) in notches {

@@ -1,8 +1,9 @@
 import ./geometry { max_width }
-import ./helpers { at, in_any_order, job_of, rectangle, Sketch, SmallBed, Squeezed, whole_job_of }
+import ./helpers { at, in_any_order, rectangle }
 import ./piece { Piece }
 import ./plain_cuts { expected_paths }
 import ./plain_whole { fits_bed, whole_cuts_of }
+import ./sketches { job_of_long_pieces, job_safe_to_plan_whole, Sketch, SmallBed, Squeezed }
 import ./watcher { Event, Watcher }
 import ./windows { Windows }
 
@@ -71,7 +72,8 @@ test "a slice goes as far as the time allows, and other motions wait for all of 
 }
 
 test "the machine finishes any job" (sketches: [Sketch; 3], bed: SmallBed) {
-  var machine = Machine(Plan(job_of(sketches, bed).pieces, Windows(bed), max_width), 1_000_000)
+  var machine =
+    Machine(Plan(job_of_long_pieces(sketches, bed).pieces, Windows(bed), max_width), 1_000_000)
   for _ in 0..4 * machine.plan.cuts.size + 25 { _ = machine.step(1h) }
   expect machine.next_cut() is none
   expect machine.knife is :up
@@ -82,7 +84,7 @@ test "however it's interrupted, a job is cut exactly once" (
   bed: SmallBed,
   events: List<Event>,
 ) {
-  job = job_of([sketch], bed)
+  job = job_of_long_pieces([sketch], bed)
   piece = job.pieces.first() else return
   var machine = Machine(Plan(job.pieces, Windows(bed), job.width), 7), watcher = Watcher()
   for event in events { watcher.watch(edit machine, event) }
@@ -114,7 +116,7 @@ test "however it's interrupted, the cloth is still from a short piece's first cu
   bed: SmallBed,
   events: List<Event>,
 ) {
-  job = whole_job_of(sketches, bed)
+  job = job_safe_to_plan_whole(sketches, bed)
   expected = whole_cuts_of(job)
   var machine = Machine(Plan(job.pieces, job.windows(:whole), job.width), 7), watcher = Watcher()
   for event in events { watcher.watch(edit machine, event) }

@@ -58,8 +58,8 @@ pub fn is_inside(edges: [Segment], point: Point) -> Bool {
 fn bearing(from: Point, to: Point) -> F64 { F64(to.y - from.y).atan2(F64(to.x - from.x)) }
 
 // Makes an outline of the corners, leaving out each one that would make it meet itself. It can be
-// hollowed in any way.
-pub fn outline_of(corners: [(Small, Small)]) -> List<Point> {
+// hollowed in any way, and is stretched by a factor along the roll and another across it.
+pub fn outline_of(corners: [(Small, Small)], along: Int = 1, across: Int = 1) -> List<Point> {
   var outline = List<Point>()
   for (x, y) in corners {
     longer = outline + [at(x, y)]
@@ -68,7 +68,7 @@ pub fn outline_of(corners: [(Small, Small)]) -> List<Point> {
     }
   }
 
-  outline
+  outline.map(point => at(along * point.x, across * point.y))
 }
 
 // Each edge meets the others at its two ends, and nowhere else.

@@ -1,9 +1,8 @@
-import ./helpers {
-  at, in_any_order, job_of, line, rectangle, Sketch, SmallBed, Squeezed, whole_job_of,
-}
+import ./helpers { at, in_any_order, line, rectangle }
 import ./piece_cuts { cut_count }
 import ./plain_cuts { expected_paths, Made, parts_of }
 import ./plain_whole { whole_cuts_of, whole_starts }
+import ./sketches { job_of_long_pieces, job_safe_to_plan_whole, Sketch, SmallBed, Squeezed }
 
 test "each window's marks come before its outlines" {
   var long = rectangle("long", 50, 0, 150, 20), short = rectangle("short", 10, 30, 40, 60)
@@ -39,7 +38,7 @@ test "a notch on the line where its piece ends is cut before the piece is freed"
 }
 
 test "a plan has every edge and mark exactly once" (sketches: [Sketch; 3], bed: SmallBed) {
-  job = job_of(sketches, bed)
+  job = job_of_long_pieces(sketches, bed)
   plan = Plan(job.pieces, job.windows(:plain), job.width)
   expect plan.cuts.size == job.cut_count
   expect (plan.cuts.last()?.window else 0) + 1 == job.window_count(plan.windows)
@@ -58,7 +57,7 @@ test "a plan that keeps pieces whole has the model's windows and cuts, in order"
   sketches: [Squeezed; 6],
   bed: SmallBed,
 ) {
-  job = whole_job_of(sketches, bed)
+  job = job_safe_to_plan_whole(sketches, bed)
   if job.pieces.is_empty() { return }
   windows = job.windows(:whole)
   expect List.filled_by(job.window_count(windows), i => windows.start_of(i)) == whole_starts(job)

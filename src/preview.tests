@@ -1,5 +1,5 @@
-import ./helpers { mixed_job_of, SmallBed, Squeezed }
 import ./machine { Machine }
+import ./sketches { job_of_any_lengths, SmallBed, Squeezed }
 import ./watcher { Watcher }
 
 test "the windows and the split pieces are those that a watcher then sees" (
@@ -7,7 +7,7 @@ test "the windows and the split pieces are those that a watcher then sees" (
   bed: SmallBed,
   mode: Mode,
 ) {
-  job = mixed_job_of(sketches, bed)
+  job = job_of_any_lengths(sketches, bed)
   said = preview(job, mode) catch _ { return }
 
   // An advance leaves the head at the start of the bed.

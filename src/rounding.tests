@@ -1,5 +1,5 @@
 import ./geometry { X }
-import ./helpers { at, rectangle, SmallBed, Spot }
+import ./helpers { at, rectangle }
 import ./job { Job }
 import ./piece { Piece }
 import ./plain_cuts { parts_of }
@@ -7,6 +7,7 @@ import ./plain_loose { has_ring_around }
 import ./plain_shapes { is_inside, outline_of, plainly_meet, shared_places, Small }
 import ./plain_whole { whole_parts }
 import ./refusal { Refusal }
+import ./sketches { SmallBed, Spot }
 import ./windows { BedLength }
 
 // The shortest bed is 10,000 units long. At its end, an edge from 0,0 to 30000,5 rounds up to 2.
@@ -168,7 +169,7 @@ test "as they're cut, marks are inside the outline, and notches are clear of oth
   bed: SmallBed,
   start: Small,
 ) {
-  outline = outline_of(corners).map(point => at(3 * point.x, 2 * point.y))
+  outline = outline_of(corners, along: 3, across: 2)
   var job = job_with(outline, bed) catch _ { return }
   for i in 0..13 * 9 {
     point = at(i % 13, i / 13)
@@ -199,7 +200,7 @@ test "a notch from a corner is refused just if rounding would spoil it" (
   corners: [(Small, Small); 8],
   bed: SmallBed,
 ) {
-  outline = outline_of(corners).map(point => at(3 * point.x, 2 * point.y))
+  outline = outline_of(corners, along: 3, across: 2)
   piece = (job_with(outline, bed) catch _ { return }).pieces[0].value
   as_cut = piece.edges.flat_map(edge => parts_of(edge, bed))
   for i in 0..13 * 9 {
@@ -220,7 +221,7 @@ test "a notch from anywhere along an outline leaves its piece whole" (
   bed: SmallBed,
   start: (Spot, Spot),
 ) {
-  outline = outline_of(corners).map(point => at(3 * point.x, 2 * point.y))
+  outline = outline_of(corners, along: 3, across: 2)
   plain = job_with(outline, bed) catch _ { return }
   as_cut = plain.pieces[0].edges.flat_map(edge => parts_of(edge, bed))
   for i in 0..13 * 9 {
@@ -236,7 +237,7 @@ test "a notch from anywhere is accepted if it meets its own edge once, as sent a
   bed: SmallBed,
   tip: (Spot, Spot),
 ) {
-  outline = outline_of(corners).map(point => at(3 * point.x, 3 * point.y))
+  outline = outline_of(corners, along: 3, across: 3)
   piece = (job_with(outline, bed) catch _ { return }).pieces[0].value
   as_cut = piece.edges.flat_map(edge => parts_of(edge, bed))
   inside = List
@@ -341,14 +342,13 @@ test "outlines are refused again just if they'd meet with the short ones whole" 
   bed: MiddlingBed,
   spacer: Small,
 ) {
-  var alone = job_with(outline_of(first).map(point => at(3 * point.x, point.y)), bed) catch _ {
-    return
-  }
+  var alone = job_with(outline_of(first, along: 3), bed) catch _ { return }
 
   add_spacer(edit alone, spacer)
   for shift in 0..60 {
     var job = copy alone
-    moved = outline_of(second).map(point => at(2 * point.x + shift % 12, point.y + shift / 12))
+    moved =
+      outline_of(second, along: 2).map(point => at(point.x + shift % 12, point.y + shift / 12))
     job.add_piece(Piece("b", moved)) catch _ {}
     pieces = job.pieces.map(piece => piece.value)
     if pieces.any(a => pieces.any(b => would_meet(job, a, b))) {
@@ -365,7 +365,7 @@ test "a mark that's accepted again leaves its piece whole, as it's then cut" (
   spacer: Small,
   start: Small,
 ) {
-  outline = outline_of(corners).map(point => at(3 * point.x, 2 * point.y))
+  outline = outline_of(corners, along: 3, across: 2)
   var bare = job_with(outline, bed) catch _ { return }
   add_spacer(edit bare, spacer)
   _ = bare.plan(:whole) catch _ { return }

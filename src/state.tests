@@ -1,6 +1,6 @@
-import ./helpers { job_of, mixed_job_of, Sketch, SmallBed, Squeezed }
 import ./preview { preview }
 import ./protocol
+import ./sketches { job_of_any_lengths, job_of_long_pieces, Sketch, SmallBed, Squeezed }
 
 type Pause = Int where 0 <= it <= 900_000  // microseconds
 
@@ -74,11 +74,11 @@ test "polling doesn't change how far the table gets" (
   bed: SmallBed,
   pauses: List<Pause>,
 ) {
-  expect_polling_to_change_nothing(job_of(sketches, bed), :plain, pauses)
+  expect_polling_to_change_nothing(job_of_long_pieces(sketches, bed), :plain, pauses)
 }
 
 test "nor does it after START WHOLE" (sketches: [Squeezed; 3], bed: SmallBed, pauses: List<Pause>) {
-  expect_polling_to_change_nothing(mixed_job_of(sketches, bed), :whole, pauses)
+  expect_polling_to_change_nothing(job_of_any_lengths(sketches, bed), :whole, pauses)
 }
 
 fn expect_polling_to_change_nothing(take job: Job, mode: Mode, pauses: [Pause]) {
