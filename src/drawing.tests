@@ -1,18 +1,13 @@
 import ./helpers { at, in_any_order, rectangle }
 import ./plain_cuts { parts_of }
 import ./plain_whole { whole_parts, whole_starts }
-import ./plan { Plan }
 import ./sketches { job_of_any_lengths, job_of_long_pieces, Sketch, SmallBed, Squeezed }
-import ./watcher { Event, Watcher }
+import ./svg_reader { lines_in, path_data }
+import ./watcher { Event, machine_for, Watcher }
 import ./windows { Mode }
 
 fn about_to_cut(take job: Job, mode: Mode = :plain) -> Snapshot {
-  Snapshot { machine: Machine(Plan(job.pieces, job.windows(mode), job.width), 1_000_000), job }
-}
-
-fn path_data(svg: Str, class: Str) -> Text {
-  (_, rest) = svg.cut_text("<path class=\"{class}\" d=\"")
-  (rest else panic("there's no such path")).cut('"').0
+  Snapshot { machine: machine_for(job, mode), job }
 }
 
 fn marked_strip() -> Snapshot {
@@ -95,18 +90,6 @@ fn expect_to_follow_knife(take ready: Snapshot) {
 
 // ## Reading a drawing back
 
-// The lines and dots in one of the drawing's paths, written as `Segment.in_mm` does.
-fn lines_in(svg: Str, class: Str) -> List<Text> {
-  var lines = List<Text>()
-  for run in path_data(svg, class).split('M') {
-    if run.strip_suffix("h0") is some(place) { lines.push("{place} to {place}") }
-    points = run.split('L').list()
-    for i in 1..points.size { lines.push("{points[i - 1]} to {points[i]}") }
-  }
-
-  lines.sorted()
-}
-
 fn expect_to_show(table: Snapshot, watcher: Watcher) {
   var seen = copy watcher.paths
   if watcher.unfinished is some(part) { seen.push(part) }
@@ -164,18 +147,16 @@ test "it does so when short pieces are kept whole, and marks that job's own wind
   expect svg.contains("<rect class=\"cloth\" width=\"{ends[ends.size - 1]}\"")
 }
 
-fn expect_each_stop_to_show(take ready: Snapshot, events: [Event]) {
-  var table = ready, watcher = Watcher()
+fn expect_each_stop_to_show(ready: Snapshot, events: [Event]) {
+  var machine = copy ready.machine, watcher = Watcher()
   for event in events {
-    watcher.watch(edit table.machine, event)
-    expect_to_show(table, watcher)
+    watcher.watch(edit machine, event)
+    expect_to_show(Snapshot { ..ready, machine }, watcher)
   }
 
   // Then blades that only last three units stop it partway along many strokes.
-  table.machine.set_vacuum(true)
-  while table.machine.next_cut() is not none {
-    table.machine.change_blade(3)
-    while table.machine.next_motion() is not none { watcher.watch_step(edit table.machine, 1h) }
-    expect_to_show(table, watcher)
-  }
+  machine.change_blade(3)
+  watcher.watch_to_end(edit machine, 3, (stopped, seen) => {
+    expect_to_show(Snapshot { ..ready, machine: stopped }, seen)
+  })
 }

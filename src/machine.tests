@@ -1,14 +1,17 @@
 import ./geometry { max_width }
 import ./helpers { at, in_any_order, rectangle }
+import ./job { Job }
 import ./piece { Piece }
 import ./plain_cuts { expected_paths }
 import ./plain_whole { fits_bed, whole_cuts_of }
 import ./sketches { job_of_long_pieces, job_safe_to_plan_whole, Sketch, SmallBed, Squeezed }
-import ./watcher { Event, Watcher }
-import ./windows { Windows }
+import ./watcher { Event, machine_for, Watcher }
+import ./windows { Mode }
 
-fn machine_for(take piece: Piece, bed: Int) -> Machine {
-  Machine(Plan([Frozen.of(piece)], Windows(bed), max_width), 1_000_000)
+fn machine_with(take piece: Piece, bed: Int, mode: Mode = :plain) -> Machine {
+  var job = Job(max_width, bed)
+  job.add_piece(piece)
+  machine_for(job, mode)
 }
 
 // Runs the machine until it stands still, and names its motions.
@@ -27,7 +30,7 @@ fn motions(edit machine: Machine) -> Text {
 test "a piece that's longer than the bed is cut in two windows" {
   var piece = rectangle("a", 50, 0, 150, 20)
   piece.add_drill(at(140, 10))
-  var machine = machine_for(piece, 100)
+  var machine = machine_with(piece, 100)
   expect motions(edit machine)
     == [
       "travel(50,0) plunge slice lift travel(100,20) plunge slice lift plunge slice lift",
@@ -39,7 +42,7 @@ test "a piece that's longer than the bed is cut in two windows" {
 
 test "the knife stays down along a curve, and lifts at its corners" {
   outline: List<Point> = [at(0, 0), at(100, 0), at(200, 20), at(300, 80), at(0, 80)]
-  var machine = machine_for(Piece("a", outline), 1_000)
+  var machine = machine_with(Piece("a", outline), 1_000)
   expect motions(edit machine)
     == "plunge slice slice slice lift plunge slice lift plunge slice lift"
 }
@@ -49,19 +52,19 @@ test "the knife lifts at a sharp corner that's just beside a window's end" {
   corner = at(each(99, 101), 48)
   var outline: List<Point> = [at(0, 0), corner, at(200, 0)]
   if each(false, true) { outline.reverse() }
-  var machine = machine_for(Piece("a", outline), 100)
+  var machine = machine_with(Piece("a", outline), 100)
   while machine.head != corner { _ = machine.step(1h) }
   expect machine.next_motion() == :lift
 }
 
 test "the cloth advances through windows that have nothing to cut" {
-  var machine = machine_for(rectangle("a", 300, 0, 310, 10), 100)
+  var machine = machine_with(rectangle("a", 300, 0, 310, 10), 100)
   expect motions(edit machine)
     .starts_with("advance advance travel(300,10) plunge slice lift advance")
 }
 
 test "a slice goes as far as the time allows, and other motions wait for all of theirs" {
-  var machine = machine_for(rectangle("a", 0, 0, 1_000, 10), 1_000)
+  var machine = machine_with(rectangle("a", 0, 0, 1_000, 10), 1_000)
   expect machine.step(99ms) is none
   expect machine.step(150ms) == 100ms
   expect machine.step(5_010us) == 5ms
@@ -72,8 +75,7 @@ test "a slice goes as far as the time allows, and other motions wait for all of 
 }
 
 test "the machine finishes any job" (sketches: [Sketch; 3], bed: SmallBed) {
-  var machine =
-    Machine(Plan(job_of_long_pieces(sketches, bed).pieces, Windows(bed), max_width), 1_000_000)
+  var machine = machine_for(job_of_long_pieces(sketches, bed))
   for _ in 0..4 * machine.plan.cuts.size + 25 { _ = machine.step(1h) }
   expect machine.next_cut() is none
   expect machine.knife is :up
@@ -86,14 +88,9 @@ test "however it's interrupted, a job is cut exactly once" (
 ) {
   job = job_of_long_pieces([sketch], bed)
   piece = job.pieces.first() else return
-  var machine = Machine(Plan(job.pieces, Windows(bed), job.width), 7), watcher = Watcher()
+  var machine = machine_for(job, blade_life: 7), watcher = Watcher()
   for event in events { watcher.watch(edit machine, event) }
-
-  machine.set_vacuum(true)
-  while machine.next_cut() is not none {
-    if machine.blade_left == 0 { machine.change_blade(5) }
-    watcher.watch_step(edit machine, 1h)
-  }
+  watcher.watch_to_end(edit machine, 5, (_, _) => {})
 
   expected = expected_paths(piece.value, bed)
   expect in_any_order(watcher.paths) == in_any_order(expected)
@@ -103,9 +100,7 @@ test "however it's interrupted, a job is cut exactly once" (
 // ## Pieces that are kept whole
 
 test "an advance takes time by its length, and leaves the head at the start of the bed" {
-  piece = rectangle("a", 75, 0, 150, 20)
-  var machine =
-    Machine(Plan([Frozen.of(piece)], Windows.around([piece.bounds], 100), max_width), 1_000)
+  var machine = machine_with(rectangle("a", 75, 0, 150, 20), 100, :whole)
   expect machine.step(2_999us) is none
   expect machine.step(1h) == 3ms
   expect (machine.window, machine.head) == (1, at(75, 0))
@@ -118,14 +113,9 @@ test "however it's interrupted, the cloth is still from a short piece's first cu
 ) {
   job = job_safe_to_plan_whole(sketches, bed)
   expected = whole_cuts_of(job)
-  var machine = Machine(Plan(job.pieces, job.windows(:whole), job.width), 7), watcher = Watcher()
+  var machine = machine_for(job, :whole, blade_life: 7), watcher = Watcher()
   for event in events { watcher.watch(edit machine, event) }
-
-  machine.set_vacuum(true)
-  while machine.next_cut() is not none {
-    if machine.blade_left == 0 { machine.change_blade(5) }
-    watcher.watch_step(edit machine, 1h)
-  }
+  watcher.watch_to_end(edit machine, 5, (_, _) => {})
 
   expect watcher.paths == expected.map(cut => cut.path)
   for index, piece in job.pieces {

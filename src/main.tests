@@ -2,6 +2,7 @@
 import net
 import tasks
 import server/scenarios { checkpoint, send_sigterm, wait, write_bytes }
+import ./svg_reader { attributes, path_data }
 
 fn with_server(scenario: fn()) { with_options([], scenario) }
 
@@ -159,14 +160,15 @@ test "the cloth's width sets what's accepted, where the far side is, and the dra
       == "ERR off_cloth 400,500.01 is off the cloth, which is 500 wide"
     load(["OUTLINE a 100,500 100,300 400,300 400,500", "NOTCH a 400,400 390,400 AFTER", "START"])
     while send("a", "STATUS").contains("cuts=0/5") { wait(10ms) }
-    expect drawn_path("notches") == "M400,400L390,400" and drawn_path("outlines") == ""
+    expect path_data(drawing(), "notches") == "M400,400L390,400"
+      and path_data(drawing(), "outlines") == ""
 
     wait(1m)
     expect send("a", "STATUS").starts_with("OK state=finished freed=1/1 cuts=5/5 ")
-    drawing = send("a", "DRAWING")
-    expect drawing.contains(`viewBox="-60 -60 1120 620"`)
-    expect drawing.contains("translate(0 500) scale(1 -1)")
-    expect drawing.contains(`<text x="250" y="100" dy="11">a</text>`)
+    svg = drawing()
+    expect svg.contains(`viewBox="-60 -60 1120 620"`)
+    expect svg.contains("translate(0 500) scale(1 -1)")
+    expect svg.contains(`<text x="250" y="100" dy="11">a</text>`)
   })
 }
 
@@ -192,7 +194,7 @@ test "a job may finish as its blade is used up, and the next job then can't even
     load(["OUTLINE a 100,100 400,100 400,300", "DRILL a 390,110"])
     expect finish("START")
       .starts_with("OK state=dull_blade freed=0/1 cuts=0/4 window=1/1 head=0,0 ")
-    expect drawn_path("holes") == ""
+    expect path_data(drawing(), "holes") == ""
   })
 }
 
@@ -234,7 +236,7 @@ test "a drawing that races with CLEAR, in the middle of a stroke, is of one roll
     lines = ["DRAWING", "CLEAR", "VACUUM OFF"]
     replies = simulate(only: [], () => tasks.map_index(3, i => send("caller-{i}", lines[i])))
     expect replies[1] == "OK" and replies[2] == "OK" and replies[0].ends_with("</svg>")
-    expect replies[0].contains("<polygon") == replies[0].contains(`class="outlines" d="M0,0L`)
+    expect replies[0].contains("<polygon") == path_data(replies[0], "outlines").starts_with("M0,0L")
     expect send("a", "STATUS").starts_with(
       "OK state=loading freed=0/0 cuts=0/0 window=1/1 head=0,0 knife=up lifts=0 vacuum=off"
     )
@@ -261,7 +263,7 @@ test "a drawing is sent after its size, and shows what has been cut by then" wit
     size = first_line.trim_prefix("OK ").to_int() else panic("there's no size")
     body = rest else panic("there's no drawing")
     expect body.starts_with("<svg") and body[..size].ends_with("</svg>\n")
-    expect body.contains(`class="outlines" d="M0,0L2000,0M2000,50L0,50M0,50L0,0"`)
+    expect path_data(body, "outlines") == "M0,0L2000,0M2000,50L0,50M0,50L0,0"
     expect body[size..] == "OK"
   })
 }
@@ -432,7 +434,7 @@ test "a hole is refused where its piece already has one, however the point is wr
     expect send("a", "START") == "OK"
     expect send("a", "DRILL a 50,50").starts_with("ERR started")
     wait(1m)
-    expect send("a", "DRAWING").contains(`class="holes" d="M50,50h0M50.01,50h0"`)
+    expect path_data(drawing(), "holes") == "M50,50h0M50.01,50h0"
   })
 }
 
@@ -499,16 +501,9 @@ fn finish(start: Str) -> Text {
   send("a", "STATUS")
 }
 
-// One attribute of each of the drawing's elements that begin with `tag`.
-fn drawn(tag: Str, attribute: Str) -> List<Text> {
-  send("a", "DRAWING").lines().filter(line => line.starts_with(tag)).map(line => {
-    (line.cut_text(" {attribute}=\"").1 else panic("it has no such attribute")).cut('"').0
-  })
-}
+fn drawing() -> Text { send("a", "DRAWING") }
 
-fn window_ends() -> List<Text> { drawn(`<line class="window"`, "x1") }
-
-fn drawn_path(class: Str) -> Text { drawn("<path class=\"{class}\"", "d")[0] }
+fn window_ends() -> List<Text> { attributes(drawing(), `<line class="window"`, "x1") }
 
 test "START WHOLE cuts a piece in one window, and nothing of it outlasts CLEAR" with scenarios {
   with_server(() => {
@@ -522,8 +517,8 @@ test "START WHOLE cuts a piece in one window, and nothing of it outlasts CLEAR" 
       .starts_with("OK state=finished freed=1/1 cuts=6/6 window=2/2 head=1500,0 knife=up lifts=5 ")
 
     expect window_ends() == ["2000", "3500"]
-    expect drawn(`<rect class="cloth"`, "width") == ["3500"]
-    expect send("a", "DRAWING").contains(`<text x="2750" y="-16">2</text>`)
+    expect attributes(drawing(), `<rect class="cloth"`, "width") == ["3500"]
+    expect drawing().contains(`<text x="2750" y="-16">2</text>`)
     expect send("a", "WINDOWS\nWINDOWS WHOLE") == answers
     for line in ["START", "START WHOLE"] { expect send("a", line).starts_with("ERR started ") }
 
@@ -565,7 +560,7 @@ test "each short piece is cut in the first window that holds it" with scenarios 
     for _ in 0..400 {
       wait(100ms)
       window = send("a", "STATUS").words().list()[4]
-      for i, class in drawn("<polygon", "class") {
+      for i, class in attributes(drawing(), "<polygon", "class") {
         name = ["a", "b", "c", "d"][i]
         if class == "freed" and not freed.any(seen => seen.starts_with(name)) {
           freed.push("{name} {window}")
@@ -595,16 +590,16 @@ test "a long piece is cut as far as each window reaches" with scenarios {
     // The first time that the cloth is seen in a window, it has the holes of those before it.
     for (window, holes) in [(2, "M1800,50h0"), (3, "M1800,50h0M3500,50h0M1600,1050h0")] {
       while not send("a", "STATUS").contains("window={window}/3") { wait(100ms) }
-      expect drawn_path("holes") == holes
+      expect path_data(drawing(), "holes") == holes
     }
 
     wait(5m)
     expect send("a", "STATUS").starts_with(
       "OK state=finished freed=2/2 cuts=16/16 window=3/3 head=3500,250 knife=up lifts=12 "
     )
-    expect drawn_path("holes") == "M1800,50h0M3500,50h0M1600,1050h0M3500.01,50h0"
+    expect path_data(drawing(), "holes") == "M1800,50h0M3500,50h0M1600,1050h0M3500.01,50h0"
     for part in ["M2000,400L0,600", "M3500,250L2000,400", "M5000,100L3500,250"] {
-      expect drawn_path("outlines").contains(part)
+      expect path_data(drawing(), "outlines").contains(part)
     }
   })
 }
@@ -619,7 +614,7 @@ test "the gown's short pieces are kept whole, however the table is stopped" with
     expect send("a", "WINDOWS WHOLE") == "OK at=0,700,2700,4700 split=back,sash"
     finished = "OK state=finished freed=5/5 cuts=143/143 window=4/4 "
     expect finish("START WHOLE").starts_with(finished)
-    undisturbed = send("a", "DRAWING")
+    undisturbed = drawing()
 
     // An advance of 2,000 mm takes eight seconds, so some of these stops fall in one.
     load(job)
@@ -632,7 +627,7 @@ test "the gown's short pieces are kept whole, however the table is stopped" with
     }
 
     expect send("a", "STATUS").starts_with(finished)
-    expect send("a", "DRAWING") == undisturbed
+    expect drawing() == undisturbed
   })
 }
 
@@ -695,10 +690,10 @@ test "a blade that goes dull on an edge leaves its AFTER notch uncut" with scena
     load([outline, "NOTCH a 300,100 300,110 AFTER"])
     expect finish("START")
       .starts_with("OK state=dull_blade freed=0/1 cuts=0/5 window=1/1 head=1000,100 ")
-    expect drawn_path("notches") == ""
+    expect path_data(drawing(), "notches") == ""
     expect finish("BLADE")
       .starts_with("OK state=dull_blade freed=0/1 cuts=3/5 window=1/1 head=710,400 ")
-    expect drawn_path("notches") == "M300,100L300,110"
+    expect path_data(drawing(), "notches") == "M300,100L300,110"
 
     load(["BLADE", outline, "NOTCH a 300,100 300,110"])
     expect finish("START")
@@ -736,7 +731,7 @@ test "of callers who send one notch with AFTER and without at once, the winner's
     replies = simulate(only: [], () => tasks.map_index(2, i => send("caller-{i}", lines[i])))
     expect replies.sorted() == ["ERR mark the notch meets another", "OK"]
     expect finish("START").contains("cuts=6/6")
-    expect drawn_path("plunges").contains("M500,100h0") == (replies[0] == "OK")
+    expect path_data(drawing(), "plunges").contains("M500,100h0") == (replies[0] == "OK")
   })
 }
 

@@ -1,6 +1,5 @@
-import ./machine { Machine }
 import ./sketches { job_of_any_lengths, SmallBed, Squeezed }
-import ./watcher { Watcher }
+import ./watcher { machine_for, Watcher }
 
 test "the windows and the split pieces are those that a watcher then sees" (
   sketches: [Squeezed; 5],
@@ -11,7 +10,7 @@ test "the windows and the split pieces are those that a watcher then sees" (
   said = preview(job, mode) catch _ { return }
 
   // An advance leaves the head at the start of the bed.
-  var machine = Machine(job.plan(mode), 1_000_000), watcher = Watcher(), starts: List<Text> = ["0"]
+  var machine = machine_for(job, mode), watcher = Watcher(), starts: List<Text> = ["0"]
   while machine.next_motion() is some(motion) {
     watcher.watch_step(edit machine, 1h)
     if motion is :advance { starts.push(in_mm(machine.head.x)) }

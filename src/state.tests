@@ -1,6 +1,7 @@
 import ./preview { preview }
 import ./protocol
 import ./sketches { job_of_any_lengths, job_of_long_pieces, Sketch, SmallBed, Squeezed }
+import ./svg_reader { path_data }
 
 type Pause = Int where 0 <= it <= 900_000  // microseconds
 
@@ -66,7 +67,7 @@ test "clearing in the middle of a stroke lifts the knife, and leaves no trace on
     == "OK state=loading freed=0/0 cuts=0/0 window=1/1 head=0,0 knife=up lifts=0 vacuum=on blade=17%"
   for line in ["OUTLINE a 0,0 90,0 90,90", "START"] { expect say(edit state, now, line) == "OK" }
   expect say(edit state, now + 99ms, "STATUS").contains("head=0,0 knife=up")
-  expect say(edit state, now + 110ms, "DRAWING").contains(`class="outlines" d="M0,0L5,0"`)
+  expect path_data(say(edit state, now + 110ms, "DRAWING"), "outlines") == "M0,0L5,0"
 }
 
 test "polling doesn't change how far the table gets" (

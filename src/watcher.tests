@@ -1,6 +1,15 @@
-// A watcher who only sees the head, the cloth, the count of cuts and the blade's wear.
+// Runs a machine before a watcher, who only sees the head, the cloth, the count of cuts and the
+// blade's wear.
 import ./geometry { Segment }
+import ./job { Job }
 import ./machine { Machine }
+import ./plan { Plan }
+import ./windows { Mode }
+
+// The job isn't judged again for START WHOLE. The default blade outlasts any job in the tests.
+pub fn machine_for(job: Job, mode: Mode = :plain, blade_life: Size = 1_000_000) -> Machine {
+  Machine(Plan(job.pieces, job.windows(mode), job.width), blade_life)
+}
 
 pub type Event = wait(Short) | run(Short) | lose_vacuum | restore_vacuum | new_blade(Short)
 pub type Short = Int where 1 <= it <= 20
@@ -24,6 +33,26 @@ pub fn Watcher.watch(edit self, edit machine: Machine, event: Event) {
     :lose_vacuum => machine.set_vacuum(false)
     :restore_vacuum => machine.set_vacuum(true)
     :new_blade(life) => machine.change_blade(life)
+  }
+}
+
+// Restores the vacuum and finishes the job, with a new blade whenever one is dull. It calls `look`
+// before each change of blade, and at the end.
+pub fn Watcher.watch_to_end(
+  edit self,
+  edit machine: Machine,
+  blade_life: Size,
+  look: fn(Machine, Watcher),
+) {
+  machine.set_vacuum(true)
+  loop {
+    while machine.blade_left > 0 and machine.next_motion() is not none {
+      @watch_step(edit machine, 1h)
+    }
+
+    look(machine, self)
+    if machine.next_cut() is none { return }
+    machine.change_blade(blade_life)
   }
 }
 
