@@ -7,6 +7,7 @@ import ./plain_loose { has_ring_around }
 import ./plain_shapes { is_inside, outline_of, plainly_meet, shared_places, Small }
 import ./plain_whole { whole_parts }
 import ./refusal { Refusal }
+import ./requests { loaded_with, run, say }
 import ./sketches { SmallBed, Spot }
 import ./windows { BedLength }
 
@@ -120,6 +121,29 @@ test "a narrow corner just past a window's end is accepted, though its sides sha
     .flat_map(edge => split(edge, job.windows(:plain)))
     .filter(stroke => stroke.window == 1)
   expect tip.map(stroke => stroke.path.in_mm()) == ["100,4 to 100.02,4", "100.02,4 to 100,4"]
+}
+
+// ## Notches at a window's end
+
+test "a notch may go in through the very point where its edge is split" {
+  (outline, notch, cuts) = each(
+    ("1650,100 2450,110 2450,900 1650,900", "2000,104 2000,114", 7),
+    ("1650,100 2450,110 2450,900 1650,900", "2000,104 2000,114 AFTER", 7),
+    ("2597,901 1897,990 1685,747 2173,480", "2000,977 2007,970", 8),
+  )
+  expect run(["OUTLINE a {outline}", "NOTCH a {notch}", "START"]).status
+    .contains("finished freed=1/1 cuts={cuts}/{cuts} ")
+}
+
+test "a notch at the end of one of START WHOLE's windows doesn't keep the job from being cut" {
+  job = [
+    "OUTLINE a 100,100 3300,130 3300,900 100,900",
+    "NOTCH a 2700,124 2700,134",
+    "OUTLINE b 700,1000 2200,1000 2200,1400",
+  ]
+  var state = loaded_with(job)
+  expect say(edit state, 0s, "WINDOWS WHOLE") == "at=0,700,2700 split=a"
+  expect run(job + ["START WHOLE"]).status.contains("finished freed=2/2 cuts=12/12 ")
 }
 
 // ## Generated shapes
