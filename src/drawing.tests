@@ -59,11 +59,14 @@ test "a sharp corner that's just beside a window's end has a dot" {
   expect path_data(table.svg(), "plunges").contains("M100,48h0M100.01,48h0")
 }
 
-test "the outlines and their dots follow the knife" (sketches: [Sketch; 2], bed: SmallBed) {
+test "the drawing's outlines and dots follow the knife after START" (
+  sketches: [Sketch; 2],
+  bed: SmallBed,
+) {
   expect_to_follow_knife(about_to_cut(job_of_long_pieces(sketches, bed)))
 }
 
-test "they follow it around pieces that are kept whole too" (
+test "the drawing's outlines and dots follow the knife after START WHOLE" (
   sketches: [Squeezed; 3],
   bed: SmallBed,
 ) {
@@ -122,7 +125,7 @@ fn expect_to_show(table: Snapshot, watcher: Watcher) {
   expect svg.lines().filter(line => line.starts_with("<polygon")).join("") == shapes.join("")
 }
 
-test "at every stop, the drawing shows just what a watcher saw being cut" (
+test "at every stop after START, the drawing shows just what a watcher saw being cut" (
   sketches: [Sketch; 2],
   bed: SmallBed,
   events: [Event; 12],
@@ -130,7 +133,7 @@ test "at every stop, the drawing shows just what a watcher saw being cut" (
   expect_each_stop_to_show(about_to_cut(job_of_long_pieces(sketches, bed)), events)
 }
 
-test "it does so when short pieces are kept whole, and marks that job's own windows" (
+test "at every stop after START WHOLE, the drawing shows just what was cut, and its own windows" (
   sketches: [Squeezed; 3],
   bed: SmallBed,
   events: [Event; 12],

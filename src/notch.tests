@@ -26,7 +26,7 @@ test "a notch on a slanted edge is accepted, whichever side its start is rounded
     == [:notch(line(1_000, 333, 1_000, 900), none), :notch(line(2_000, 667, 2_000, 900), none)]
 }
 
-test "a start that's rounded to just outside may go in through the corner beside it, or just past" {
+test "a notch whose start is rounded to outside may go in at the corner beside it, or just past" {
   var piece = Piece("a", [at(0, 700), at(1_000, 1_000), at(3_000, 2_000), at(0, 4_000)])
   tip = at(100, each(1_000, 900))
   piece.add_notch(at(1_001, 1_000), tip)
@@ -101,7 +101,7 @@ test "a notch's edge is the one that it starts on, or that leaves the corner tha
   expect edge_of_notch(piece, near, at(900, 900)) == piece.edges[edge]
 }
 
-test "a start that's rounded off a slanted edge, to either side, still has that edge" {
+test "a notch whose start is rounded off a slanted edge, to either side, still has that edge" {
   piece = Piece("a", [at(0, 1_000), at(0, 0), at(3_000, 1_000)])
   start = each(at(1_000, 333), at(2_000, 667))
   expect edge_of_notch(piece, start, at(start.x, 900)) == piece.edges[1]

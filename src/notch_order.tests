@@ -32,7 +32,7 @@ test "notches with AFTER follow their edge in the order sent, and other marks st
   )
 }
 
-test "there's a dot where the knife goes back into the outline, though that corner isn't sharp" {
+test "a dot shows where the knife goes back in after a notch, though that corner isn't sharp" {
   outline = "OUTLINE a 0,100 500,100 1000,150 1000,400 0,400"
   along = run([outline, "NOTCH a 200,100 200,110 AFTER", "START"])
   expect along.status.contains("cuts=6/6") and along.status.contains("lifts=6 ")

@@ -75,7 +75,7 @@ test "a hole is refused within half a unit of a split edge, and no further" {
   expect job.add_drill("a", at(8_999, 2)) succeeds
 }
 
-test "a notch that a generated job once ran into its outline is refused" {
+test "a notch that would be rounded into the edge beside it is refused" {
   var job = job_with([at(13, 13), at(14, 16), at(7, 25), at(2, 13)], 1)
   expect job.add_notch("a", at(13, 13), at(13, 17)) fails Refusal { code: :mark, .. }
 }
@@ -288,7 +288,7 @@ fn add_short_piece(edit job: Job) { job.add_piece(rectangle("short", 5_000, 950,
 // This edge is only split by that far end, where it rounds up from 1.5 to 2.
 const shallow = [at(12_000, 0), at(18_000, 3)]
 
-test "a neck that only the other windows would close is refused" {
+test "a neck that only START WHOLE's windows would close is refused" {
   var job = job_with(shallow + [at(18_000, 900), at(15_000, 2), at(0, 900), at(0, 0)])
   expect job.plan(:whole) succeeds
   add_short_piece(edit job)
@@ -299,7 +299,7 @@ test "a neck that only the other windows would close is refused" {
   expect job.plan(:plain) succeeds
 }
 
-test "a neighbor that only the other windows would join is refused, in whichever window it's cut" {
+test "a neighbor that only START WHOLE's windows would join is refused, wherever it's cut" {
   long = Piece("a", [at(0, 0), at(0, 1), at(12_000, 1), at(18_000, 4), at(18_000, 0)])
   (left, right) = each((14_000, 15_000), (14_000, 22_000), (15_000, 25_000), (1_000, 30_000))
   neighbor = Piece("b", [at(15_000, 3), at(right, 900), at(left, 900)])
@@ -312,7 +312,7 @@ test "a neighbor that only the other windows would join is refused, in whichever
   )
 }
 
-test "a mark that only the other windows would spoil is refused" {
+test "a mark that only START WHOLE's windows would spoil is refused" {
   var job = job_with(shallow + [at(18_000, 900), at(0, 900), at(0, 0)])
   if each(false, true) {
     job.add_drill("a", at(15_000, 2))
@@ -329,14 +329,14 @@ test "a mark that only the other windows would spoil is refused" {
 }
 
 // Its edge is split at 13,76, so there'd be no telling from that point when the piece is loose.
-test "a notch whose tip the other windows would put on the outline is refused" {
+test "a notch whose tip START WHOLE's windows would put on the outline is refused" {
   var job = job_with([at(5, 65), at(14, 76), at(7, 77)], 7)
   job.add_notch("a", at(5, 65), at(13, 76), :after_edge)
   job.add_piece(Piece("b", [at(6, 13), at(8, 13), at(6, 25)]))
   expect job.plan(:whole) fails Refusal { code: :mark, .. }
 }
 
-test "a short piece isn't refused for the far ends that it lies across" {
+test "START WHOLE doesn't refuse a short piece for the windows' ends that it lies across" {
   var job = job_with(shallow + [at(18_000, 900), at(15_000, 2), at(12_000, 900)])
   job.add_drill("a", at(13_000, 1))
   job.add_piece(Piece("b", [at(12_001, 900), at(15_000, 3), at(17_999, 900)]))
@@ -360,7 +360,7 @@ fn add_spacer(edit job: Job, left: X) {
   job.add_piece(rectangle("spacer", left, 50, left + job.bed, 51))
 }
 
-test "outlines are refused again just if they'd meet with the short ones whole" (
+test "START WHOLE refuses outlines just if they'd meet as it cuts them" (
   first: [(Small, Small); 8],
   second: [(Small, Small); 4],
   bed: MiddlingBed,
@@ -383,7 +383,7 @@ test "outlines are refused again just if they'd meet with the short ones whole" 
   }
 }
 
-test "a mark that's accepted again leaves its piece whole, as it's then cut" (
+test "a mark that START WHOLE accepts leaves its piece in one part, as it's then cut" (
   corners: [(Small, Small); 8],
   bed: MiddlingBed,
   spacer: Small,

@@ -45,7 +45,8 @@ test "a piece is short up to the bed's very length, and empty windows count" wit
   })
 }
 
-test "an empty job and a stray word are refused, and the connection stays open" with scenarios {
+test "START and WINDOWS refuse an empty job or a stray word, and the connection stays open"
+    with scenarios {
   with_server(() => {
     for line in ["WINDOWS WHOLE", "WINDOWS", "START WHOLE"] {
       expect send("a", line) == "ERR empty there's nothing to cut"
@@ -88,7 +89,7 @@ test "START WHOLE cuts a piece in one window, and nothing of it outlasts CLEAR" 
   })
 }
 
-test "each short piece is cut in the first window that holds it" with scenarios {
+test "START WHOLE cuts each short piece in the first window that spans it" with scenarios {
   with_server(() => {
     load([
       box("a", "1900", "3600"),
@@ -117,7 +118,7 @@ test "each short piece is cut in the first window that holds it" with scenarios 
   })
 }
 
-test "a long piece is cut as far as each window reaches" with scenarios {
+test "START WHOLE cuts a long piece as far as each window reaches" with scenarios {
   with_server(() => {
     load([
       "OUTLINE long 0,0 5000,0 5000,100 0,600",

@@ -58,7 +58,7 @@ test "clearing in the middle of a stroke lifts the knife, and leaves no trace on
   expect path_data(say(edit state, now + 110ms, "DRAWING"), "outlines") == "M0,0L5,0"
 }
 
-test "polling doesn't change how far the table gets" (
+test "polling doesn't change how far the table gets after START" (
   sketches: [Sketch; 2],
   bed: SmallBed,
   pauses: List<Pause>,
@@ -66,7 +66,11 @@ test "polling doesn't change how far the table gets" (
   expect_polling_to_change_nothing(job_of_long_pieces(sketches, bed), :plain, pauses)
 }
 
-test "nor does it after START WHOLE" (sketches: [Squeezed; 3], bed: SmallBed, pauses: List<Pause>) {
+test "polling doesn't change how far the table gets after START WHOLE" (
+  sketches: [Squeezed; 3],
+  bed: SmallBed,
+  pauses: List<Pause>,
+) {
   expect_polling_to_change_nothing(job_of_any_lengths(sketches, bed), :whole, pauses)
 }
 
