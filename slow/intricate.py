@@ -9,7 +9,7 @@ import time
 from concurrent.futures import ThreadPoolExecutor
 
 sys.path.insert(0, str(pathlib.Path(__file__).resolve().parent.parent / "test"))
-from run import Caller, outline_request, server
+from harness import Caller, outline_request, server
 
 
 def comb(low):

@@ -12,7 +12,7 @@ import struct
 import termios
 import time
 
-from run import PORT, outline_request, saw, server
+from harness import connect, outline_request, saw, server
 
 
 def many_pieces():
@@ -26,7 +26,7 @@ def many_pieces():
 
 def send_and_leave(file, resets=False):
     """Does what `cat file > /dev/tcp/HOST/PORT` does. Closing with replies unread is a reset."""
-    with socket.create_connection(("127.0.0.1", PORT), 60) as sender:
+    with connect() as sender:
         sender.sendall(file)
         deadline = time.monotonic() + 20
         while fcntl.ioctl(sender, termios.TIOCOUTQ, bytes(4)) != bytes(4):
@@ -37,7 +37,7 @@ def send_and_leave(file, resets=False):
 
 
 def send_and_stay(file):
-    with socket.create_connection(("127.0.0.1", PORT), 60) as sender:
+    with connect() as sender:
         sender.sendall(file)
         sender.shutdown(socket.SHUT_WR)
         sender.makefile("rb").read()

@@ -1,8 +1,6 @@
 #!/usr/bin/env python3
-"""Runs the built server on the example, and on the largest jobs that it accepts."""
+"""Runs the built server on the example, on the largest jobs that it accepts, and with bad options."""
 import collections
-import contextlib
-import os
 import pathlib
 import re
 import resource
@@ -12,49 +10,9 @@ import time
 import xml.etree.ElementTree as xml
 from concurrent.futures import ThreadPoolExecutor
 
-PORT = int(os.environ["PORT"])
+from harness import Caller, command, connect, outline_request, saw, server
+
 EXAMPLE = pathlib.Path(__file__).resolve().parent.parent / "examples" / "gown.cut"
-
-
-@contextlib.contextmanager
-def server(*options, prepare=None):
-    command = [os.environ["PROGRAM"], "--listen", f"127.0.0.1:{PORT}", *options]
-    with subprocess.Popen(command, stdout=subprocess.PIPE, preexec_fn=prepare) as process:
-        try:
-            assert process.stdout.readline().startswith(b"listening")
-            yield Caller(process)
-        finally:
-            process.terminate()
-        assert process.wait(10) == 0
-
-
-class Caller:
-    def __init__(self, process=None):
-        self.process = process  # the server's, for the caller that started it
-        self.stream = socket.create_connection(("127.0.0.1", PORT), 60).makefile("rwb")
-
-    def ask(self, line):
-        self.stream.write(line.encode() + b"\n")
-        self.stream.flush()
-        return self.stream.readline().decode().strip()
-
-    def do(self, line):
-        reply = self.ask(line)
-        assert reply == "OK", (line[:60], reply)
-
-    def status(self):
-        return dict(field.split("=") for field in self.ask("STATUS").split()[1:])
-
-    def drawing(self):
-        return self.stream.read(int(self.ask("DRAWING").removeprefix("OK ")))
-
-    def finish(self, meanwhile=lambda status: None):
-        deadline = time.monotonic() + 60
-        while (status := self.status())["state"] != "finished":
-            assert time.monotonic() < deadline, status
-            meanwhile(status)
-            time.sleep(0.01)
-        return status
 
 
 def strokes(svg):
@@ -100,10 +58,6 @@ def a_file_that_is_sent_again_is_refused():
         assert caller.status() == loaded
 
 
-def outline_request(number, points):
-    return f"OUTLINE p{number} " + " ".join(f"{x:.2f},{y:.2f}" for x, y in points)
-
-
 def cut_largest(outlines, *options, marks=(), mode=""):
     """Cuts a job of 200,000 cuts, and returns its outlines' strokes."""
     with server("--width", "10000", "--speed", "1000000", "--blade", "1000000000", *options) as caller:
@@ -127,11 +81,6 @@ def cut_largest(outlines, *options, marks=(), mode=""):
     assert set(found.values()) == {1}, "a stroke was cut twice"
     assert sorted(start for start, _ in found) == sorted(end for _, end in found), "there's a gap"
     return found
-
-
-def saw(left, point_count):
-    teeth = [(left + i, 9000.01 + i % 2) for i in range(point_count - 2)]
-    return teeth + [(teeth[-1][0], 0), (left, 0)]
 
 
 def most_points():
@@ -214,7 +163,7 @@ def an_unfinished_line_is_reported_after_a_large_drawing():
         for number in range(2000):
             caller.do(outline_request(number, saw(number * 500, 100)))
         svg = caller.drawing()
-        with socket.create_connection(("127.0.0.1", PORT), 60) as other:
+        with connect() as other:
             other.sendall(b"DRAWING\n" + b"START".ljust(65_536))
             other.shutdown(socket.SHUT_WR)
             replies = other.makefile("rb").read()
@@ -234,8 +183,7 @@ def a_full_server_says_so():
 
 
 def fail_to_start(*options):
-    command = [os.environ["PROGRAM"], "--listen", f"127.0.0.1:{PORT}", *options]
-    ended = subprocess.run(command, capture_output=True, text=True, timeout=60)
+    ended = subprocess.run(command(*options), capture_output=True, text=True, timeout=60)
     assert "listening" not in ended.stdout
     return ended
 
@@ -269,8 +217,7 @@ CHECKS = [
     a_full_server_says_so,
 ]
 
-if __name__ == "__main__":
-    for check in CHECKS:
-        began = time.monotonic()
-        check()
-        print(f"{check.__name__}: {time.monotonic() - began:.1f} s")
+for check in CHECKS:
+    began = time.monotonic()
+    check()
+    print(f"{check.__name__}: {time.monotonic() - began:.1f} s")
