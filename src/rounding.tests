@@ -75,7 +75,7 @@ test "a hole is refused within half a unit of a split edge, and no further" {
   expect job.add_drill("a", at(8_999, 2)) succeeds
 }
 
-test "a notch that would be rounded into the edge beside it is refused" {
+test "a notch whose tip a slanted edge would be rounded onto is refused" {
   var job = job_with([at(13, 13), at(14, 16), at(7, 25), at(2, 13)], 1)
   expect job.add_notch("a", at(13, 13), at(13, 17)) fails Refusal { code: :mark, .. }
 }
