@@ -19,7 +19,7 @@ pub data Cut {
 }
 
 // The part of a piece's hole, notch or edge that lies along `path`.
-pub fn Cut.new(piece: Size, sent: Work, window: Size, path: Segment) -> Cut {
+pub inline fn Cut.new(piece: Size, sent: Work, window: Size, path: Segment) -> Cut {
   work: Work = match sent {
     :drill(point) => :drill(point)
     :notch(_) => :notch(path)

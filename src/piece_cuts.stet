@@ -36,8 +36,12 @@ fn whole_cuts(piece: Piece, index: Size, windows: Windows) -> List<Cut> {
   }
 
   window = windows.first_to_reach(piece.bounds.right)
-  sent = piece.marks.map(work_for) + piece.edges.map(edge => Work.edge(edge))
-  sent.map(work => Cut(index, work, window, work.path()))
+  marks = piece.marks.map(mark => {
+    work = work_for(mark)
+    Cut(index, work, window, work.path())
+  })
+
+  marks + piece.edges.map(edge => Cut(index, :edge(edge), window, edge))
 }
 
 fn mark_cuts(piece: Piece, index: Size, windows: Windows) -> List<Cut> {
@@ -50,7 +54,7 @@ fn mark_cuts(piece: Piece, index: Size, windows: Windows) -> List<Cut> {
   }
 
   var cuts = List<Cut>()
-  for mark in piece.marks { cuts += parts_of(index, work_for(mark), windows) }
+  for mark in piece.marks { add_parts(edit cuts, index, work_for(mark), windows) }
   cuts
 }
 
@@ -69,7 +73,7 @@ fn outline_cuts(piece: Piece, index: Size, windows: Windows) -> List<Cut> {
       any cut in cuts { cut.window == windows.first_to_reach(piece.bounds.right) }
     }
 
-    cuts += parts_of(index, :edge(edge), windows)
+    add_parts(edit cuts, index, :edge(edge), windows)
   }
 
   cuts
@@ -82,19 +86,23 @@ fn work_for(mark: Mark) -> Work {
   }
 }
 
-// A cut for each window that the work is in.
-fn parts_of(index: Size, work: Work, windows: Windows) -> List<Cut> {
-  claim result == match work {
-    :drill(point) => cuts_for_mark(:drill(point), index, windows)
-    :notch(slit) => cuts_for_mark(:notch(slit, none), index, windows)
-    :edge(edge) => cuts_for_edge(edge, index, windows)
-  }
+// Adds a cut for each window that the work is in. It's inline, like `Cut.new`, since a job may have
+// 200,000 cuts, and the calls would make planning one slower by a tenth.
+inline fn add_parts(edit cuts: List<Cut>, index: Size, work: Work, windows: Windows) {
+  claim cuts
+    == old cuts + match work {
+      :drill(point) => cuts_for_mark(:drill(point), index, windows)
+      :notch(slit) => cuts_for_mark(:notch(slit, none), index, windows)
+      :edge(edge) => cuts_for_edge(edge, index, windows)
+    }
 
   if work is :drill(point) {
-    return [Cut(index, work, windows.first_to_reach(point.x), work.path())]
+    return cuts.push(Cut(index, work, windows.first_to_reach(point.x), work.path()))
   }
 
-  split(work.path(), windows).map(stroke => Cut(index, work, stroke.window, stroke.path))
+  for stroke in split(work.path(), windows) {
+    cuts.push(Cut(index, work, stroke.window, stroke.path))
+  }
 }
 
 // How many cuts a piece adds to a plan.
