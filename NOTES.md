@@ -19,7 +19,6 @@
 
 ### Connections
 - Commands are in capitals. A name is up to 64 letters, digits, `-`, `_` and `.`.
-- A refused request changes nothing, and later lines still run, so a file with a refused mark is cut without it.
 - A line may have 65,536 bytes. A longer one gets only `ERR too_big`, even if it's a comment or is unfinished.
 - The connection is closed after a line that isn't a command or is too long, and after ten minutes of silence. The table carries on.
 - A line that's still unfinished when the server shuts down gets the same reply as one that takes over 30 seconds.
@@ -37,12 +36,12 @@
 
 ### Windows
 - After plain `START`, a cut along the line between two windows belongs to the earlier.
-- A piece fits the bed if its greatest x minus its least x is at most the bed's length. After `START WHOLE`, it's cut with all its marks in the first window that spans all of it, ends included. Each part or hole of a longer piece is made in the first window that reaches all of it.
+- A piece fits the bed if its greatest x minus its least x is at most the bed's length. After `START WHOLE`, its marks wait for its window too, and a window includes both its ends. Each part or hole of a longer piece is made in the first window that reaches all of it.
 - The last window is the last that has a cut, and empty ones before it count.
 - A window's number is drawn midway between its far end and the one before.
 
 ### The order of cuts
-- In each window, the marks are made in the order that they were sent, piece by piece, and then the outlines in the same way.
+- Apart from `AFTER` notches, each window's marks are made in the order that they were sent, piece by piece, and then the outlines in the same way.
 - A notch's edge is found once its start has been moved to the outline and rounded. If rounding leaves the start just off the outline, it's the edge that it was moved to.
 - The roll always goes on past the last cut. Strokes along the cloth's edge are still cut.
 - A piece can be loose though a scrap still hangs on it. A single point holds nothing, as where a corner touches the cloth's edge, or where rounding brings both sides of a needle-thin corner together at a window's end.
