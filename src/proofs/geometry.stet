@@ -51,7 +51,6 @@ proof fn meeting_is_in_bounds(a: Segment, b: Segment, at: Meeting) {
   claim a.bounds().touches(b.bounds())
 
   stays_between(a.from.x, a.to.x, at.first, at.whole)
-  stays_between(b.from.x, b.to.x, at.second, at.whole)
   stays_between(b.from.y, b.to.y, at.second, at.whole)
 }
 
